@@ -1,0 +1,18 @@
+# Notes
+
+## Open questions
+- **What if more leaders fail than can be dishonest?** The spec says that failing leaders sit out.
+  A bad network can make every leader fail, and benching them all would stop the office or hand it
+  to a dishonest few. So at most f of the n nodes sit out at once, where f = (n - 1) / 3. They're
+  the ones whose bans end last, and the lowest numbers on a tie. The others lead in spite of a ban.
+- **Is a leader that ignores filings a failing leader?** Here it isn't. The log can't tell it from
+  a leader that had nothing to order, so it stays a leader, and rotation takes its buckets away.
+
+## Rules that must always hold
+1. No filing appears twice in the register.
+2. An honest node rejects a proposal that takes a filing from another leader's bucket.
+3. Every node derives the same next leaders and bucket assignments from the committed log alone.
+4. Honest nodes never disagree about what a log position holds.
+5. No leader keeps control of a filing: its bucket changes hands every period, and once the network
+   delivers messages, every filing is registered.
+6. A stalled position is closed as empty, and its leader sits out later periods.
