@@ -1,0 +1,42 @@
+// The settings that every node is started with, and the numbers that follow from them.
+
+// The simulator holds every node and every message in one process, which is what limits the sizes.
+pub const max_nodes = 100
+
+pub type NodeId = Int where 0 <= it < max_nodes
+pub type NodeCount = Int where 4 <= it <= max_nodes  // Fewer than four can't outvote a liar.
+pub type Count = Int where 1 <= it <= 1000
+pub type Interval = Int where 1 <= it <= 1_000_000
+
+pub type Tick = Size      // A time on a node's own clock.
+pub type Position = Size  // A place in the log, counted from 0 across all periods.
+
+pub data Cluster {
+  nodes: NodeCount = 4,
+  buckets_per_node: Count = 2,
+  turns: Count = 2,              // The number of positions that each leader gets in a period.
+  batch_size: Count = 4,         // The most filings that one position can hold.
+  turn_interval: Interval = 10,  // The ticks for which a leader collects filings before each turn.
+  timeout: Interval = 60,        // The ticks after which a position counts as stalled.
+}
+
+// The most nodes that may be dishonest or dead, which is usually called f.
+pub fn Cluster.max_faulty(self) -> Size {
+  claim 3 * result < @nodes <= 3 * result + 3
+
+  (@nodes - 1) / 3
+}
+
+pub fn Cluster.quorum(self) -> Size {
+  // Two quorums always share an honest node, and the honest nodes can make one on their own.
+  claim 2 * result - @nodes > @max_faulty()
+  claim result <= @nodes - @max_faulty()
+
+  (@nodes + @max_faulty()) / 2 + 1
+}
+
+pub fn Cluster.bucket_count(self) -> Size { @nodes * @buckets_per_node }
+
+expect Cluster { nodes: 4 }.quorum() == 3
+expect Cluster { nodes: 6 }.quorum() == 4
+expect Cluster { nodes: 7 }.quorum() == 5

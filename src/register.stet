@@ -1,0 +1,38 @@
+// The register: the filings of all the leaders, merged in the order of the log.
+import ./cluster { Position }
+import ./filings { Filing, FilingId }
+
+pub data Record { filing: Filing, position: Position }
+
+pub type Register { pub readonly records: List<Record> = [], ids: Set<FilingId> = Set() }
+  // No filing appears twice.
+  claim @records.all_distinct(record => record.filing.id)
+  claim every id: FilingId { @ids.has(id) == lists(@records, id) }
+
+pub spec fn lists(records: [Record], id: FilingId) -> Bool {
+  any record in records { record.filing.id == id }
+}
+
+pub fn Register.new() -> Register {
+  claim result.records.is_empty()
+
+  Register {}
+}
+
+pub fn Register.has(self, id: FilingId) -> Bool {
+  claim result == lists(@records, id)
+
+  @ids.has(id)
+}
+
+// Honest nodes don't vote for a repeat, so none should get this far. If one does, it keeps its
+// first place, so that the register doesn't depend on how many nodes are honest.
+pub fn Register.enter(edit self, filing: Filing, position: Position) {
+  claim if lists(old @records, filing.id) {
+    @records == old @records
+  } else {
+    @records == old @records + [Record { filing, position }]
+  }
+
+  if @ids.add(filing.id) { @records.push(Record { filing, position }) }
+}
