@@ -1,0 +1,217 @@
+// The plan of a period: who leads, and which positions and buckets each leader has. The first plan
+// follows from the cluster's settings, and each later one from the entries of the period before.
+import ./cluster { Cluster, NodeId, Position }
+import ./entries { Entry }
+import ./filings { Bucket }
+
+pub type Period = Size
+
+// A node's record as a leader. It's banned from the periods before `banned_until`.
+pub data Standing { failures: Size = 0, banned_until: Period = 0 }
+
+pub type Plan {
+  pub readonly cluster: Cluster,
+  pub readonly period: Period,
+  pub readonly start: Position,
+  pub readonly standings: List<Standing>,  // by node
+  pub readonly leaders: List<NodeId>,
+  pub readonly owners: List<NodeId>,  // by bucket
+}
+  claim @standings.size == @cluster.nodes and @owners.size == @cluster.bucket_count()
+  claim are_leaders(@leaders, @cluster)
+
+  // Every bucket has a leader, which is its home node whenever that node leads.
+  claim every bucket, owner in @owners {
+    @leaders.has(owner)
+      and owner != home(@cluster, bucket, @period + 1)
+      and if @leaders.has(home(@cluster, bucket, @period)) {
+        owner == home(@cluster, bucket, @period)
+      }
+  }
+
+// Leaders are different nodes, and at most f nodes sit out, so most leaders are honest.
+pub spec fn are_leaders(leaders: [NodeId], cluster: Cluster) -> Bool {
+  cluster.nodes - cluster.max_faulty() <= leaders.size <= cluster.nodes
+    and leaders.all_distinct(leader => leader)
+    and every leader in leaders { leader < cluster.nodes }
+}
+
+// A bucket's home moves on by one node each period, whoever leads, so failing on purpose can't
+// change where it goes next.
+pub fn home(cluster: Cluster, bucket: Bucket, period: Int) -> NodeId {
+  (bucket + period).floor_mod(cluster.nodes)
+}
+
+pub fn Plan.first(cluster: Cluster) -> Plan {
+  claim result.cluster == cluster and result.period == 0 and result.start == 0
+  claim result.leaders.size == cluster.nodes
+
+  leaders = all_nodes(cluster)
+  owners = List.filled_by(cluster.bucket_count(), bucket => home(cluster, bucket, 0))
+  prove every bucket, owner in owners {
+    leaders.has(owner) and owner != home(cluster, bucket, 1)
+  } by {
+    home_moves_on(cluster, bucket, 0)
+    prove leaders[owner] == owner
+  }
+
+  standings = List.filled(cluster.nodes, Standing {})
+  Plan { cluster, period: 0, start: 0, standings, leaders, owners }
+}
+
+fn all_nodes(cluster: Cluster) -> List<NodeId> {
+  claim result.size == cluster.nodes and every at, node in result { node == at }
+
+  List.filled_by(cluster.nodes, node => NodeId(node))
+}
+
+// The number of positions in the period.
+pub fn Plan.size(self) -> Size { @leaders.size * @cluster.turns }
+
+// The first position of the next period.
+pub fn Plan.end(self) -> Int { @start + @size() }
+
+pub fn Plan.covers(self, position: Position) -> Bool { @start <= position < @end() }
+
+// The leaders take the period's positions in turn.
+pub fn Plan.leader_at(self, position: Position) -> NodeId {
+  require @covers(position)
+
+  @leaders[(position - @start) % @leaders.size]
+}
+
+// How many of the period's positions its leader has had before this one.
+pub fn Plan.turn_at(self, position: Position) -> Size {
+  require @covers(position)
+
+  (position - @start) / @leaders.size
+}
+
+// Whether one of the node's positions was closed as empty, given the period's entries.
+pub fn Plan.has_failed(self, node: Int, entries: [Entry]) -> Bool {
+  claim result
+    == any at, entry in entries { entry is :empty and @leaders[at % @leaders.size] == node }
+
+  for at, entry in entries {
+    if entry is :empty and @leaders[at % @leaders.size] == node { return true }
+  }
+
+  false
+}
+
+// Returns the next period's plan, given the entries that were committed in this one.
+pub fn Plan.next(self, entries: [Entry]) -> Plan {
+  require entries.size == @size()
+  claim result.cluster == @cluster and result.period == @period + 1 and result.start == @end()
+
+  // No leader holds a bucket for two periods in a row.
+  claim every bucket, owner in result.owners { owner != @owners[bucket] }
+
+  // A leader that failed sits out, unless f others do.
+  claim every node in @leaders {
+    if @has_failed(node, entries) and result.leaders.has(node) {
+      result.leaders.size == @cluster.nodes - @cluster.max_faulty()
+    }
+  }
+
+  // A node that didn't fail leads, unless it's still banned for an earlier failure.
+  claim every node in 0..@cluster.nodes {
+    if not @has_failed(node, entries) and @standings[node].banned_until <= result.period {
+      result.leaders.has(node)
+    }
+  }
+
+  period = @period + 1
+  standings = List.filled_by(@cluster.nodes, node => {
+    standing = @standings[node]
+    if @has_failed(node, entries) { standing.after_failure(period) } else { standing }
+  })
+
+  leaders = choose_leaders(@cluster, standings, period)
+  owners = List.filled_by(@owners.size, bucket => {
+    choose_owner(@cluster, leaders, bucket, period, @owners[bucket])
+  })
+
+  Plan { cluster: @cluster, period, start: @end(), standings, leaders, owners }
+}
+
+// The first failure costs two periods, the second four, and so on.
+fn Standing.after_failure(self, next_period: Period) -> Standing {
+  failures = @failures + 1
+  Standing { failures, banned_until: next_period + 2 * failures }
+}
+
+// Benches up to f banned nodes, starting with those whose bans end last.
+fn choose_leaders(cluster: Cluster, standings: [Standing], period: Period) -> List<NodeId> {
+  require standings.size == cluster.nodes
+  claim are_leaders(result, cluster)
+  claim every node in 0..cluster.nodes { result.has(node) or standings[node].banned_until > period }
+  claim result.size == cluster.nodes - cluster.max_faulty()
+    or every leader in result { standings[leader].banned_until <= period }
+
+  var leaders = all_nodes(cluster)
+  for _ in 0..cluster.max_faulty() {
+    worst = leaders.find_max_by(node => (standings[node].banned_until, -node))
+      else panic("most nodes lead")
+    if standings[leaders[worst]].banned_until <= period { break }
+    leaders.remove(worst)
+  }
+
+  leaders
+}
+
+// If a bucket's home sits out, another leader stands in. That's neither the bucket's last owner nor
+// its next home, so the bucket still changes hands every period.
+fn choose_owner(
+  cluster: Cluster,
+  leaders: [NodeId],
+  bucket: Bucket,
+  period: Period,
+  last_owner: NodeId,
+) -> NodeId {
+  proved require last_owner != home(cluster, bucket, period)
+  claim leaders.has(result) and result != last_owner and result != home(cluster, bucket, period + 1)
+  claim if leaders.has(home(cluster, bucket, period)) { result == home(cluster, bucket, period) }
+
+  if leaders.has(home(cluster, bucket, period)) { return home(cluster, bucket, period) }
+
+  next_home = home(cluster, bucket, period + 1)
+  stand_ins = leaders.filter(leader => leader != last_owner and leader != next_home)
+  stand_ins[(bucket / cluster.nodes + period) % stand_ins.size]
+}
+
+proof fn home_moves_on(cluster: Cluster, bucket: Bucket, period: Int) {
+  require 0 <= period <= 1 << 60
+
+  spec here = home(cluster, bucket, period)
+  claim home(cluster, bucket, period + 1) == if here + 1 == cluster.nodes { 0 } else { here + 1 }
+}
+
+proof fn home_after(cluster: Cluster, bucket: Bucket, from: Period, wait: Size) {
+  require wait < cluster.nodes
+
+  spec ahead = home(cluster, bucket, from) + wait
+  claim home(cluster, bucket, from + wait)
+    == if ahead < cluster.nodes { ahead } else { ahead - cluster.nodes }
+
+  if wait > 0 {
+    home_after(cluster, bucket, from, wait - 1)
+    home_moves_on(cluster, bucket, from + wait - 1)
+  }
+}
+
+// Every node is a bucket's home once in any n periods in a row.
+pub proof fn every_node_gets_a_turn(cluster: Cluster, bucket: Bucket, from: Period, node: NodeId) {
+  require node < cluster.nodes
+  claim any period in from..from + cluster.nodes { home(cluster, bucket, period) == node }
+
+  spec gap = node - home(cluster, bucket, from)
+  spec period = from + if gap < 0 { gap + cluster.nodes } else { gap }
+  home_after(cluster, bucket, from, period - from)
+  found_turn(cluster, bucket, from, node, period)
+}
+
+proof fn found_turn(cluster: Cluster, bucket: Bucket, from: Period, node: NodeId, found: Int) {
+  require from <= found < from + cluster.nodes, home(cluster, bucket, found) == node
+  claim any period in from..from + cluster.nodes { home(cluster, bucket, period) == node }
+}
