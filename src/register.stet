@@ -36,3 +36,19 @@ pub fn Register.enter(edit self, filing: Filing, position: Position) {
 
   if @ids.add(filing.id) { @records.push(Record { filing, position }) }
 }
+
+pub fn Register.enter_all(edit self, batch: [Filing], position: Position) {
+  claim (old @records).is_prefix_of(@records)
+  claim every id: FilingId {
+    lists(@records, id) == (lists(old @records, id) or any filing in batch { filing.id == id })
+  }
+
+  for at, filing in batch {
+    invariant (old @records).is_prefix_of(@records)
+    invariant every id: FilingId {
+      lists(@records, id) == (lists(old @records, id) or any done in 0..at { batch[done].id == id })
+    }
+
+    @enter(filing, position)
+  }
+}

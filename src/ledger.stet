@@ -1,0 +1,66 @@
+// A node's committed log, with all that follows from it: the register, and each period's plan.
+import ./cluster { Cluster }
+import ./entries { Entry }
+import ./filings { FilingId }
+import ./plans { Plan }
+import ./register { Register, lists }
+
+pub type Ledger {
+  pub readonly cluster: Cluster,
+  pub readonly log: List<Entry>,
+  pub readonly plans: List<Plan>,  // by period, ending with the current one
+  pub readonly register: Register,
+}
+  claim @plans.size > 0 and @plans[0] == Plan.first(@cluster)
+
+  // The current period is the one that has the log's first free position.
+  claim @plans[@plans.size - 1].start <= @log.size < @plans[@plans.size - 1].end()
+
+  // Each plan follows from the one before it, and that period's part of the log.
+  claim every period in 1..@plans.size {
+    spec before = @plans[period - 1]
+    before.end() <= @log.size and @plans[period] == before.next(@log[before.start..before.end()])
+  }
+
+pub fn Ledger.new(cluster: Cluster) -> Ledger {
+  claim result.cluster == cluster and result.log.is_empty() and result.register.records.is_empty()
+
+  Ledger { cluster, log: [], plans: [Plan.first(cluster)], register: Register() }
+}
+
+// The plan of the current period.
+pub fn Ledger.plan(self) -> read Plan { @plans[@plans.size - 1] }
+
+// Commits the next position. If it's the last of its period, the next period begins.
+pub fn Ledger.append(edit self, entry: Entry) {
+  claim @log == old @log + [entry] and @cluster == old @cluster
+
+  // The register gains the entry's filings and no others, and loses nothing.
+  claim (old @register.records).is_prefix_of(@register.records)
+  claim every id: FilingId {
+    lists(@register.records, id) == (lists(old @register.records, id) or holds(entry, id))
+  }
+
+  if entry is :batch(filings) { @register.enter_all(filings, @log.size) }
+  plan = @plans[@plans.size - 1]
+  @log.push(entry)
+  if @log.size == plan.end() { @plans.push(plan.next(@log[plan.start..])) }
+}
+
+pub spec fn holds(entry: Entry, id: FilingId) -> Bool {
+  entry is :batch(filings) and any filing in filings { filing.id == id }
+}
+
+// Two nodes whose logs agree as far as both go derive the same leaders, positions and buckets for
+// each period that both have reached.
+pub proof fn same_log_same_plan(a: Ledger, b: Ledger, period: Size) {
+  require a.cluster == b.cluster, period < a.plans.size, period < b.plans.size
+  require every position in 0..min(a.log.size, b.log.size) { a.log[position] == b.log[position] }
+  claim a.plans[period] == b.plans[period]
+
+  if period > 0 {
+    same_log_same_plan(a, b, period - 1)
+    spec before = a.plans[period - 1]
+    prove a.log[before.start..before.end()] == b.log[before.start..before.end()]
+  }
+}

@@ -1,0 +1,11 @@
+// Values that the tests share.
+import ./entries { Batch, Entry }
+import ./filings { Filing, FilingId }
+
+// Sender 0's filing. In a default cluster it's in bucket `number % 8`, and in the first period that
+// belongs to node `number % 4`.
+pub fn filing(number: Size) -> Filing { filings.sign(FilingId { sender: 0, number }, "kettle") }
+
+pub fn batch_of(numbers: [Int]) -> Batch { Frozen.of(numbers.map(number => filing(number))) }
+
+pub fn entry_of(numbers: [Int]) -> Entry { :batch(batch_of(numbers)) }
