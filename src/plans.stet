@@ -2,7 +2,7 @@
 // follows from the cluster's settings, and each later one from the entries of the period before.
 import ./cluster { Cluster, NodeId, Position }
 import ./entries { Entry }
-import ./filings { Bucket }
+import ./filings { Bucket, FilingId }
 
 pub type Period = Size
 
@@ -85,6 +85,13 @@ pub fn Plan.turn_at(self, position: Position) -> Size {
   require @covers(position)
 
   (position - @start) / @leaders.size
+}
+
+// The one leader that may order this filing in this period.
+pub fn Plan.owner_of(self, id: FilingId) -> NodeId {
+  claim result == @owners[(id.sender + id.number) % @owners.size]
+
+  @owners[id.bucket(@cluster)]
 }
 
 // Whether one of the node's positions was closed as empty, given the period's entries.
