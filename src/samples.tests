@@ -1,6 +1,7 @@
 // Values that the tests share.
 import ./entries { Batch, Entry }
 import ./filings { Filing, FilingId }
+import ./votes { Tally, Vote }
 
 // Sender 0's filing. In a default cluster it's in bucket `number % 8`, and in the first period that
 // belongs to node `number % 4`.
@@ -9,3 +10,9 @@ pub fn filing(number: Size) -> Filing { filings.sign(FilingId { sender: 0, numbe
 pub fn batch_of(numbers: [Int]) -> Batch { Frozen.of(numbers.map(number => filing(number))) }
 
 pub fn entry_of(numbers: [Int]) -> Entry { :batch(batch_of(numbers)) }
+
+pub fn tally_of(vote: Vote, signers: [Int]) -> Tally {
+  var tally = Tally.of(votes.issue_key(signers[0]).sign(vote))
+  for signer in signers { tally.add(votes.issue_key(signer).sign(vote)) }
+  tally
+}
