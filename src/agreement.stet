@@ -1,0 +1,153 @@
+// The proof that nodes which vote through a Voter can't decide a position in two ways, whatever the
+// network does and whatever up to f other nodes sign.
+import ./cluster { Cluster, NodeId, Position }
+import ./entries { Entry }
+import ./voter { Cast, Voter, are_consistent, is_founded }
+import ./votes { Phase, Tally }
+
+// Every node's Voter for one position, at any moment. Those of the faulty nodes play no part.
+pub data World { cluster: Cluster, position: Position, voters: List<Voter>, faulty: List<NodeId> }
+
+// All that's assumed: at most f nodes are faulty, and no honest node's signature is forged.
+pub spec fn World.is_possible(self) -> Bool {
+  @faulty.size <= @cluster.max_faulty()
+    and @voters.size == @cluster.nodes
+    and every node, voter in @voters {
+      @faulty.has(node)
+        or (voter.cluster == @cluster
+          and voter.position == @position
+          and every cast in voter.history {
+            if cast.basis is some(basis) { @is_genuine(basis) }
+          })
+    }
+}
+
+// Each honest node that the tally names did cast that vote.
+pub spec fn World.is_genuine(self, tally: Tally) -> Bool {
+  every signer in tally.signers {
+    if signer < @voters.size and not @faulty.has(signer) {
+      any cast in @voters[signer].history { cast.vote == tally.vote }
+    }
+  }
+}
+
+pub spec fn World.has_certificate(self, tally: Tally, phase: Phase) -> Bool {
+  tally.certifies(@cluster, @position, phase) and @is_genuine(tally)
+}
+
+// Any two decisions on a position hold the same entry.
+pub proof fn decisions_agree(world: World, a: Tally, b: Tally) {
+  require world.is_possible(), world.has_certificate(a, :commit), world.has_certificate(b, :commit)
+  claim a.vote.entry == b.vote.entry
+
+  spec for_a = basis_of(world, a)
+  spec for_b = basis_of(world, b)
+  if a.vote.round <= b.vote.round {
+    decision_stands(world, a, for_b)
+  } else {
+    decision_stands(world, b, for_a)
+  }
+}
+
+// A batch is only decided if an honest node prepared it in round 0, as its leader's proposal.
+pub proof fn decided_batch_was_admitted(world: World, decision: Tally) {
+  require world.is_possible(), world.has_certificate(decision, :commit)
+  require decision.vote.entry is :batch(_)
+  claim world.was_admitted(decision.vote.entry)
+
+  prepared_batch_was_admitted(world, basis_of(world, decision))
+}
+
+pub spec fn World.was_admitted(self, entry: Entry) -> Bool {
+  any node, voter in @voters {
+    not @faulty.has(node) and any cast in voter.history {
+      cast.vote.phase is :prepare and cast.vote.round == 0 and cast.vote.entry == entry
+    }
+  }
+}
+
+proof fn prepared_batch_was_admitted(world: World, prepared: Tally) {
+  require world.is_possible(), world.has_certificate(prepared, :prepare)
+  require prepared.vote.entry is :batch(_)
+  decreases prepared.vote.round
+  claim world.was_admitted(prepared.vote.entry)
+
+  spec cast = cast_by(world, shared_honest_node(world, prepared, prepared), prepared)
+  if cast.basis is some(earlier) { prepared_batch_was_admitted(world, earlier) }
+}
+
+// From the round of a decision on, no quorum prepares anything else. One of that quorum is locked
+// by the decision, so it needed an earlier such quorum, and so on back to the decision's own round.
+proof fn decision_stands(world: World, decision: Tally, prepared: Tally) {
+  require world.is_possible(), decision.vote.round <= prepared.vote.round
+  require world.has_certificate(decision, :commit), world.has_certificate(prepared, :prepare)
+  decreases prepared.vote.round
+  claim prepared.vote.entry == decision.vote.entry
+
+  if prepared.vote.round == decision.vote.round {
+    spec first = basis_of(world, decision)
+    spec node = shared_honest_node(world, first, prepared)
+    prove are_consistent(cast_by(world, node, first), cast_by(world, node, prepared))
+  } else {
+    spec node = shared_honest_node(world, decision, prepared)
+    spec later = cast_by(world, node, prepared)
+    prove are_consistent(cast_by(world, node, decision), later)
+    if later.basis is some(earlier) { decision_stands(world, decision, earlier) }
+  }
+}
+
+// The quorum of prepares on which an honest node based its vote for this decision.
+spec fn basis_of(world: World, decision: Tally) -> Tally {
+  opaque
+
+  require world.is_possible(), world.has_certificate(decision, :commit)
+  claim world.has_certificate(result, :prepare)
+  claim result.vote.round == decision.vote.round and result.vote.entry == decision.vote.entry
+
+  cast_by(world, shared_honest_node(world, decision, decision), decision).basis else decision
+}
+
+spec fn cast_by(world: World, node: NodeId, tally: Tally) -> Cast {
+  opaque
+
+  require world.is_possible(), world.is_genuine(tally)
+  require tally.signers.has(node), node < world.voters.size, not world.faulty.has(node)
+  claim result.vote == tally.vote and world.voters[node].history.has(result)
+  claim is_founded(result, world.cluster, world.position)
+  claim if result.basis is some(basis) { world.is_genuine(basis) }
+
+  world.voters[node].history.first_where(cast => cast.vote == tally.vote)
+    else Cast { vote: tally.vote, basis: none }
+}
+
+spec fn shared_honest_node(world: World, a: Tally, b: Tally) -> NodeId {
+  opaque
+
+  require world.faulty.size <= world.cluster.max_faulty()
+  require a.certifies(world.cluster, world.position, a.vote.phase)
+  require b.certifies(world.cluster, world.position, b.vote.phase)
+  claim a.signers.has(result) and b.signers.has(result)
+  claim result < world.cluster.nodes and not world.faulty.has(result)
+
+  proof quorums_overlap(world.cluster, world.faulty, a.signers, b.signers)
+
+  a.signers.first_where(node => b.signers.has(node) and not world.faulty.has(node)) else 0
+}
+
+proof fn quorums_overlap(cluster: Cluster, faulty: [NodeId], a: [NodeId], b: [NodeId]) {
+  require faulty.size <= cluster.max_faulty()
+  require a.all_distinct(node => node),
+    a.size >= cluster.quorum(),
+    a.all(node => node < cluster.nodes)
+  require b.all_distinct(node => node),
+    b.size >= cluster.quorum(),
+    b.all(node => node < cluster.nodes)
+  claim any node in a { b.has(node) and not faulty.has(node) }
+
+  spec honest = a.filter(node => not faulty.has(node))
+  pigeonhole(a.filter(node => faulty.has(node)), node => node, faulty)
+  prove honest.size >= a.size - faulty.size
+  if not honest.any(node => b.has(node)) {
+    pigeonhole_in_range(honest + b, node => node, 0, cluster.nodes)
+  }
+}
