@@ -37,6 +37,9 @@ pub fn Cluster.quorum(self) -> Size {
 
 pub fn Cluster.bucket_count(self) -> Size { @nodes * @buckets_per_node }
 
+// A lost message gets a few more tries before its position counts as stalled.
+pub fn Cluster.resend_interval(self) -> Size { @timeout.ceil_div(4) }
+
 expect Cluster { nodes: 4 }.quorum() == 3
 expect Cluster { nodes: 6 }.quorum() == 4
 expect Cluster { nodes: 7 }.quorum() == 5

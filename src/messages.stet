@@ -1,0 +1,18 @@
+// What nodes send to each other. The network says truly who sent a message, and nothing more.
+import ./entries { Batch, Entry }
+import ./votes { Round, SignedVote, Tally }
+
+// A message about one position.
+pub type Step =
+  | propose(Batch)  // from the position's leader, in round 0
+  | vote(SignedVote)
+  | stalled(Stall)
+  | settle(Settlement)  // from a later round's coordinator
+
+// Asks to move on to a round, and passes on the newest certificate of prepares that the node has.
+pub data Stall { wanted: Round, prepared: Tally? }
+
+// Proposes to finish what a quorum had already prepared, or with none, to close the position.
+pub data Settlement { round: Round, prepared: Tally? }
+
+pub fn Settlement.entry(self) -> Entry { @prepared?.vote.entry else :empty }

@@ -1,0 +1,112 @@
+import ./entries { Entry }
+import ./samples { batch_of, entry_of, tally_of }
+import ./votes { Vote }
+
+// A slot for a position that node 0 leads, and that stalls at tick 60.
+fn new_slot(node: NodeId) -> Slot { Slot(votes.issue_key(node), Cluster {}, 0, 0, 60) }
+
+type Group { slots: List<Slot>, now: Tick = 0 }
+
+fn Group.new() -> Group { Group { slots: List.filled_by(4, node => new_slot(node)) } }
+
+fn Group.run(edit self, ticks: Int, arrives: fn(NodeId, NodeId, Step) -> Bool) {
+  for _ in 0..ticks {
+    @now += 1
+    for from in 0..4 {
+      @slots[from].tick(@now)
+      for step in @slots[from].take_outbox() {
+        for to in 0..4 {
+          if arrives(from, to, step) { @deliver(from, to, step) }
+        }
+      }
+    }
+  }
+}
+
+fn Group.deliver(edit self, from: NodeId, to: NodeId, step: Step) {
+  edit slot = @slots[to]
+  match step {
+    :propose(batch) => if slot.awaits_batch() { slot.accept(@now, batch) }
+    :vote(signed) => slot.count_vote(@now, signed)
+    :stalled(stall) => slot.hear_stall(@now, from, stall)
+    :settle(settlement) => slot.hear_settlement(@now, from, settlement)
+  }
+}
+
+fn Group.has_decided(self, nodes: [Int], round: Round, entry: Entry) -> Bool {
+  nodes.all(
+    node => @slots[node].decision?.vote == Vote { position: 0, round, phase: :commit, entry }
+  )
+}
+
+test "a leader's batch is decided in round 0, even if its first messages are lost" {
+  var group = Group()
+  group.slots[0].accept(0, batch_of([4]))
+  group.run(each(0, 20), (_, _, _) => false)
+  group.run(25, (_, _, _) => true)
+  expect group.has_decided([0, 1, 2, 3], 0, entry_of([4]))
+}
+
+test "a silent leader's position is closed as empty, but not before its deadline" {
+  var group = Group()
+  group.run(59, (from, _, _) => from != 0)
+  expect group.slots.all(slot => slot.awaits_batch())
+
+  group.run(30, (from, _, _) => from != 0)
+  expect group.has_decided([1, 2, 3], 1, :empty)
+}
+
+test "a silent coordinator is passed over" {
+  var group = Group()
+  group.run(200, (from, _, _) => from != 1)
+  expect group.has_decided([0, 2, 3], 2, :empty)
+}
+
+test "a batch that one node has decided isn't closed by the others" {
+  var group = Group()
+  group.slots[0].accept(0, batch_of([4]))
+  group.run(
+    10,
+    (_, to, step) => to == 0 or not (step is :vote(signed) and signed.vote.phase is :commit),
+  )
+  expect group.has_decided([0], 0, entry_of([4])) and group.slots[1].decision is none
+
+  group.run(
+    100,
+    (from, _, step) => from != 0 and not (step is :vote(signed) and signed.vote.round == 0),
+  )
+  expect group.has_decided([1, 2, 3], 1, entry_of([4]))
+}
+
+test "one node can't force a new round, and two can" {
+  var slot = new_slot(3)
+  slot.hear_stall(1, 0, Stall { wanted: 1 << 56, prepared: none })
+  expect slot.voter.round == 0 and slot.take_outbox() == []
+
+  slot.hear_stall(1, 1, Stall { wanted: 2, prepared: none })
+  expect slot.voter.round == 2
+}
+
+test "only the round's coordinator can settle it" {
+  var slot = new_slot(3)
+  for from in 0..2 {
+    slot.hear_stall(1, from, Stall { wanted: 1, prepared: none })
+  }
+
+  slot.hear_settlement(2, 2, Settlement { round: 1, prepared: none })
+  expect not slot.voter.has_prepared
+
+  slot.hear_settlement(2, 1, Settlement { round: 1, prepared: none })
+  expect slot.voter.has_prepared
+}
+
+test "a vote counts once, and a stranger's or a short certificate doesn't count" {
+  var slot = new_slot(3)
+  vote = Vote { position: 0, round: 0, phase: :commit, entry: :empty }
+  for signer in [0, 0, 1, 4] { slot.count_vote(1, votes.issue_key(signer).sign(vote)) }
+  slot.learn(1, tally_of(vote, [0, 1]))
+  expect slot.decision is none
+
+  slot.count_vote(1, votes.issue_key(2).sign(vote))
+  expect slot.decision?.vote == vote
+}
