@@ -1,6 +1,9 @@
 // What nodes send to each other. The network says truly who sent a message, and nothing more.
+import ./cluster { Position }
 import ./entries { Batch, Entry }
 import ./votes { Round, SignedVote, Tally }
+
+pub type Message = step(Position, Step)
 
 // A message about one position.
 pub type Step =

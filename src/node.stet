@@ -1,0 +1,153 @@
+// An honest node. It has no clock or network of its own: its caller passes in the time, filings and
+// messages, and takes out what it has to send.
+import ./admission { Refusal }
+import ./cluster { Cluster, NodeId, Position, Tick }
+import ./entries { Batch }
+import ./filings { Filing, FilingId }
+import ./ledger { Ledger }
+import ./messages { Message, Step }
+import ./plans { Plan }
+import ./pool { Pool }
+import ./register { lists }
+import ./slot { Slot }
+import ./votes { Key }
+
+// A message for every node, including its sender, unless it names one.
+pub data Outgoing { to: NodeId? = none, message: Message }
+
+pub type Node {
+  key: Key,
+  pub readonly ledger: Ledger,
+  pool: Pool = Pool(),
+  period_began: Tick = 0,
+  slots: List<Slot>,  // for the current period's positions
+  claimed: Set<FilingId> = Set(),  // in the batches that it has voted for in this period
+  pub readonly refusals: Map<Position, Refusal> = Map(),  // of leaders' proposals
+  outbox: List<Outgoing> = [],
+}
+
+// The node's clock starts at 0.
+pub fn Node.new(key: Key, cluster: Cluster) -> Node {
+  require key.node < cluster.nodes
+
+  ledger = Ledger(cluster)
+  Node { key, slots: open_slots(key, ledger.plan(), 0), ledger }
+}
+
+pub fn Node.id(self) -> NodeId { @key.node }
+
+pub fn Node.take_outbox(edit self) -> List<Outgoing> { replace(edit @outbox, []) }
+
+pub fn Node.submit(edit self, filing: Filing) {
+  if not @ledger.register.has(filing.id) { @pool.add(filing) }
+}
+
+pub fn Node.receive(edit self, now: Tick, from: NodeId, message: Message) {
+  if from >= @ledger.cluster.nodes { return }
+  match message {
+    :step(position, step) => @handle(now, from, position, step)
+  }
+
+  @commit_decided(now)
+}
+
+pub fn Node.tick(edit self, now: Tick) {
+  for position in @ledger.log.size..@ledger.plan().end() {
+    if @is_turn_to_propose(now, position) { @propose(now, position) }
+    @slot(position).tick(now)
+    @collect(position)
+  }
+
+  @commit_decided(now)
+}
+
+fn Node.slot(self, position: Position) -> edit Slot { @slots[position - @ledger.plan().start] }
+
+// Moves what a slot has to send into the node's outbox.
+fn Node.collect(edit self, position: Position) {
+  steps = @slot(position).take_outbox()
+  for step in take steps { @outbox.push(Outgoing { message: :step(position, step) }) }
+}
+
+fn Node.handle(edit self, now: Tick, from: NodeId, position: Position, step: Step) {
+  if not @ledger.plan().covers(position) { return }
+  match step {
+    :propose(batch) => @consider(now, from, position, batch)
+    :vote(signed) => @slot(position).count_vote(now, signed)
+    :stalled(stall) => @slot(position).hear_stall(now, from, stall)
+    :settle(settlement) => @slot(position).hear_settlement(now, from, settlement)
+  }
+
+  @collect(position)
+}
+
+fn Node.is_turn_to_propose(self, now: Tick, position: Position) -> Bool {
+  plan = @ledger.plan()
+  plan.leader_at(position) == @id()
+    and now >= proposal_time(plan, position, @period_began)
+    and @slot(position).awaits_batch()
+}
+
+// A leader proposes even if it has no filings, so that it isn't taken for a failed one.
+fn Node.propose(edit self, now: Tick, position: Position) {
+  chosen = @pool.oldest(@ledger.cluster.batch_size, id => {
+    @ledger.plan().owner_of(id) == @id() and not @claimed.has(id)
+  })
+
+  @consider(now, @id(), position, Frozen.of(chosen))
+}
+
+// Every batch comes through here before the node votes for it in round 0, even its own.
+fn Node.consider(edit self, now: Tick, proposer: NodeId, position: Position, batch: Batch) {
+  claim before Slot.accept(_, _, accepted) {
+    spec plan = (old @ledger).plan()
+    proposer == plan.leader_at(position) and every filing in accepted.value {
+      plan.owner_of(filing.id) == proposer
+        and not lists(old @ledger.register.records, filing.id)
+        and not (old @claimed).has(filing.id)
+    }
+  }
+
+  if not @slot(position).awaits_batch() { return }
+  match admission.refusal(@ledger.plan(), @ledger.register, @claimed, proposer, position, batch) {
+    some(:not_the_leader) => {}  // Anyone can send this, so it isn't held against the leader.
+    some(refusal) => @refusals[position] = refusal
+    none => {
+      for filing in batch.value { @claimed.add(filing.id) }
+      @slot(position).accept(now, batch)
+    }
+  }
+}
+
+// Positions are decided in any order, and committed in the order of the log.
+fn Node.commit_decided(edit self, now: Tick) {
+  while @slot(@ledger.log.size).decision is some(decision) {
+    entry = decision.vote.entry
+    if entry is :batch(batch) {
+      for filing in batch.value { @pool.remove(filing.id) }
+    }
+
+    @ledger.append(entry)
+    if @ledger.log.size == @ledger.plan().start { @begin_period(now) }
+  }
+}
+
+fn Node.begin_period(edit self, now: Tick) {
+  @period_began = now
+  @slots = open_slots(@key, @ledger.plan(), now)
+  @claimed.clear()
+}
+
+// A leader gets longer after each failure, so one that's only slow eventually has enough time.
+fn open_slots(key: Key, plan: Plan, now: Tick) -> List<Slot> {
+  List.filled_by(plan.size(), at => {
+    position = plan.start + at
+    leader = plan.leader_at(position)
+    patience = plan.cluster.timeout * (plan.standings[leader].failures + 1)
+    Slot(key, plan.cluster, position, leader, proposal_time(plan, position, now) + patience)
+  })
+}
+
+fn proposal_time(plan: Plan, position: Position, period_began: Tick) -> Tick {
+  period_began + (plan.turn_at(position) + 1) * plan.cluster.turn_interval
+}

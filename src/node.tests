@@ -1,0 +1,75 @@
+import ./entries { Entry }
+import ./samples { batch_of, entry_of, filing }
+import ./votes { Vote }
+
+fn new_node(id: NodeId) -> Node { Node(votes.issue_key(id), Cluster {}) }
+
+// Whether the node votes for this proposal.
+fn Node.accepts(edit self, from: NodeId, position: Position, numbers: [Int]) -> Bool {
+  @receive(1, from, :step(position, :propose(batch_of(numbers))))
+  @take_outbox()
+    .any(sent => sent.message is :step(_, :vote(signed)) and signed.vote.entry == entry_of(numbers))
+}
+
+fn Node.hear_commits(edit self, position: Position, entry: Entry) {
+  for from in 0..3 {
+    signed = votes.issue_key(from).sign(Vote { position, round: 0, phase: :commit, entry })
+    @receive(1, from, :step(position, :vote(signed)))
+  }
+}
+
+fn Node.proposals_at(edit self, now: Tick) -> List<(Position, Batch)> {
+  @tick(now)
+  @take_outbox().filter_map(sent => {
+    if sent.message is :step(position, :propose(batch)) { (position, batch) } else { none }
+  })
+}
+
+test "a leader proposes its own buckets' oldest filings, each in one turn" {
+  var node = new_node(1)
+  for number in [21, 2, 1, 5, 3, 9, 13] { node.submit(filing(number)) }
+  expect node.proposals_at(9) == []
+  expect node.proposals_at(10) == [(1, batch_of([21, 1, 5, 9]))]
+  expect node.proposals_at(20) == [(5, batch_of([13]))]
+}
+
+test "a proposal from another leader's bucket gets no vote" {
+  var node = new_node(3)
+  expect not node.accepts(1, 1, [1, 2])
+  expect node.refusals.get(1) == :foreign_bucket(filing(2).id)
+  expect node.accepts(2, 2, [2])
+}
+
+test "an impostor can't take a position, or spoil it for its leader" {
+  var node = new_node(3)
+  expect not node.accepts(2, 1, [2]) and not node.accepts(2, 1, [1])
+  expect node.accepts(1, 1, [1]) and node.refusals.is_empty()
+}
+
+test "a leader can't have one filing in two open positions" {
+  var node = new_node(3)
+  expect node.accepts(1, 5, [1])
+  expect not node.accepts(1, 1, [1])
+}
+
+test "positions are committed in order, whatever order they're decided in" {
+  var node = new_node(3)
+  node.hear_commits(1, entry_of([1]))
+  expect node.ledger.log == []
+
+  node.hear_commits(0, :empty)
+  expect node.ledger.log == [:empty, entry_of([1])]
+}
+
+test "a bucket's next owner takes over what's left in it, and can't repeat the rest" {
+  var node = new_node(2)
+  for number in [1, 5] { node.submit(filing(number)) }
+  expect node.accepts(1, 1, [5])
+  for position in 0..8 {
+    node.hear_commits(position, entry_of(if position == 5 { [1, 4] } else { [] }))
+  }
+
+  node.submit(filing(1))
+  expect node.proposals_at(11) == [(10, batch_of([5]))]
+  expect not node.accepts(1, 9, [4])
+}
