@@ -37,6 +37,9 @@ pub fn Cluster.quorum(self) -> Size {
 
 pub fn Cluster.bucket_count(self) -> Size { @nodes * @buckets_per_node }
 
+// The number of positions in a period in which every node leads.
+pub fn Cluster.longest_period(self) -> Size { @nodes * @turns }
+
 // A lost message gets a few more tries before its position counts as stalled.
 pub fn Cluster.resend_interval(self) -> Size { @timeout.ceil_div(4) }
 

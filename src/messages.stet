@@ -3,7 +3,10 @@ import ./cluster { Position }
 import ./entries { Batch, Entry }
 import ./votes { Round, SignedVote, Tally }
 
-pub type Message = step(Position, Step)
+pub type Message =
+  | step(Position, Step)
+  | progress(log_size: Position)  // sent regularly, so that a node that's ahead can help
+  | decisions(List<Tally>)  // the answer to that: certificates of commits, in the order of the log
 
 // A message about one position.
 pub type Step =

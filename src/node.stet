@@ -10,19 +10,25 @@ import ./plans { Plan }
 import ./pool { Pool }
 import ./register { lists }
 import ./slot { Slot }
-import ./votes { Key }
+import ./votes { Key, Phase, Tally }
 
 // A message for every node, including its sender, unless it names one.
 pub data Outgoing { to: NodeId? = none, message: Message }
 
+// Which of round 0's messages this is. The proposal has no phase.
+data EarlyStep { from: NodeId, position: Position, phase: Phase? }
+
 pub type Node {
   key: Key,
   pub readonly ledger: Ledger,
+  decisions: List<Tally> = [],  // the certificate for each position in the log
   pool: Pool = Pool(),
   period_began: Tick = 0,
   slots: List<Slot>,  // for the current period's positions
   claimed: Set<FilingId> = Set(),  // in the batches that it has voted for in this period
   pub readonly refusals: Map<Position, Refusal> = Map(),  // of leaders' proposals
+  early: Map<EarlyStep, Step> = Map(),  // from nodes that are already in the next period
+  report_progress_at: Tick = 0,
   outbox: List<Outgoing> = [],
 }
 
@@ -46,6 +52,8 @@ pub fn Node.receive(edit self, now: Tick, from: NodeId, message: Message) {
   if from >= @ledger.cluster.nodes { return }
   match message {
     :step(position, step) => @handle(now, from, position, step)
+    :progress(log_size) => @help_catch_up(from, log_size)
+    :decisions(tallies) => @catch_up(now, from, tallies)
   }
 
   @commit_decided(now)
@@ -58,7 +66,10 @@ pub fn Node.tick(edit self, now: Tick) {
     @collect(position)
   }
 
-  @commit_decided(now)
+  if now >= @report_progress_at {
+    @report_progress_at = now + @ledger.cluster.resend_interval()
+    @outbox.push(Outgoing { message: :progress(@ledger.log.size) })
+  }
 }
 
 fn Node.slot(self, position: Position) -> edit Slot { @slots[position - @ledger.plan().start] }
@@ -70,7 +81,8 @@ fn Node.collect(edit self, position: Position) {
 }
 
 fn Node.handle(edit self, now: Tick, from: NodeId, position: Position, step: Step) {
-  if not @ledger.plan().covers(position) { return }
+  if position < @ledger.plan().start { return }
+  if position >= @ledger.plan().end() { return @keep_for_next_period(from, position, step) }
   match step {
     :propose(batch) => @consider(now, from, position, batch)
     :vote(signed) => @slot(position).count_vote(now, signed)
@@ -79,6 +91,39 @@ fn Node.handle(edit self, now: Tick, from: NodeId, position: Position, step: Ste
   }
 
   @collect(position)
+}
+
+// Keeps at most three messages from each node for each position, so that nobody can flood it. What
+// it drops will be sent again, or made up for by a decision.
+fn Node.keep_for_next_period(edit self, from: NodeId, position: Position, step: Step) {
+  if position >= @ledger.plan().end() + @ledger.cluster.longest_period() { return }
+  match step {
+    :propose(_) => @early[EarlyStep { from, position, phase: none }] = step
+    :vote(signed) => @early[EarlyStep { from, position, phase: signed.vote.phase }] = step
+    :stalled(_) | :settle(_) => {}
+  }
+}
+
+// An answer has a few periods at most, so that one question can't cost the whole log.
+fn Node.help_catch_up(edit self, to: NodeId, log_size: Position) {
+  if log_size >= @decisions.size { return }
+  missing = @decisions[log_size..].first_items(8 * @ledger.cluster.longest_period())
+  @outbox.push(Outgoing { to, message: :decisions(missing) })
+}
+
+fn Node.catch_up(edit self, now: Tick, from: NodeId, tallies: [Tally]) {
+  size_before = @ledger.log.size
+  for tally in tallies {
+    if @ledger.plan().covers(tally.vote.position) {
+      @slot(tally.vote.position).learn(now, tally)
+      @commit_decided(now)
+    }
+  }
+
+  // Asking for more at once lets it gain on the nodes that are still working.
+  if @ledger.log.size > size_before {
+    @outbox.push(Outgoing { to: from, message: :progress(@ledger.log.size) })
+  }
 }
 
 fn Node.is_turn_to_propose(self, now: Tick, position: Position) -> Bool {
@@ -127,6 +172,7 @@ fn Node.commit_decided(edit self, now: Tick) {
       for filing in batch.value { @pool.remove(filing.id) }
     }
 
+    @decisions.push(decision)
     @ledger.append(entry)
     if @ledger.log.size == @ledger.plan().start { @begin_period(now) }
   }
@@ -136,6 +182,7 @@ fn Node.begin_period(edit self, now: Tick) {
   @period_began = now
   @slots = open_slots(@key, @ledger.plan(), now)
   @claimed.clear()
+  for early, step in replace(edit @early, Map()) { @handle(now, early.from, early.position, step) }
 }
 
 // A leader gets longer after each failure, so one that's only slow eventually has enough time.

@@ -1,5 +1,5 @@
 import ./entries { Entry }
-import ./samples { batch_of, entry_of, filing }
+import ./samples { batch_of, entry_of, filing, tally_of }
 import ./votes { Vote }
 
 fn new_node(id: NodeId) -> Node { Node(votes.issue_key(id), Cluster {}) }
@@ -72,4 +72,40 @@ test "a bucket's next owner takes over what's left in it, and can't repeat the r
   node.submit(filing(1))
   expect node.proposals_at(11) == [(10, batch_of([5]))]
   expect not node.accepts(1, 9, [4])
+}
+
+test "messages for the next period are kept until it begins, and later ones aren't" {
+  var node = new_node(3)
+  for position in 8..1000 { node.hear_commits(position, entry_of([position])) }
+  expect node.early.size == 3 * 8
+
+  for position in 0..8 { node.hear_commits(position, entry_of([])) }
+  expect node.ledger.log.size == 16
+}
+
+test "a node that missed several periods catches up from one other node" {
+  var ahead = new_node(0), behind = new_node(3)
+  for position in 0..100 {
+    ahead.hear_commits(position, if position == 2 { :empty } else { entry_of([position]) })
+  }
+
+  behind.tick(0)
+  for expected_size in [64, 100] {
+    for sent in behind.take_outbox() { ahead.receive(1, 3, sent.message) }
+    for sent in ahead.take_outbox() {
+      if sent.to == 3 { behind.receive(2, 0, sent.message) }
+    }
+
+    expect behind.ledger.log.size == expected_size
+  }
+
+  expect behind.ledger.log == ahead.ledger.log and behind.ledger.plans == ahead.ledger.plans
+}
+
+test "a decision without a quorum of commits isn't believed" {
+  var node = new_node(3)
+  vote = Vote { position: 0, round: 0, phase: :commit, entry: entry_of([1]) }
+  prepared = tally_of(Vote { ..vote, phase: :prepare }, [0, 1, 2])
+  node.receive(1, 0, :decisions([tally_of(vote, [0, 1]), prepared]))
+  expect node.ledger.log == []
 }
