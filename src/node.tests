@@ -52,6 +52,18 @@ test "a leader can't have one filing in two open positions" {
   expect not node.accepts(1, 1, [1])
 }
 
+test "a proposal that arrives after its votes is accepted, and its next copy isn't a repeat" {
+  var node = new_node(3)
+  for from in 0..3 {
+    vote = Vote { position: 1, round: 0, phase: :prepare, entry: entry_of([1]) }
+    node.receive(1, from, :step(1, :vote(votes.issue_key(from).sign(vote))))
+  }
+
+  _ = node.take_outbox()
+  expect node.accepts(1, 1, [1])
+  expect not node.accepts(1, 1, [1]) and node.refusals.is_empty()
+}
+
 test "positions are committed in order, whatever order they're decided in" {
   var node = new_node(3)
   node.hear_commits(1, entry_of([1]))

@@ -80,7 +80,7 @@ pub fn Voter.prepare(edit self, entry: Entry, basis: Tally?) -> SignedVote? {
 }
 
 fn Voter.may_prepare(self, entry: Entry, basis: Tally?) -> Bool {
-  prepared = basis else return @locked_round is none and (@round == 0 or entry is :empty)
+  prepared = basis else return @round == 0 or (@locked_round is none and entry is :empty)
   if @locked_round is some(locked) and prepared.vote.round < locked { return false }
   prepared.certifies(@cluster, @position, :prepare)
     and prepared.vote.round < @round
