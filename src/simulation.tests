@@ -1,0 +1,89 @@
+import ./network { Outage }
+
+// Checks the rules against each honest node's log, without the help of the code under test.
+fn expect_rules_hold(outcome: Outcome) {
+  expect outcome.is_complete
+  for node in outcome.honest {
+    ledger = node.ledger
+    var logged = List<FilingId>(), position = 0
+    for plan in ledger.plans {
+      for _ in 0..ledger.cluster.turns {
+        for leader in plan.leaders {
+          if ledger.log.get(position) is some(:batch(batch)) {
+            for filing in batch.value {
+              expect plan.owners[(filing.id.sender + filing.id.number) % plan.owners.size] == leader
+              logged.push(filing.id)
+            }
+          }
+
+          position += 1
+        }
+      }
+    }
+
+    // Each filing is in the log once, so the register never had to drop a repeat.
+    expect logged.size == outcome.submissions.size
+    expect Set.of(logged) == Set.of(outcome.submissions.map(submission => submission.filing.id))
+    expect ledger.register.records.map(record => record.filing.id) == logged
+
+    for other in outcome.honest {
+      expect ledger.log.first_items(other.ledger.log.size)
+        == other.ledger.log.first_items(ledger.log.size)
+      expect ledger.plans.first_items(other.ledger.plans.size)
+        == other.ledger.plans.first_items(ledger.plans.size)
+
+      // No honest leader's proposal is refused.
+      for refused, _ in other.refusals {
+        expect not ledger.plans.any(
+          plan => plan.covers(refused) and plan.leader_at(refused) == node.id()
+        )
+      }
+    }
+  }
+}
+
+fn Outcome.longest_wait(self) -> Int {
+  @submissions.map(each_one => @registered_at[each_one.filing.id] - each_one.sent).max() else 0
+}
+
+test "on a good network, nothing stalls and no filing waits more than two periods" {
+  outcome = run(Scenario { seed: each(0..10) })
+  expect_rules_hold(outcome)
+  expect not outcome.honest[0].ledger.log.has(:empty)
+  expect outcome.longest_wait() <= 2 * (20 + 15)
+}
+
+test "a node that was cut off sits out, catches up and leads again" {
+  outcome = run(Scenario {
+    workload: Workload { filings: 100, gap: 10 },
+    conditions: Conditions { outages: [Outage { node: 2, from: 0, until: 400 }] },
+  })
+
+  expect_rules_hold(outcome)
+  ledger = outcome.honest[2].ledger
+  expect ledger.log[2] == :empty and ledger.plans[1].leaders == [0, 1, 3]
+  expect ledger.plan().leaders == [0, 1, 2, 3]
+}
+
+test "without a quorum nothing is committed, and then the work resumes" {
+  outages: List<Outage> = [
+    Outage { node: 0, from: 0, until: 500 },
+    Outage { node: 1, from: 0, until: 500 },
+  ]
+  scenario = Scenario { conditions: Conditions { outages } }
+  stopped = run(Scenario { ..scenario, max_ticks: 500 })
+  expect not stopped.is_complete and stopped.honest.all(node => node.ledger.log.is_empty())
+  expect_rules_hold(run(scenario))
+}
+
+test "a network that's far slower than the timeout still makes progress" {
+  expect_rules_hold(run(Scenario {
+    cluster: Cluster { timeout: 8 },
+    conditions: Conditions { max_delay: 60 },
+    seed: each(0..3),
+  }))
+}
+
+test "half of all messages can be lost" {
+  expect_rules_hold(run(Scenario { conditions: Conditions { loss: 50 }, seed: each(0..10) }))
+}
