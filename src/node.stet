@@ -15,6 +15,8 @@ import ./votes { Key, Phase, Tally }
 // A message for every node, including its sender, unless it names one.
 pub data Outgoing { to: NodeId? = none, message: Message }
 
+pub fn Outgoing.is_for(self, node: NodeId) -> Bool { @to is none or @to == node }
+
 // Which of round 0's messages this is. The proposal has no phase.
 data EarlyStep { from: NodeId, position: Position, phase: Phase? }
 

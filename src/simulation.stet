@@ -2,8 +2,9 @@
 import random
 import ./cluster { Cluster, NodeId, Tick }
 import ./filings { FilingId }
+import ./members { Fault, Member }
 import ./network { Conditions, Network }
-import ./node { Node }
+import ./node { Node, Outgoing }
 import ./votes
 import ./workload { Submission, Workload }
 
@@ -11,6 +12,7 @@ pub data Scenario {
   cluster: Cluster = Cluster {},
   workload: Workload = Workload {},
   conditions: Conditions = Conditions {},
+  faults: Map<NodeId, Fault> = Map(),
   seed: Int = 1,
   max_ticks: Tick = 1_000_000,
 }
@@ -26,7 +28,7 @@ pub data Outcome {
 }
 
 type Simulation {
-  nodes: List<Node>,
+  members: List<Member>,
   network: Network,
   submissions: List<Submission>,
   submitted: Size = 0,
@@ -37,7 +39,9 @@ type Simulation {
 pub fn run(scenario: Scenario) -> Outcome {
   cluster = scenario.cluster
   var simulation = Simulation {
-    nodes: List.filled_by(cluster.nodes, id => Node(votes.issue_key(id), cluster)),
+    members: List.filled_by(cluster.nodes, id => {
+      Member(votes.issue_key(id), cluster, scenario.faults.get(id))
+    }),
     network: Network(scenario.conditions, random.new(scenario.seed)),
     submissions: scenario.workload.submissions(scenario.seed),
   }
@@ -49,29 +53,34 @@ pub fn run(scenario: Scenario) -> Outcome {
     ticks: simulation.now,
     messages: simulation.network.sent,
     lost_messages: simulation.network.lost,
-    honest: simulation.nodes,
+    honest: simulation.members.filter_map(member => if member.fault is none {
+      member.node
+    } else {
+      none
+    }),
     submissions: simulation.submissions,
     registered_at: simulation.registered_at,
   }
 }
 
 fn Simulation.is_complete(self) -> Bool {
-  @nodes.all(node => node.ledger.register.records.size == @submissions.size)
+  @members.all(member => {
+    member.fault is not none or member.node.ledger.register.records.size == @submissions.size
+  })
 }
 
 fn Simulation.step(edit self) {
   @submit_due_filings()
   for delivery in @network.take_arrivals(@now) {
     match delivery.packet {
-      :message(from, message) => @nodes[delivery.to].receive(@now, from, message.value)
-      :filing(filing) => @nodes[delivery.to].submit(filing)
+      :message(from, message) => @members[delivery.to].receive(@now, from, message.value)
+      :filing(filing) => @members[delivery.to].submit(filing)
     }
   }
 
-  for id in 0..@nodes.size {
-    @nodes[id].tick(@now)
-    @send_outbox(id)
-    @note_registrations(id)
+  for id in 0..@members.size {
+    for outgoing in @members[id].tick(@now) { @send(id, outgoing) }
+    if @members[id].fault is none { @note_registrations(id) }
   }
 
   @now += 1
@@ -80,22 +89,20 @@ fn Simulation.step(edit self) {
 // A sender can't know whom to trust, so it sends its filing to every node.
 fn Simulation.submit_due_filings(edit self) {
   while @submissions.get(@submitted) is some(submission) and submission.sent <= @now {
-    for to in 0..@nodes.size { @network.submit(@now, to, submission.filing) }
+    for to in 0..@members.size { @network.submit(@now, to, submission.filing) }
     @submitted += 1
   }
 }
 
-fn Simulation.send_outbox(edit self, from: NodeId) {
-  for outgoing in @nodes[from].take_outbox() {
-    message = Frozen.of(outgoing.message)
-    for to in 0..@nodes.size {
-      if outgoing.to is none or outgoing.to == to { @network.send(@now, from, to, message) }
-    }
+fn Simulation.send(edit self, from: NodeId, outgoing: Outgoing) {
+  message = Frozen.of(outgoing.message)
+  for to in 0..@members.size {
+    if outgoing.is_for(to) { @network.send(@now, from, to, message) }
   }
 }
 
 // Honest registers are prefixes of each other, so only the end of the longest can be news.
 fn Simulation.note_registrations(edit self, id: NodeId) {
-  records = @nodes[id].ledger.register.records
+  records = @members[id].node.ledger.register.records
   for at in @registered_at.size..records.size { @registered_at[records[at].filing.id] = @now }
 }

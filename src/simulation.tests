@@ -87,3 +87,102 @@ test "a network that's far slower than the timeout still makes progress" {
 test "half of all messages can be lost" {
   expect_rules_hold(run(Scenario { conditions: Conditions { loss: 50 }, seed: each(0..10) }))
 }
+
+fn run_with(fault: Fault, seed: Int) -> Outcome {
+  run(Scenario {
+    faults: Map.of_pairs([(NodeId(1), fault)]),
+    workload: Workload { filings: 60 },
+    seed,
+  })
+}
+
+test "what a leader ignores is ordered by the bucket's next owner" {
+  outcome = run_with(:ignore, each(0..10))
+  expect_rules_hold(outcome)
+
+  ledger = outcome.honest[0].ledger
+  expect ledger.plans.all(plan => plan.leaders == [0, 1, 2, 3])
+  expect ledger.register.records.all(record => record.position % 4 != 1)
+  expect outcome.longest_wait() <= 3 * (20 + 15)
+}
+
+test "a leader that repeats or steals is refused by every honest node, and then sits out" {
+  fault = each(Fault.repeat, Fault.steal)
+  outcome = run_with(fault, each(0..10))
+  expect_rules_hold(outcome)
+
+  for node in outcome.honest {
+    expect not node.refusals.is_empty()
+    for position, refusal in node.refusals {
+      expect if fault is :repeat { refusal is :repeated(_) } else { refusal is :foreign_bucket(_) }
+      if node.ledger.log.get(position) is some(entry) { expect entry == :empty }
+    }
+  }
+
+  expect outcome.honest[0].ledger.plans.any(plan => plan.leaders == [0, 2, 3])
+}
+
+test "a silent leader's positions are closed, and it sits out the next two periods" {
+  outcome = run_with(:silent, each(0..10))
+  expect_rules_hold(outcome)
+
+  ledger = outcome.honest[0].ledger
+  expect ledger.log[1] == :empty and ledger.log[5] == :empty
+  expect ledger.plans[..3].map(plan => plan.leaders.has(1)) == [true, false, false]
+}
+
+test "an equivocator can't split the honest nodes" {
+  expect_rules_hold(run_with(:equivocate, each(0..10)))
+}
+
+type Nodes = Int where 4 <= it <= 8
+type Few = Int where 1 <= it <= 3
+type Short = Int where 1 <= it <= 30
+type Loss = Int where 0 <= it <= 40
+
+// Everything at once: up to f faulty nodes, a bad network, and timeouts that may be far too short.
+data Trial {
+  nodes: Nodes,
+  buckets_per_node: Few,
+  turns: Few,
+  batch_size: Few,
+  turn_interval: Short,
+  timeout: Short,
+  max_delay: Short,
+  loss: Loss,
+  gap: Few,
+  faults: [(u8, Fault); 2],
+  outages: [(u8, u8, u8); 3],
+  seed: u32,
+}
+
+fn Trial.scenario(self) -> Scenario {
+  cluster = Cluster {
+    nodes: @nodes,
+    buckets_per_node: @buckets_per_node,
+    turns: @turns,
+    batch_size: @batch_size,
+    turn_interval: @turn_interval,
+    timeout: @timeout,
+  }
+
+  outages = @outages.map(((node, from, length)) => {
+    Outage { node: Int(node) % @nodes, from, until: Int(from) + length }
+  })
+
+  Scenario {
+    cluster,
+    workload: Workload { filings: 20, gap: @gap },
+    conditions: Conditions { max_delay: @max_delay, loss: @loss, outages },
+    faults: Map.of(
+      @faults[..cluster.max_faulty()],
+      ((node, fault)) => (NodeId(Int(node) % @nodes), fault),
+    ),
+    seed: @seed,
+  }
+}
+
+test "the rules hold under any mix of faults" (trial: Trial) {
+  set_time_limit(120s)
+  expect_rules_hold(run(trial.scenario()))
+}
