@@ -5,6 +5,7 @@ pub const max_nodes = 100
 
 pub type NodeId = Int where 0 <= it < max_nodes
 pub type NodeCount = Int where 4 <= it <= max_nodes  // Fewer than four can't outvote a liar.
+pub type Share = Int where 1 <= it <= 16             // of a period's buckets or positions
 pub type Count = Int where 1 <= it <= 1000
 pub type Interval = Int where 1 <= it <= 1_000_000
 
@@ -13,8 +14,8 @@ pub type Position = Size  // A place in the log, counted from 0 across all perio
 
 pub data Cluster {
   nodes: NodeCount = 4,
-  buckets_per_node: Count = 2,
-  turns: Count = 2,              // The number of positions that each leader gets in a period.
+  buckets_per_node: Share = 2,
+  turns: Share = 2,              // The number of positions that each leader gets in a period.
   batch_size: Count = 4,         // The most filings that one position can hold.
   turn_interval: Interval = 10,  // The ticks for which a leader collects filings before each turn.
   timeout: Interval = 60,        // The ticks after which a position counts as stalled.

@@ -1,5 +1,5 @@
 // A node's committed log, with all that follows from it: the register, and each period's plan.
-import ./cluster { Cluster }
+import ./cluster { Cluster, Position }
 import ./entries { Entry }
 import ./filings { FilingId }
 import ./plans { Plan }
@@ -30,6 +30,11 @@ pub fn Ledger.new(cluster: Cluster) -> Ledger {
 
 // The plan of the current period.
 pub fn Ledger.plan(self) -> read Plan { @plans[@plans.size - 1] }
+
+// The plan of the period that has this position, which can't be a later one.
+pub fn Ledger.plan_at(self, position: Position) -> read Plan {
+  @plans[@plans.partition_point(plan => plan.end() <= position)]
+}
 
 // Commits the next position. If it's the last of its period, the next period begins.
 pub fn Ledger.append(edit self, entry: Entry) {

@@ -2,6 +2,7 @@
 import random
 import ./cluster { Cluster, NodeId, Tick }
 import ./filings { FilingId }
+import ./ledger { Ledger }
 import ./members { Fault, Member }
 import ./network { Conditions, Network }
 import ./node { Node, Outgoing }
@@ -25,6 +26,30 @@ pub data Outcome {
   ticks: Tick,
   messages: Size,
   lost_messages: Size,
+}
+
+// The nodes stop at slightly different points. This is the ledger of the one that got furthest.
+pub fn Outcome.longest_ledger(self) -> read Ledger {
+  (@honest.max_by(node => node.ledger.log.size) else panic("most nodes are honest")).ledger
+}
+
+// Whether the honest nodes have the same log, plans and register, as far as each has got.
+pub fn Outcome.is_unanimous(self) -> Bool {
+  longest = @longest_ledger()
+  @honest.all(node => {
+    begins_with(longest.log, node.ledger.log)
+      and begins_with(longest.plans, node.ledger.plans)
+      and begins_with(longest.register.records, node.ledger.register.records)
+  })
+}
+
+fn begins_with<T: Equal>(whole: [T], part: [T]) -> Bool { whole.first_items(part.size) == part }
+
+// The ticks from sending to registering, for each filing that was registered.
+pub fn Outcome.waits(self) -> List<Int> {
+  @submissions.filter_map(
+    submission => (try @registered_at.get(submission.filing.id)) - submission.sent
+  )
 }
 
 type Simulation {

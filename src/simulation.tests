@@ -42,9 +42,7 @@ fn expect_rules_hold(outcome: Outcome) {
   }
 }
 
-fn Outcome.longest_wait(self) -> Int {
-  @submissions.map(each_one => @registered_at[each_one.filing.id] - each_one.sent).max() else 0
-}
+fn Outcome.longest_wait(self) -> Int { @waits().max() else panic("something was registered") }
 
 test "on a good network, nothing stalls and no filing waits more than two periods" {
   outcome = run(Scenario { seed: each(0..10) })
@@ -86,6 +84,14 @@ test "a network that's far slower than the timeout still makes progress" {
 
 test "half of all messages can be lost" {
   expect_rules_hold(run(Scenario { conditions: Conditions { loss: 50 }, seed: each(0..10) }))
+}
+
+test "nodes from different runs aren't taken to agree" {
+  var outcome = run(Scenario { seed: 1 })
+  expect outcome.is_unanimous()
+
+  outcome.honest[2] = run(Scenario { seed: 2 }).honest[2]
+  expect not outcome.is_unanimous()
 }
 
 fn run_with(fault: Fault, seed: Int) -> Outcome {
