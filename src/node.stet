@@ -187,12 +187,11 @@ fn Node.begin_period(edit self, now: Tick) {
   for early, step in replace(edit @early, Map()) { @handle(now, early.from, early.position, step) }
 }
 
-// A leader gets longer after each failure, so one that's only slow eventually has enough time.
 fn open_slots(key: Key, plan: Plan, now: Tick) -> List<Slot> {
+  patience = plan.patience()
   List.filled_by(plan.size(), at => {
     position = plan.start + at
     leader = plan.leader_at(position)
-    patience = plan.cluster.timeout * (plan.standings[leader].failures + 1)
     Slot(key, plan.cluster, position, leader, proposal_time(plan, position, now) + patience)
   })
 }

@@ -94,6 +94,14 @@ pub fn Plan.owner_of(self, id: FilingId) -> NodeId {
   @owners[id.bucket(@cluster)]
 }
 
+// How long a leader gets before its position counts as stalled. This grows if the network is too
+// slow for the timeout, but only as more than f nodes fail, or a dishonest leader could earn itself
+// ever longer stalls.
+pub fn Plan.patience(self) -> Int {
+  failures = @standings.map(standing => standing.failures).sorted()
+  @cluster.timeout * (1 + failures[failures.size - 1 - @cluster.max_faulty()])
+}
+
 // Whether one of the node's positions was closed as empty, given the period's entries.
 pub fn Plan.has_failed(self, node: Int, entries: [Entry]) -> Bool {
   claim result

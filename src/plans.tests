@@ -46,6 +46,13 @@ test "if every leader fails, only f sit out, and the longest ban comes first" {
   expect Plan.first(Cluster {}).after([2]).after([]).after([]).after(everyone).leaders == [0, 1, 3]
 }
 
+test "leaders only get longer once more than f of them have failed" {
+  var plan = Plan.first(Cluster { nodes: 7 })
+  for _ in 0..20 { plan = plan.after([1, 4]) }
+  expect plan.patience() == 60
+  expect plan.after([0]).patience() == 120
+}
+
 type SmallCluster = Int where 4 <= it <= 10
 
 test "whoever fails, every leader has a bucket, and no bucket stays put" (

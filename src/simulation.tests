@@ -137,6 +137,18 @@ test "a silent leader's positions are closed, and it sits out the next two perio
   expect ledger.plans[..3].map(plan => plan.leaders.has(1)) == [true, false, false]
 }
 
+test "a leader that fails whenever it returns can't make the waits grow" {
+  outcome = run(Scenario {
+    faults: Map.of_pairs([(NodeId(1), each(Fault.silent, Fault.steal))]),
+    workload: Workload { filings: 1000, gap: 10 },
+  })
+
+  expect_rules_hold(outcome)
+
+  // A filing can miss a good period, and then wait through a stalled one and the next.
+  expect outcome.longest_wait() <= 3 * (20 + 15) + 60 + 40
+}
+
 test "an equivocator can't split the honest nodes" {
   expect_rules_hold(run_with(:equivocate, each(0..10)))
 }
