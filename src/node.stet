@@ -51,6 +51,8 @@ pub fn Node.submit(edit self, filing: Filing) {
 }
 
 pub fn Node.receive(edit self, now: Tick, from: NodeId, message: Message) {
+  claim never uses Slot.accept except [Node.consider]
+
   if from >= @ledger.cluster.nodes { return }
   match message {
     :step(position, step) => @handle(now, from, position, step)
@@ -62,6 +64,8 @@ pub fn Node.receive(edit self, now: Tick, from: NodeId, message: Message) {
 }
 
 pub fn Node.tick(edit self, now: Tick) {
+  claim never uses Slot.accept except [Node.consider]
+
   for position in @ledger.log.size..@ledger.plan().end() {
     if @is_turn_to_propose(now, position) { @propose(now, position) }
     @slot(position).tick(now)

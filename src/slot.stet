@@ -98,6 +98,9 @@ pub fn Slot.hear_stall(edit self, now: Tick, from: NodeId, stall: Stall) {
 }
 
 pub fn Slot.hear_settlement(edit self, now: Tick, from: NodeId, settlement: Settlement) {
+  // A settlement can't bring in a round 0 batch that the node hasn't checked.
+  claim before Voter.prepare(voter, _, _) { voter.round > 0 }
+
   if @decision is not none or @voter.round == 0 { return }
   if settlement.round != @voter.round or from != @coordinator() { return }
   if @voter.prepare(settlement.entry(), settlement.prepared) is some(signed) {
