@@ -146,6 +146,8 @@ proof fn quorums_overlap(cluster: Cluster, faulty: [NodeId], a: [NodeId], b: [No
 
   spec honest = a.filter(node => not faulty.has(node))
   pigeonhole(a.filter(node => faulty.has(node)), node => node, faulty)
+
+  // Even without its faulty members, `a` is too large to fit beside `b` in the cluster.
   prove honest.size >= a.size - faulty.size
   if not honest.any(node => b.has(node)) {
     pigeonhole_in_range(honest + b, node => node, 0, cluster.nodes)

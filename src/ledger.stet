@@ -63,9 +63,5 @@ pub proof fn same_log_same_plan(a: Ledger, b: Ledger, period: Size) {
   require every position in 0..min(a.log.size, b.log.size) { a.log[position] == b.log[position] }
   claim a.plans[period] == b.plans[period]
 
-  if period > 0 {
-    same_log_same_plan(a, b, period - 1)
-    spec before = a.plans[period - 1]
-    prove a.log[before.start..before.end()] == b.log[before.start..before.end()]
-  }
+  if period > 0 { same_log_same_plan(a, b, period - 1) }
 }

@@ -51,7 +51,6 @@ pub fn Plan.first(cluster: Cluster) -> Plan {
   prove every bucket, owner in owners {
     leaders.has(owner) and owner != home(cluster, bucket, 1)
   } by {
-    home_moves_on(cluster, bucket, 0)
     prove leaders[owner] == owner
   }
 
@@ -195,26 +194,6 @@ fn choose_owner(
   stand_ins[(bucket / cluster.nodes + period) % stand_ins.size]
 }
 
-proof fn home_moves_on(cluster: Cluster, bucket: Bucket, period: Int) {
-  require 0 <= period <= 1 << 60
-
-  spec here = home(cluster, bucket, period)
-  claim home(cluster, bucket, period + 1) == if here + 1 == cluster.nodes { 0 } else { here + 1 }
-}
-
-proof fn home_after(cluster: Cluster, bucket: Bucket, from: Period, wait: Size) {
-  require wait < cluster.nodes
-
-  spec ahead = home(cluster, bucket, from) + wait
-  claim home(cluster, bucket, from + wait)
-    == if ahead < cluster.nodes { ahead } else { ahead - cluster.nodes }
-
-  if wait > 0 {
-    home_after(cluster, bucket, from, wait - 1)
-    home_moves_on(cluster, bucket, from + wait - 1)
-  }
-}
-
 // Every node is a bucket's home once in any n periods in a row.
 pub proof fn every_node_gets_a_turn(cluster: Cluster, bucket: Bucket, from: Period, node: NodeId) {
   require node < cluster.nodes
@@ -222,7 +201,6 @@ pub proof fn every_node_gets_a_turn(cluster: Cluster, bucket: Bucket, from: Peri
 
   spec gap = node - home(cluster, bucket, from)
   spec period = from + if gap < 0 { gap + cluster.nodes } else { gap }
-  home_after(cluster, bucket, from, period - from)
   found_turn(cluster, bucket, from, node, period)
 }
 

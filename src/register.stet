@@ -43,12 +43,5 @@ pub fn Register.enter_all(edit self, batch: [Filing], position: Position) {
     lists(@records, id) == (lists(old @records, id) or any filing in batch { filing.id == id })
   }
 
-  for at, filing in batch {
-    invariant (old @records).is_prefix_of(@records)
-    invariant every id: FilingId {
-      lists(@records, id) == (lists(old @records, id) or any done in 0..at { batch[done].id == id })
-    }
-
-    @enter(filing, position)
-  }
+  for filing in batch { @enter(filing, position) }
 }
