@@ -16,3 +16,19 @@
 5. No leader keeps control of a filing: its bucket changes hands every period, and once the network
    delivers messages, every filing is registered.
 6. A stalled position is closed as empty, and its leader sits out later periods.
+
+## Other rules
+- Two filings with the same sender and sequence number are the same filing, whatever their titles.
+- A sender gives its filing to every node, and retries until each has it. Nodes don't relay filings.
+- A sender's filings can be registered out of the order of their numbers, since different leaders
+  have them. Each leader takes the filings that it received first.
+- One bad filing spoils a whole batch. The others wait for their buckets' next owners.
+- A leader with nothing to order proposes a batch with no filings, which isn't a failure.
+- A leader's failures are counted once a period, and never forgiven. A ban runs on while its node
+  leads because f others sit out.
+- A node that sits out still votes.
+- A leader's timeout starts when its proposal is due. It's `--timeout` times k + 1, where k is the
+  most failures that more than f nodes have each had. So it grows on a slow network, and dishonest
+  leaders can't lengthen it just by failing. It never shrinks.
+- The command refuses more than f faulty nodes. Any number of honest nodes may be cut off.
+- The report shows the log of the honest node that got furthest, so its last period may be partial.
