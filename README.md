@@ -70,10 +70,11 @@ the nodes, and src/members.stet has the faulty ones.
 
 - No filing appears twice in a register, whatever is committed. Committing a batch adds its filings
   and no others, and changes nothing that's already there.
-- A node votes for a leader's proposal only if it comes from that position's leader, and each filing
-  is in one of that leader's buckets and isn't registered yet. Its check refuses just the batches
-  that break those rules, are too large, or repeat a filing of their own or of the period's earlier
-  batches. Keeping the list of those earlier filings is only tested.
+- A node accepts a leader's proposal only if it comes from that position's leader, and each filing
+  is in one of that leader's buckets and isn't registered yet. (It can still follow a quorum that has
+  accepted one.) Its check refuses just the batches that break those rules, are too large, or repeat
+  a filing of their own or of the period's earlier batches. Keeping the list of those earlier filings
+  is only tested.
 - Nodes with the same settings, whose logs agree, derive the same leaders, positions and buckets.
 - Under the voting rules, a position can't be decided in two ways, and a decided batch was first
   prepared by an honest node in the leader's own round (src/agreement.stet). This assumes that at
