@@ -63,3 +63,38 @@ test "a scenario that makes no sense is refused" with scenarios {
     expect ran.exit_code == 2 and ran.stdout == "" and ran.stderr.contains(message)
   })
 }
+
+test "an equivocator doesn't hold the office up" with scenarios {
+  set_time_limit(120s)
+  options = each(
+    "--filings 2000 --timeout 600 --fault 2=equivocate --max-ticks 20000",
+    "--filings 5000 --timeout 120 --fault 1=equivocate --max-ticks 18000",
+    "--nodes 6 --filings 6000 --timeout 600 --fault 2=equivocate --max-ticks 37000",
+    "--nodes 7 --filings 6000 --timeout 600 --fault 1=equivocate --fault 3=equivocate --max-ticks 37000",
+    "--filings 300 --loss 20 --cut 0 50 400 --fault 3=equivocate --max-ticks 10000",
+  )
+
+  with_tool(() => { expect run_command(options).exit_code == 0 })
+}
+
+test "a long timeout doesn't slow an honest cluster" with scenarios {
+  with_tool(() => {
+    expect run_command("--filings 2000 --timeout 600 --max-ticks 6100").exit_code == 0
+  })
+}
+
+test "the whole report for an equivocator with no filings" with scenarios {
+  with_tool(() => {
+    expect run_command("--filings 0 --fault 1=equivocate") == CommandResult {
+      stdout: """
+        4 nodes, of which 1 may be faulty. 8 buckets. Seed 1.
+        Node 1 tells different nodes different things.
+
+        Registered 0 of 0 filings in 0 ticks.
+        The network lost 0 of 0 messages.
+        The 3 honest nodes agree on the log, the leaders and the buckets.
+
+        """,
+    }
+  })
+}

@@ -153,6 +153,20 @@ test "an equivocator can't split the honest nodes" {
   expect_rules_hold(run_with(:equivocate, each(0..10)))
 }
 
+fn total_wait_with(fault: Fault) -> Int {
+  outcome = run(Scenario {
+    faults: Map.of_pairs([(NodeId(2), fault)]),
+    workload: Workload { filings: 2000 },
+  })
+
+  expect_rules_hold(outcome)
+  outcome.waits().sum()
+}
+
+test "an equivocator makes filings wait at most twice as long as a silent leader does" {
+  expect total_wait_with(:equivocate) <= 2 * total_wait_with(:silent)
+}
+
 type Nodes = Int where 4 <= it <= 8
 type Few = Int where 1 <= it <= 3
 type Short = Int where 1 <= it <= 30
