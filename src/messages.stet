@@ -5,8 +5,11 @@ import ./votes { Round, SignedVote, Tally }
 
 pub type Message =
   | step(Position, Step)
-  | progress(log_size: Position)  // sent regularly, so that a node that's ahead can help
+  | progress(Progress)      // sent regularly, so that a node that's ahead can help
   | decisions(List<Tally>)  // the answer to that: certificates of commits, in the order of the log
+
+// How far a node has got, and which positions of its current period it hasn't decided.
+pub data Progress { log_size: Position, undecided: List<Position> }
 
 // A message about one position.
 pub type Step =

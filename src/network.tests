@@ -1,7 +1,7 @@
 import ./samples { filing }
 
 fn Network.ping(edit self, now: Tick, from: NodeId, to: NodeId) {
-  @send(now, from, to, Frozen.of(:progress(0)))
+  @send(now, from, to, Frozen.of(:decisions([])))
 }
 
 // The tick of each delivery.

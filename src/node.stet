@@ -5,7 +5,7 @@ import ./cluster { Cluster, NodeId, Position, Tick }
 import ./entries { Batch }
 import ./filings { Filing, FilingId }
 import ./ledger { Ledger }
-import ./messages { Message, Step }
+import ./messages { Message, Progress, Step }
 import ./plans { Plan }
 import ./pool { Pool }
 import ./register { lists }
@@ -56,7 +56,7 @@ pub fn Node.receive(edit self, now: Tick, from: NodeId, message: Message) {
   if from >= @ledger.cluster.nodes { return }
   match message {
     :step(position, step) => @handle(now, from, position, step)
-    :progress(log_size) => @help_catch_up(from, log_size)
+    :progress(progress) => @help_catch_up(from, progress)
     :decisions(tallies) => @catch_up(now, from, tallies)
   }
 
@@ -74,7 +74,7 @@ pub fn Node.tick(edit self, now: Tick) {
 
   if now >= @report_progress_at {
     @report_progress_at = now + @ledger.cluster.resend_interval()
-    @outbox.push(Outgoing { message: :progress(@ledger.log.size) })
+    @outbox.push(Outgoing { message: :progress(@progress()) })
   }
 }
 
@@ -110,11 +110,33 @@ fn Node.keep_for_next_period(edit self, from: NodeId, position: Position, step: 
   }
 }
 
+fn Node.progress(self) -> Progress {
+  var undecided = List<Position>()
+  for position in @ledger.log.size..@ledger.plan().end() {
+    if @slot(position).decision is none { undecided.push(position) }
+  }
+
+  Progress { log_size: @ledger.log.size, undecided }
+}
+
 // An answer has a few periods at most, so that one question can't cost the whole log.
-fn Node.help_catch_up(edit self, to: NodeId, log_size: Position) {
-  if log_size >= @decisions.size { return }
-  missing = @decisions[log_size..].first_items(8 * @ledger.cluster.longest_period())
-  @outbox.push(Outgoing { to, message: :decisions(missing) })
+fn Node.help_catch_up(edit self, to: NodeId, progress: Progress) {
+  var missing = List<Tally>()
+  if progress.log_size < @decisions.size {
+    missing.extend(
+      @decisions[progress.log_size..].first_items(8 * @ledger.cluster.longest_period())
+    )
+  }
+
+  // A node stops voting on a position once it has decided it. If it kept the decision to itself
+  // until it was committed, one leader's stall could make the next leader's position stall too.
+  for position in @ledger.log.size..@ledger.plan().end() {
+    if @slot(position).decision is some(decision) and progress.undecided.has(position) {
+      missing.push(decision)
+    }
+  }
+
+  if not missing.is_empty() { @outbox.push(Outgoing { to, message: :decisions(missing) }) }
 }
 
 fn Node.catch_up(edit self, now: Tick, from: NodeId, tallies: [Tally]) {
@@ -128,7 +150,7 @@ fn Node.catch_up(edit self, now: Tick, from: NodeId, tallies: [Tally]) {
 
   // Asking for more at once lets it gain on the nodes that are still working.
   if @ledger.log.size > size_before {
-    @outbox.push(Outgoing { to: from, message: :progress(@ledger.log.size) })
+    @outbox.push(Outgoing { to: from, message: :progress(@progress()) })
   }
 }
 

@@ -114,6 +114,23 @@ test "a node that missed several periods catches up from one other node" {
   expect behind.ledger.log == ahead.ledger.log and behind.ledger.plans == ahead.ledger.plans
 }
 
+test "a decision is passed on while an earlier position is still open" {
+  var ahead = new_node(0), behind = new_node(3)
+  for position in [1, 2] { ahead.hear_commits(position, entry_of([position])) }
+  behind.hear_commits(2, entry_of([2]))
+
+  behind.tick(0)
+  for sent in behind.take_outbox() { ahead.receive(1, 3, sent.message) }
+  answers = ahead.take_outbox()
+  expect answers == [
+    Outgoing { to: 3, message: :decisions(ahead.slots[1..2].filter_map(slot => slot.decision)) },
+  ]
+
+  behind.receive(2, 0, answers[0].message)
+  behind.hear_commits(0, :empty)
+  expect behind.ledger.log == [:empty, entry_of([1]), entry_of([2])]
+}
+
 test "a decision without a quorum of commits isn't believed" {
   var node = new_node(3)
   vote = Vote { position: 0, round: 0, phase: :commit, entry: entry_of([1]) }
