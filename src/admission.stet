@@ -20,20 +20,20 @@ pub fn refusal(
   require plan.covers(position)
   claim (result is none)
     == (proposer == plan.leader_at(position)
-      and batch.size <= plan.cluster.batch_size
-      and batch.value.all_distinct(filing => filing.id)
-      and every filing in batch.value {
+      and batch.filings.size <= plan.cluster.batch_size
+      and batch.filings.all_distinct(filing => filing.id)
+      and every filing in batch.filings {
         plan.owner_of(filing.id) == proposer
           and not lists(register.records, filing.id)
           and not claimed.has(filing.id)
       })
 
   if proposer != plan.leader_at(position) { return :not_the_leader }
-  if batch.size > plan.cluster.batch_size { return :too_large }
-  for at, filing in batch.value {
+  if batch.filings.size > plan.cluster.batch_size { return :too_large }
+  for at, filing in batch.filings {
     id = filing.id
     if plan.owner_of(id) != proposer { return :foreign_bucket(id) }
-    if register.has(id) or claimed.has(id) or batch.value[..at].any(earlier => earlier.id == id) {
+    if register.has(id) or claimed.has(id) or batch.filings[..at].any(earlier => earlier.id == id) {
       return :repeated(id)
     }
   }

@@ -46,14 +46,14 @@ pub fn Ledger.append(edit self, entry: Entry) {
     lists(@register.records, id) == (lists(old @register.records, id) or holds(entry, id))
   }
 
-  if entry is :batch(filings) { @register.enter_all(filings, @log.size) }
+  if entry is :batch(batch) { @register.enter_all(batch.filings, @log.size) }
   plan = @plans[@plans.size - 1]
   @log.push(entry)
   if @log.size == plan.end() { @plans.push(plan.next(@log[plan.start..])) }
 }
 
 pub spec fn holds(entry: Entry, id: FilingId) -> Bool {
-  entry is :batch(filings) and any filing in filings { filing.id == id }
+  entry is :batch(batch) and any filing in batch.filings { filing.id == id }
 }
 
 // Two nodes whose logs agree as far as both go derive the same leaders, positions and buckets for

@@ -1,7 +1,7 @@
 // The members of a simulated cluster. A faulty one runs the honest rules, and tampers with what
 // goes into them or comes out.
 import ./cluster { Cluster, NodeId, Position, Tick }
-import ./entries { Batch }
+import ./entries { Batch, Proposal }
 import ./filings { Filing }
 import ./messages { Message }
 import ./node { Node, Outgoing }
@@ -85,7 +85,7 @@ fn to_every_other(outbox: [Outgoing], first: NodeId, nodes: Size) -> List<Outgoi
 fn Member.tamper(edit self, position: Position, batch: Batch) -> Batch {
   if @tampered.get(position) is some(known) { return known }
 
-  var filings = copy batch.value
+  var filings = copy batch.filings
   if (if @fault is some(:steal) { @filing_to_steal() } else { @filing_to_repeat() })
       is some(extra) {
     filings.truncate(@node.ledger.cluster.batch_size - 1)
@@ -93,7 +93,7 @@ fn Member.tamper(edit self, position: Position, batch: Batch) -> Batch {
   }
 
   @last_proposed = filings.first()
-  @tampered[position] = Frozen.of(filings)
+  @tampered[position] = Frozen.of(Proposal { filings, complaints: batch.complaints })
   @tampered[position]
 }
 

@@ -2,7 +2,7 @@
 // messages, and takes out what it has to send.
 import ./admission { Refusal }
 import ./cluster { Cluster, NodeId, Position, Tick }
-import ./entries { Batch }
+import ./entries { Batch, Proposal }
 import ./filings { Filing, FilingId }
 import ./ledger { Ledger }
 import ./messages { Message, Progress, Step }
@@ -167,14 +167,14 @@ fn Node.propose(edit self, now: Tick, position: Position) {
     @ledger.plan().owner_of(id) == @id() and not @claimed.has(id)
   })
 
-  @consider(now, @id(), position, Frozen.of(chosen))
+  @consider(now, @id(), position, Frozen.of(Proposal { filings: chosen }))
 }
 
 // Every batch comes through here before the node votes for it in round 0, even its own.
 fn Node.consider(edit self, now: Tick, proposer: NodeId, position: Position, batch: Batch) {
   claim before Slot.accept(_, _, accepted) {
     spec plan = (old @ledger).plan()
-    proposer == plan.leader_at(position) and every filing in accepted.value {
+    proposer == plan.leader_at(position) and every filing in accepted.filings {
       plan.owner_of(filing.id) == proposer
         and not lists(old @ledger.register.records, filing.id)
         and not (old @claimed).has(filing.id)
@@ -186,7 +186,7 @@ fn Node.consider(edit self, now: Tick, proposer: NodeId, position: Position, bat
     some(:not_the_leader) => {}  // Anyone can send this, so it isn't held against the leader.
     some(refusal) => @refusals[position] = refusal
     none => {
-      for filing in batch.value { @claimed.add(filing.id) }
+      for filing in batch.filings { @claimed.add(filing.id) }
       @slot(position).accept(now, batch)
     }
   }
@@ -197,7 +197,7 @@ fn Node.commit_decided(edit self, now: Tick) {
   while @slot(@ledger.log.size).decision is some(decision) {
     entry = decision.vote.entry
     if entry is :batch(batch) {
-      for filing in batch.value { @pool.remove(filing.id) }
+      for filing in batch.filings { @pool.remove(filing.id) }
     }
 
     @decisions.push(decision)

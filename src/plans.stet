@@ -102,7 +102,7 @@ pub fn Plan.patience(self) -> Int {
 }
 
 // Whether one of the node's positions was closed as empty, given the period's entries.
-pub fn Plan.has_failed(self, node: Int, entries: [Entry]) -> Bool {
+pub fn Plan.was_closed(self, node: Int, entries: [Entry]) -> Bool {
   claim result
     == any at, entry in entries { entry is :empty and @leaders[at % @leaders.size] == node }
 
@@ -111,6 +111,38 @@ pub fn Plan.has_failed(self, node: Int, entries: [Entry]) -> Bool {
   }
 
   false
+}
+
+// The leaders that complained of the node, given the period's entries.
+pub fn Plan.complainers(self, node: NodeId, entries: [Entry]) -> List<NodeId> {
+  claim result.all_distinct(leader => leader)
+  claim every leader: NodeId { result.has(leader) == @has_complained(leader, node, entries) }
+
+  var found = List<NodeId>()
+  for at, entry in entries {
+    if entry is :batch(batch) and batch.complaints.has(node) {
+      found.push_unique(@leaders[at % @leaders.size])
+    }
+  }
+
+  found
+}
+
+pub spec fn Plan.has_complained(self, leader: NodeId, node: NodeId, entries: [Entry]) -> Bool {
+  any at, entry in entries {
+    @leaders[at % @leaders.size] == leader and entry is :batch(batch) and batch.complaints.has(node)
+  }
+}
+
+// Whether the period's entries show that the node stalled in the period before. A position that was
+// finished late looks like any other, and nodes can decide it in different rounds, so this goes by
+// complaints. Of more than f leaders, one is honest.
+pub fn Plan.was_late(self, node: NodeId, entries: [Entry]) -> Bool {
+  @complainers(node, entries).size > @cluster.max_faulty()
+}
+
+spec fn Plan.has_failed(self, node: NodeId, entries: [Entry]) -> Bool {
+  @was_closed(node, entries) or @was_late(node, entries)
 }
 
 // Returns the next period's plan, given the entries that were committed in this one.
@@ -137,8 +169,10 @@ pub fn Plan.next(self, entries: [Entry]) -> Plan {
 
   period = @period + 1
   standings = List.filled_by(@cluster.nodes, node => {
-    standing = @standings[node]
-    if @has_failed(node, entries) { standing.after_failure(period) } else { standing }
+    var standing = @standings[node]
+    if @was_late(node, entries) { standing = standing.after_failure(period) }
+    if @was_closed(node, entries) { standing = standing.after_failure(period) }
+    standing
   })
 
   leaders = choose_leaders(@cluster, standings, period)

@@ -1,7 +1,9 @@
+import ./samples { complaints_about, entry_of }
+
 // Returns the next plan, after a period in which these nodes' positions were closed as empty.
 fn Plan.after(self, failed: [Int]) -> Plan {
   @next(List.filled_by(@size(), at => {
-    if failed.has(@leader_at(@start + at)) { Entry.empty } else { :batch(Frozen.of([])) }
+    if failed.has(@leader_at(@start + at)) { Entry.empty } else { entry_of([]) }
   }))
 }
 
@@ -30,9 +32,28 @@ test "a leader that keeps failing sits out for two periods, then four, then six"
 }
 
 test "one empty position is a failure" {
-  var entries = List.filled(8, Entry.batch(Frozen.of([])))
+  var entries = List.filled(8, entry_of([]))
   entries[5] = :empty
   expect Plan.first(Cluster {}).next(entries).leaders == [0, 2, 3]
+}
+
+// Returns the next plan, after a period in which these leaders complained of a node.
+fn Plan.after_complaints(self, about: NodeId, from: [Int]) -> Plan {
+  @next(List.filled_by(@size(), at => {
+    if from.has(@leader_at(@start + at)) { complaints_about([about]) } else { entry_of([]) }
+  }))
+}
+
+test "it takes more than f leaders to bench one, however often each complains" {
+  plan = Plan.first(Cluster { nodes: 7 })
+  expect plan.after_complaints(2, [0, 5]).standings == plan.standings
+  expect plan.after_complaints(2, [0, 5, 6]).leaders == [0, 1, 3, 4, 5, 6]
+  expect plan.after_complaints(2, [0, 5, 6]) == plan.after([2])
+}
+
+test "complaints about one period and an empty position in the next are two failures" {
+  entries = [complaints_about([2]), complaints_about([2]), :empty, entry_of([])]
+  expect Plan.first(Cluster { turns: 1 }).next(entries).standings[2].failures == 2
 }
 
 test "a benched node's buckets are shared out" {

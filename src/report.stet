@@ -64,7 +64,7 @@ fn leader_cells(ledger: Ledger, plan: Plan, node: NodeId) -> List<Text> {
   for position in plan.start..min(plan.end(), ledger.log.size) {
     if plan.leader_at(position) != node { continue }
     match ledger.log[position] {
-      :batch(batch) => ordered += batch.size
+      :batch(batch) => ordered += batch.filings.size
       :empty => closed.push(position)
     }
   }

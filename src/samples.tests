@@ -1,5 +1,6 @@
 // Values that the tests share.
-import ./entries { Batch, Entry }
+import ./cluster { NodeId }
+import ./entries { Batch, Entry, Proposal }
 import ./filings { Filing, FilingId }
 import ./votes { Tally, Vote }
 
@@ -7,9 +8,16 @@ import ./votes { Tally, Vote }
 // belongs to node `number % 4`.
 pub fn filing(number: Size) -> Filing { filings.sign(FilingId { sender: 0, number }, "kettle") }
 
-pub fn batch_of(numbers: [Int]) -> Batch { Frozen.of(numbers.map(number => filing(number))) }
+pub fn batch_of(numbers: [Int]) -> Batch {
+  Frozen.of(Proposal { filings: numbers.map(number => filing(number)) })
+}
 
 pub fn entry_of(numbers: [Int]) -> Entry { :batch(batch_of(numbers)) }
+
+// A batch with no filings, and with complaints about these nodes.
+pub fn complaints_about(nodes: [NodeId]) -> Entry {
+  :batch(Frozen.of(Proposal { filings: [], complaints: Set.of(nodes) }))
+}
 
 pub fn tally_of(vote: Vote, signers: [Int]) -> Tally {
   var tally = Tally.of(votes.issue_key(signers[0]).sign(vote))

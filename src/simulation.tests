@@ -10,7 +10,7 @@ fn expect_rules_hold(outcome: Outcome) {
       for _ in 0..ledger.cluster.turns {
         for leader in plan.leaders {
           if ledger.log.get(position) is some(:batch(batch)) {
-            for filing in batch.value {
+            for filing in batch.filings {
               expect plan.owners[(filing.id.sender + filing.id.number) % plan.owners.size] == leader
               logged.push(filing.id)
             }
