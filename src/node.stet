@@ -28,6 +28,7 @@ pub type Node {
   period_began: Tick = 0,
   slots: List<Slot>,  // for the current period's positions
   claimed: Set<FilingId> = Set(),  // in the batches that it has voted for in this period
+  complaints: Set<NodeId> = Set(),  // about the period before
   pub readonly refusals: Map<Position, Refusal> = Map(),  // of leaders' proposals
   early: Map<EarlyStep, Step> = Map(),  // from nodes that are already in the next period
   report_progress_at: Tick = 0,
@@ -167,7 +168,7 @@ fn Node.propose(edit self, now: Tick, position: Position) {
     @ledger.plan().owner_of(id) == @id() and not @claimed.has(id)
   })
 
-  @consider(now, @id(), position, Frozen.of(Proposal { filings: chosen }))
+  @consider(now, @id(), position, Frozen.of(Proposal { filings: chosen, complaints: @complaints }))
 }
 
 // Every batch comes through here before the node votes for it in round 0, even its own.
@@ -208,9 +209,22 @@ fn Node.commit_decided(edit self, now: Tick) {
 
 fn Node.begin_period(edit self, now: Tick) {
   @period_began = now
+  @complaints = late_leaders(@slots)
   @slots = open_slots(@key, @ledger.plan(), now)
   @claimed.clear()
   for early, step in replace(edit @early, Map()) { @handle(now, early.from, early.position, step) }
+}
+
+// The leaders whose positions stalled in a period that has ended. One with an empty position is
+// left out, since the log already counts that as its failure for the period.
+fn late_leaders(slots: [Slot]) -> Set<NodeId> {
+  var stalled = Set<NodeId>(), closed = Set<NodeId>()
+  for slot in slots {
+    if slot.has_stalled() { stalled.add(slot.leader) }
+    if slot.decision?.vote.entry is some(:empty) { closed.add(slot.leader) }
+  }
+
+  stalled.difference(closed)
 }
 
 fn open_slots(key: Key, plan: Plan, now: Tick) -> List<Slot> {

@@ -86,6 +86,20 @@ test "a bucket's next owner takes over what's left in it, and can't repeat the r
   expect not node.accepts(1, 9, [4])
 }
 
+test "a node complains for one period of a leader that was late, unless its position was closed" {
+  var node = new_node(3)
+  for position in [0, 3, 4, 7] { node.hear_commits(position, entry_of([])) }
+  node.tick(80)
+  for position in [1, 2, 5, 6] {
+    node.hear_commits(position, if position == 6 { :empty } else { entry_of([]) })
+  }
+
+  expect node.proposals_at(21).map(((_, batch)) => batch.complaints.keys()) == [[1], [1]]
+
+  for position in 8..14 { node.hear_commits(position, entry_of([])) }
+  expect node.proposals_at(21) == [(16, batch_of([])), (19, batch_of([]))]
+}
+
 test "messages for the next period are kept until it begins, and later ones aren't" {
   var node = new_node(3)
   for position in 8..1000 { node.hear_commits(position, entry_of([position])) }

@@ -2,12 +2,13 @@
 // not by what the nodes say, to tell who kept the others waiting.
 import random
 import ./cluster { Cluster, NodeId, Tick }
+import ./entries { Batch, Proposal }
 import ./members { Fault, Member }
-import ./messages { Message, Stall }
+import ./messages { Message, Stall, Step }
 import ./network { Conditions, Network }
 import ./plans { Plan }
 import ./samples { filing }
-import ./votes
+import ./votes { Vote }
 
 type Nodes = Int where 4 <= it <= 7
 type Turns = Int where 1 <= it <= 2
@@ -52,6 +53,27 @@ fn Plot.timing(self, is_leader: Bool, to: NodeId, message: Message) -> Timing {
   }
 }
 
+// A plotter complains of every honest node in its batches, and votes for them in that form.
+fn Plot.slander(self, step: Step) -> Step {
+  match step {
+    :propose(batch) => :propose(@with_false_complaints(batch))
+    :vote(signed) if signed.vote.entry is :batch(batch) => {
+      vote = Vote { ..signed.vote, entry: :batch(@with_false_complaints(batch)) }
+      :vote(votes.issue_key(signed.signer).sign(vote))
+    }
+    else => step
+  }
+}
+
+fn Plot.with_false_complaints(self, batch: Batch) -> Batch {
+  var complaints = Set<NodeId>()
+  for node in 0..@nodes {
+    if not @includes(node) { complaints.add(node) }
+  }
+
+  Frozen.of(Proposal { filings: batch.filings, complaints })
+}
+
 fn Plot.send(
   self,
   edit network: Network,
@@ -61,10 +83,11 @@ fn Plot.send(
   message: Message,
 ) {
   from = plotter.node.id()
-  var is_leader = false
-  if message is :step(position, _) and position < plotter.node.ledger.plan().end() {
+  var is_leader = false, told = message
+  if message is :step(position, step) and position < plotter.node.ledger.plan().end() {
     leader = plotter.node.ledger.plan_at(position).leader_at(position)
     is_leader = leader == from
+    if is_leader { told = :step(position, @slander(step)) }
 
     // It says that every honest leader's position has stalled.
     if not @includes(leader) {
@@ -74,8 +97,8 @@ fn Plot.send(
   }
 
   match if @includes(to) { Timing.prompt } else { @timing(is_leader, to, message) } {
-    :prompt => network.send(now, from, to, Frozen.of(message))
-    :late(lag) => network.send(now + lag, from, to, Frozen.of(message))
+    :prompt => network.send(now, from, to, Frozen.of(told))
+    :late(lag) => network.send(now + lag, from, to, Frozen.of(told))
     :withheld => {}
   }
 }
@@ -156,5 +179,32 @@ test "whatever the plot, a leader that keeps the others waiting sits out, and no
   plot: Plot,
 ) {
   set_time_limit(120s)
+  plot.expect_only_stallers_sit_out()
+}
+
+const straight = Tactic {
+  propose: [:prompt; 7],
+  prepare: [:prompt; 7],
+  commit: [:prompt; 7],
+  other: [:prompt; 7],
+}
+
+test "a leader sits out if it has its batch prepared, but keeps it from being committed" {
+  var as_leader = straight
+  as_leader.propose[1] = :withheld
+  as_leader.prepare[2] = :withheld
+  as_leader.prepare[3] = :withheld
+  plot = Plot {
+    nodes: 4,
+    turns: 1,
+    max_delay: 1,
+    first: 0,
+    is_two_faced: false,
+    as_leader,
+    as_voter: straight,
+    seed: 0,
+  }
+
+  expect plot.run()[0].plans[..3].map(plan => plan.leaders.has(0)) == [true, true, false]
   plot.expect_only_stallers_sit_out()
 }

@@ -8,7 +8,7 @@ import ./votes { Key, Round, SignedVote, Tally }
 
 pub type Slot {
   me: NodeId,
-  leader: NodeId,
+  pub readonly leader: NodeId,
   voter: Voter,
   deadline: Tick,           // when the current round counts as stalled
   wanted: List<Round>,      // the highest round that each node has asked for
@@ -45,6 +45,9 @@ pub fn Slot.take_outbox(edit self) -> List<Step> { replace(edit @outbox, []) }
 pub fn Slot.awaits_batch(self) -> Bool {
   @decision is none and @voter.round == 0 and not @voter.has_prepared
 }
+
+// Whether the node gave up on the leader's round, whatever was decided afterwards.
+pub fn Slot.has_stalled(self) -> Bool { @wanted[@me] > 0 }
 
 // Votes for the leader's batch, which the caller has checked. The leader also sends it out.
 pub fn Slot.accept(edit self, now: Tick, batch: Batch) {
@@ -119,7 +122,7 @@ pub fn Slot.tick(edit self, now: Tick) {
   if now >= @resend_at {
     @resend_at = now + @voter.cluster.resend_interval()
     @outbox.extend(@sent)
-    if @wanted[@me] > 0 { @outbox.push(@stall()) }
+    if @has_stalled() { @outbox.push(@stall()) }
   }
 }
 
