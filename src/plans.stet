@@ -168,12 +168,7 @@ pub fn Plan.next(self, entries: [Entry]) -> Plan {
   }
 
   period = @period + 1
-  standings = List.filled_by(@cluster.nodes, node => {
-    var standing = @standings[node]
-    if @was_late(node, entries) { standing = standing.after_failure(period) }
-    if @was_closed(node, entries) { standing = standing.after_failure(period) }
-    standing
-  })
+  standings = List.filled_by(@cluster.nodes, node => { @standing_after(node, entries) })
 
   leaders = choose_leaders(@cluster, standings, period)
   owners = List.filled_by(@owners.size, bucket => {
@@ -183,10 +178,21 @@ pub fn Plan.next(self, entries: [Entry]) -> Plan {
   Plan { cluster: @cluster, period, start: @end(), standings, leaders, owners }
 }
 
-// The first failure costs two periods, the second four, and so on.
-fn Standing.after_failure(self, next_period: Period) -> Standing {
-  failures = @failures + 1
-  Standing { failures, banned_until: next_period + 2 * failures }
+// The first failure costs two periods, the second four, and so on. Complaints come a period late,
+// when the node may already be sitting out, or have failed again. Then one ban follows the other,
+// or stalling would cost a leader less than crashing.
+fn Plan.standing_after(self, node: NodeId, entries: [Entry]) -> Standing {
+  var standing = @standings[node]
+  var ban_starts = if @leaders.has(node) { @period + 1 } else { standing.banned_until }
+  for has_failed in [@was_late(node, entries), @was_closed(node, entries)] {
+    if has_failed {
+      standing.failures += 1
+      ban_starts += 2 * standing.failures
+      standing.banned_until = max(standing.banned_until, ban_starts)
+    }
+  }
+
+  standing
 }
 
 // Benches up to f banned nodes, starting with those whose bans end last.

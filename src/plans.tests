@@ -53,7 +53,19 @@ test "it takes more than f leaders to bench one, however often each complains" {
 
 test "complaints about one period and an empty position in the next are two failures" {
   entries = [complaints_about([2]), complaints_about([2]), :empty, entry_of([])]
-  expect Plan.first(Cluster { turns: 1 }).next(entries).standings[2].failures == 2
+  expect Plan.first(Cluster { turns: 1 }).next(entries).standings[2]
+    == Standing { failures: 2, banned_until: 1 + 2 + 4 }
+}
+
+test "a leader that's always late sits out as long for each stall as one that crashes" {
+  var plan = Plan.first(Cluster {}), led_in = List<Int>()
+  for period in 0..26 {
+    if plan.leaders.has(2) { led_in.push(period) }
+    plan = plan.after_complaints(2, if led_in.has(period - 1) { [0, 1, 3] } else { [] })
+  }
+
+  // The gaps are of 2 + 4 periods, and then 6 + 8.
+  expect led_in == [0, 1, 8, 9, 24, 25]
 }
 
 test "a benched node's buckets are shared out" {
