@@ -98,3 +98,12 @@ test "the whole report for an equivocator with no filings" with scenarios {
     }
   })
 }
+
+test "the notes say why an equivocator sits out, though none of its positions is closed"
+    with scenarios {
+  with_tool(() => {
+    report = run_command("--filings 100 --fault 2=equivocate").stdout
+    expect not report.contains("closed as empty")
+    expect report.contains("sits out; stalled in period 2, according to nodes 0 1 3\n")
+  })
+}

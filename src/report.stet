@@ -54,7 +54,8 @@ fn periods(ledger: Ledger) -> Text {
 
 // What a node had in a period, and what it did with it.
 fn leader_cells(ledger: Ledger, plan: Plan, node: NodeId) -> List<Text> {
-  if not plan.leaders.has(node) { return ["-", "-", "sits out"] }
+  late = lateness(ledger, plan, node)
+  if not plan.leaders.has(node) { return ["-", "-", notes(["sits out", late])] }
 
   var buckets = List<Int>(), closed = List<Int>(), ordered = 0
   for bucket, owner in plan.owners {
@@ -69,13 +70,23 @@ fn leader_cells(ledger: Ledger, plan: Plan, node: NodeId) -> List<Text> {
     }
   }
 
-  notes = match closed.size {
+  closures = match closed.size {
     0 => ""
     1 => "position {closed[0]} closed as empty"
     else => "positions {spaced(closed)} closed as empty"
   }
 
-  [spaced(buckets), "{ordered}", notes]
+  [spaced(buckets), "{ordered}", notes([closures, late])]
+}
+
+fn notes(parts: [Text]) -> Text { parts.filter(part => not part.is_empty()).join("; ") }
+
+// This is noted in the period that has the complaints, since that's when it counts as a failure.
+fn lateness(ledger: Ledger, plan: Plan, node: NodeId) -> Text {
+  entries = ledger.log[plan.start..].first_items(plan.size())
+  if not plan.was_late(node, entries) { return "" }
+  complainers = plan.complainers(node, entries).sorted()
+  "stalled in period {plan.period - 1}, according to nodes {spaced(complainers.map(leader => Int(leader)))}"
 }
 
 fn refusals(outcome: Outcome) -> Text {
