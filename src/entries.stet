@@ -1,10 +1,12 @@
 // What a position of the log can hold.
-import ./cluster { NodeId }
+import ./cluster { NodeId, max_nodes }
 import ./filings { Filing }
 
-// The complaints name the leaders whose positions this one saw stall in the period before. They're
-// only its own word, so the other nodes vote for them unchecked.
-pub data Proposal { filings: List<Filing>, complaints: Set<NodeId> = Set() }
+// The leaders whose positions a node saw stall in the period before. This is only its own word, so
+// the other nodes vote for it unchecked.
+pub type Complaints = List<NodeId> where it.size <= max_nodes
+
+pub data Proposal { filings: List<Filing>, complaints: Complaints = [] }
 
 // The many votes for a proposal share one copy of it.
 pub type Batch = Frozen<Proposal>

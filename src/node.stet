@@ -2,7 +2,7 @@
 // messages, and takes out what it has to send.
 import ./admission { Refusal }
 import ./cluster { Cluster, NodeId, Position, Tick }
-import ./entries { Batch, Proposal }
+import ./entries { Batch, Complaints, Proposal }
 import ./filings { Filing, FilingId }
 import ./ledger { Ledger }
 import ./messages { Message, Progress, Step }
@@ -28,7 +28,7 @@ pub type Node {
   period_began: Tick = 0,
   slots: List<Slot>,  // for the current period's positions
   claimed: Set<FilingId> = Set(),  // in the batches that it has voted for in this period
-  complaints: Set<NodeId> = Set(),  // about the period before
+  complaints: Complaints = [],  // about the period before
   pub readonly refusals: Map<Position, Refusal> = Map(),  // of leaders' proposals
   early: Map<EarlyStep, Step> = Map(),  // from nodes that are already in the next period
   report_progress_at: Tick = 0,
@@ -217,14 +217,14 @@ fn Node.begin_period(edit self, now: Tick) {
 
 // The leaders whose positions stalled in a period that has ended. One with an empty position is
 // left out, since the log already counts that as its failure for the period.
-fn late_leaders(slots: [Slot]) -> Set<NodeId> {
+fn late_leaders(slots: [Slot]) -> Complaints {
   var stalled = Set<NodeId>(), closed = Set<NodeId>()
   for slot in slots {
     if slot.has_stalled() { stalled.add(slot.leader) }
     if slot.decision?.vote.entry is some(:empty) { closed.add(slot.leader) }
   }
 
-  stalled.difference(closed)
+  stalled.difference(closed).keys()
 }
 
 fn open_slots(key: Key, plan: Plan, now: Tick) -> List<Slot> {

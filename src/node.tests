@@ -94,7 +94,7 @@ test "a node complains for one period of a leader that was late, unless its posi
     node.hear_commits(position, if position == 6 { :empty } else { entry_of([]) })
   }
 
-  expect node.proposals_at(21).map(((_, batch)) => batch.complaints.keys()) == [[1], [1]]
+  expect node.proposals_at(21).map(((_, batch)) => batch.complaints) == [[1], [1]]
 
   for position in 8..14 { node.hear_commits(position, entry_of([])) }
   expect node.proposals_at(21) == [(16, batch_of([])), (19, batch_of([]))]

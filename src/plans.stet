@@ -167,6 +167,12 @@ pub fn Plan.next(self, entries: [Entry]) -> Plan {
     }
   }
 
+  // Nothing else counts against a node, and no ban is cut short.
+  claim every node in 0..@cluster.nodes {
+    result.standings[node].banned_until >= @standings[node].banned_until
+      and (@has_failed(node, entries) or result.standings[node] == @standings[node])
+  }
+
   period = @period + 1
   standings = List.filled_by(@cluster.nodes, node => { @standing_after(node, entries) })
 
@@ -247,4 +253,25 @@ pub proof fn every_node_gets_a_turn(cluster: Cluster, bucket: Bucket, from: Peri
 proof fn found_turn(cluster: Cluster, bucket: Bucket, from: Period, node: NodeId, found: Int) {
   require from <= found < from + cluster.nodes, home(cluster, bucket, found) == node
   claim any period in from..from + cluster.nodes { home(cluster, bucket, period) == node }
+}
+
+// Whatever f dishonest nodes say of a leader, it doesn't count as late.
+pub proof fn liars_are_ignored(plan: Plan, entries: [Entry], node: NodeId, liars: [NodeId]) {
+  require liars.size <= plan.cluster.max_faulty()
+  require every leader: NodeId {
+    if plan.has_complained(leader, node, entries) { liars.has(leader) }
+  }
+
+  claim not plan.was_late(node, entries)
+
+  pigeonhole(plan.complainers(node, entries), leader => leader, liars)
+}
+
+// Complaints from any f + 1 leaders are enough, whatever the others say.
+pub proof fn witnesses_are_heard(plan: Plan, entries: [Entry], node: NodeId, witnesses: [NodeId]) {
+  require witnesses.size > plan.cluster.max_faulty(), witnesses.all_distinct(leader => leader)
+  require every leader in witnesses { plan.has_complained(leader, node, entries) }
+  claim plan.was_late(node, entries)
+
+  pigeonhole(witnesses, leader => leader, plan.complainers(node, entries))
 }

@@ -66,9 +66,9 @@ fn Plot.slander(self, step: Step) -> Step {
 }
 
 fn Plot.with_false_complaints(self, batch: Batch) -> Batch {
-  var complaints = Set<NodeId>()
+  var complaints = List<NodeId>()
   for node in 0..@nodes {
-    if not @includes(node) { complaints.add(node) }
+    if not @includes(node) { complaints.push(node) }
   }
 
   Frozen.of(Proposal { filings: batch.filings, complaints })

@@ -16,7 +16,7 @@ pub fn entry_of(numbers: [Int]) -> Entry { :batch(batch_of(numbers)) }
 
 // A batch with no filings, and with complaints about these nodes.
 pub fn complaints_about(nodes: [NodeId]) -> Entry {
-  :batch(Frozen.of(Proposal { filings: [], complaints: Set.of(nodes) }))
+  :batch(Frozen.of(Proposal { filings: [], complaints: nodes }))
 }
 
 pub fn tally_of(vote: Vote, signers: [Int]) -> Tally {
