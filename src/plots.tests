@@ -208,3 +208,22 @@ test "a leader sits out if it has its batch prepared, but keeps it from being co
   expect plot.run()[0].plans[..3].map(plan => plan.leaders.has(0)) == [true, true, false]
   plot.expect_only_stallers_sit_out()
 }
+
+// Node 1 may then decide without having voted to commit, which leaves the others a vote short.
+test "a plotter can't bench an honest leader by helping just one node to decide" {
+  var as_voter = Tactic { ..straight, commit: [:withheld; 7], other: [:withheld; 7] }
+  as_voter.prepare[1] = :withheld
+  as_voter.commit[1] = :prompt
+  plot = Plot {
+    nodes: 4,
+    turns: 2,
+    max_delay: 5,
+    first: 0,
+    is_two_faced: false,
+    as_leader: Tactic { ..straight, propose: [:withheld; 7] },
+    as_voter,
+    seed: u32(each(0..50)),
+  }
+
+  plot.expect_only_stallers_sit_out()
+}
