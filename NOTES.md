@@ -1,12 +1,7 @@
 # Notes
 
 ## Open questions
-- **What if more leaders fail than can be dishonest?** The spec says that failing leaders sit out.
-  A bad network can make every leader fail, and benching them all would stop the office or hand it
-  to a dishonest few. So at most f of the n nodes sit out at once, where f = (n - 1) / 3. They're
-  the ones whose bans end last, and the lowest numbers on a tie. The others lead in spite of a ban.
-- **Is a leader that ignores filings a failing leader?** Here it isn't. The log can't tell it from
-  a leader that had nothing to order, so it stays a leader, and rotation takes its buckets away.
+None.
 
 ## Rules that must always hold
 1. No filing appears twice in the register.
@@ -15,7 +10,12 @@
 4. Honest nodes never disagree about what a log position holds.
 5. No leader keeps control of a filing: its bucket changes hands every period, and once the network
    delivers messages, every filing is registered.
-6. A stalled position is closed as empty, and its leader sits out later periods.
+6. A stalled position is closed as empty, unless an honest node may have decided its batch. Then the
+   batch stands.
+7. A leader that keeps stalling its positions sits out, unless f others do, whether or not they're
+   closed as empty.
+8. On a network that delivers well within the timeout, an honest leader never sits out, whatever the
+   dishonest nodes say of it.
 
 ## Other rules
 - Two filings with the same sender and sequence number are the same filing, whatever their titles.
@@ -24,8 +24,14 @@
   have them. Each leader takes the filings that it received first.
 - One bad filing spoils a whole batch. The others wait for their buckets' next owners.
 - A leader with nothing to order proposes a batch with no filings, which isn't a failure.
-- A leader's failures are counted once a period, and never forgiven. A ban runs on while its node
-  leads because f others sit out.
+- A leader that only ignores filings isn't benched. Rotation takes its buckets away.
+- At most f of the n nodes sit out at once, where f = (n - 1) / 3. They're the ones whose bans end
+  last, and the lowest numbers on a tie. The others lead in spite of a ban, which runs on meanwhile.
+- A leader has one failure for each period in which it stalled, and none is forgiven. Nobody
+  complains of a period in which one of its positions was closed, since that's already counted.
+- A ban that's earned while the node sits out, or together with another, follows the other one. No
+  ban is ever cut short.
+- A node complains only in the period after a stall, so complaints that miss that period's log lapse.
 - A node that sits out still votes.
 - A leader's timeout starts when its proposal is due. It's `--timeout` times k + 1, where k is the
   most failures that more than f nodes have each had. So it grows on a slow network, and dishonest

@@ -60,11 +60,29 @@ node registers it. The exit code is 0 if every honest node registered every fili
   (src/admission.stet). A quorum prepares it, and then a quorum commits it (src/voter.stet).
 - **Stalls.** If a position times out, the nodes move to a new round. They finish a batch that may
   already have been decided, or else close the position as empty (src/slot.stet).
+- **Complaints.** A position that was finished late looks like any other in the log. So each leader's
+  batches also name the leaders whose positions it saw stall in the period before.
 - **Periods.** When its last position is committed, each node works out the next period from its log
-  (src/ledger.stet). A leader with an empty position sits out 2 periods, then 4, then 6, and so on.
+  (src/ledger.stet). A leader fails if it has an empty position, or if more than f leaders complain
+  of it. It sits out 2 periods for its first failure, then 4, then 6, and so on.
 
 src/node.stet puts these together, and has no clock or network of its own. src/simulation.stet runs
 the nodes, and src/members.stet has the faulty ones.
+
+## Whose fault a delay is
+
+The log can't tell a leader that held its position up from a network that did. So there's one rule:
+**a stall counts against the position's leader if more than f leaders complain of it.** The Periods
+table notes this in the period that has the complaints, as in `stalled in period 1, according to
+nodes 0 1 3`. The rule has these limits:
+
+- A slow or lossy network, or an outage, can make an honest leader sit out. While every message
+  arrives within a twelfth of `--timeout`, as it does by default, none sits out, whatever f nodes do.
+- A leader can use nearly all of the timeout in every period and go on leading. It can even keep f
+  leaders waiting past it, and any nodes that sit out, since f complaints could all be lies. They
+  then get the decision from the others, whom they ask every quarter of a timeout.
+- Complaints reach the log a period late, so a leader can stall two periods in a row before it sits
+  out. It then serves a ban for each.
 
 ## What's proved
 
@@ -82,8 +100,10 @@ the nodes, and src/members.stet has the faulty ones.
   position, and copies each decision to the right place in its log, is only tested.
 - No leader holds a bucket for two periods in a row. Each bucket comes round to every node within n
   periods, and goes to that node unless it's sitting out.
-- At most f nodes sit out. A leader with an empty position sits out the next period, unless f others
-  do. A node that didn't fail, and has no ban left, leads.
+- At most f nodes sit out. A leader sits out the next period, unless f others do, if a period's log
+  has an empty position of its own, or complaints of it from more than f leaders. Complaints from f
+  leaders or fewer count for nothing. A node that didn't fail, and has no ban left, leads. That
+  honest nodes complain of the leaders that stalled, and of no others, is only tested.
 
 ## What's only tested
 
@@ -91,6 +111,10 @@ That every filing is eventually registered, how long it waits, how long a ban la
 changes, catching up, and the report. The tests mix faulty nodes with delays, losses and outages, and
 check every honest node's log. Each run also ends by checking that the honest nodes agree. A script
 runs 100 nodes with 33 of them faulty, and a million filings on 4 nodes.
+
+That a leader which keeps the others waiting sits out, and that an honest one on a good network
+doesn't, is tested with drawn plots on 4 to 7 nodes and the default timeout (src/plots.tests). In
+those, f nodes delay and withhold messages, equivocate, and complain falsely of every honest node.
 
 Signatures are modeled by types that only their signer's code can create, and not by cryptography.
 Nodes keep everything in memory and don't restart, so a long run's memory grows with its log.
