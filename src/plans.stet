@@ -174,7 +174,7 @@ pub fn Plan.next(self, entries: [Entry]) -> Plan {
   }
 
   period = @period + 1
-  standings = List.filled_by(@cluster.nodes, node => { @standing_after(node, entries) })
+  standings = List.filled_by(@cluster.nodes, node => @standing_after(node, entries))
 
   leaders = choose_leaders(@cluster, standings, period)
   owners = List.filled_by(@owners.size, bucket => {
