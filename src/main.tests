@@ -1,5 +1,5 @@
 // These tests run the real main on a simulated machine.
-import server/scenarios { CommandResult, run_command }
+import server/scenarios { CommandResult, run_command, start_command }
 
 fn with_tool(scene: fn()) { scenarios.run(main, autostart: false, scene) }
 
@@ -105,5 +105,15 @@ test "the notes say why an equivocator sits out, though none of its positions is
     report = run_command("--filings 100 --fault 2=equivocate").stdout
     expect not report.contains("closed as empty")
     expect report.contains("sits out; stalled in period 2, according to nodes 0 1 3\n")
+  })
+}
+
+test "a report that can't be written exits with 3, whether or not the run finished" with scenarios {
+  options = each("--filings 6", "--max-ticks 4")
+  with_tool(() => {
+    tool = start_command(options)
+    tool.close_output()
+    expect tool.wait_for_exit(1m) == 3
+    expect tool.stderr().starts_with("intake: output was lost: ")
   })
 }
