@@ -42,7 +42,15 @@ pub fn Cluster.bucket_count(self) -> Size { @nodes * @buckets_per_node }
 pub fn Cluster.longest_period(self) -> Size { @nodes * @turns }
 
 // A lost message gets a few more tries before its position counts as stalled.
-pub fn Cluster.resend_interval(self) -> Size { @timeout.ceil_div(4) }
+pub fn Cluster.resend_interval(self) -> Size {
+  // Dishonest nodes can make an honest leader learn late that its period has begun, and another
+  // node learn late of its decision. Each waits for its next report of progress, and the answer.
+  // Both waits, a proposal and a vote have to fit in the timeout if messages take a twelfth of it.
+  spec delay = @timeout / 12
+  claim 2 * (result - 1 + 2 * delay) + 2 * delay <= @timeout
+
+  @timeout.ceil_div(4)
+}
 
 expect Cluster { nodes: 4 }.quorum() == 3
 expect Cluster { nodes: 6 }.quorum() == 4

@@ -1,7 +1,7 @@
 // Dishonest nodes plot to stall a cluster whose network is good. These tests go by the clock, and
 // not by what the nodes say, to tell who kept the others waiting.
 import random
-import ./cluster { Cluster, NodeId, Tick }
+import ./cluster { Cluster, Interval, NodeId, Share, Tick }
 import ./entries { Batch, Proposal }
 import ./members { Fault, Member }
 import ./messages { Message, Stall, Step }
@@ -10,46 +10,42 @@ import ./plans { Plan }
 import ./samples { filing }
 import ./votes { Vote }
 
-type Nodes = Int where 4 <= it <= 7
-type Turns = Int where 1 <= it <= 2
-type Delay = Int where 1 <= it <= 5  // up to a twelfth of the timeout
-type Lag = Int where 0 <= it <= 90   // up to half as long again as the timeout
+type Lag = Int where 0 <= it <= 90  // in sixtieths of the timeout
 
 type Timing = prompt | late(Lag) | withheld
 
-// When a plotter sends each kind of message, by the node that it's for.
+// When a plotter sends each kind of message, by the number of the node that it's for, mod 7.
 data Tactic { propose: [Timing; 7], prepare: [Timing; 7], commit: [Timing; 7], other: [Timing; 7] }
 
-// The plotters are f nodes in a row, counting from `first`.
+data Conduct { is_two_faced: Bool = false, as_leader: Tactic, as_voter: Tactic }
+
+// An `uneven` network takes either one tick or as long as it may, and nothing in between.
+// A `racing` one is the same, but the only votes that it delays are the prepares for node 1, which
+// may then see a position decided before it has voted to commit.
+type Pace = random | uneven | racing
+
 data Plot {
-  nodes: Nodes,
-  turns: Turns,
-  max_delay: Delay,
-  first: u8,
-  is_two_faced: Bool,
-  as_leader: Tactic,
-  as_voter: Tactic,
-  seed: u32,
-}
+  cluster: Cluster,
+  plotters: List<NodeId>,
+  conduct: Conduct,
+  max_delay: Interval,
+  pace: Pace = :random,
+  periods: Size = 10,
+  seed: u32 = 0,
+} where plotters.size <= cluster.max_faulty(), 12 * max_delay <= cluster.timeout
 
 // An honest node's plans, and the tick at which it committed each position.
 data Diary { plans: List<Plan> = [], committed_at: List<Tick> = [] }
 
-const periods = 10
-
-fn Plot.cluster(self) -> Cluster { Cluster { nodes: @nodes, turns: @turns } }
-
-fn Plot.includes(self, node: NodeId) -> Bool {
-  (node - Int(@first)).floor_mod(@nodes) < @cluster().max_faulty()
-}
+fn Plot.includes(self, node: NodeId) -> Bool { @plotters.has(node) }
 
 fn Plot.timing(self, is_leader: Bool, to: NodeId, message: Message) -> Timing {
-  tactic = if is_leader { @as_leader } else { @as_voter }
+  tactic = if is_leader { @conduct.as_leader } else { @conduct.as_voter }
   match message {
-    :step(_, :propose(_)) => tactic.propose[to]
-    :step(_, :vote(signed)) if signed.vote.phase is :prepare => tactic.prepare[to]
-    :step(_, :vote(_)) => tactic.commit[to]
-    else => tactic.other[to]
+    :step(_, :propose(_)) => tactic.propose[to % 7]
+    :step(_, :vote(signed)) if signed.vote.phase is :prepare => tactic.prepare[to % 7]
+    :step(_, :vote(_)) => tactic.commit[to % 7]
+    else => tactic.other[to % 7]
   }
 }
 
@@ -67,21 +63,37 @@ fn Plot.slander(self, step: Step) -> Step {
 
 fn Plot.with_false_complaints(self, batch: Batch) -> Batch {
   var complaints = List<NodeId>()
-  for node in 0..@nodes {
+  for node in 0..@cluster.nodes {
     if not @includes(node) { complaints.push(node) }
   }
 
   Frozen.of(Proposal { filings: batch.filings, complaints })
 }
 
-fn Plot.send(
-  self,
-  edit network: Network,
-  now: Tick,
-  plotter: Member,
-  to: NodeId,
-  message: Message,
-) {
+// The plot's network. It loses nothing, and takes no longer than `max_delay`.
+type Wire { network: Network, rng: random.Rng, pace: Pace, hold: Size }
+
+fn Wire.new(plot: Plot) -> Wire {
+  (max_delay, hold) = match plot.pace {
+    :random => (plot.max_delay, 0)
+    :uneven | :racing => (1, plot.max_delay - 1)
+  }
+
+  network = Network(Conditions { max_delay }, random.new(plot.seed))
+  Wire { network, rng: random.stream(plot.seed, 1), pace: plot.pace, hold }
+}
+
+fn Wire.send(edit self, now: Tick, from: NodeId, to: NodeId, message: Message) {
+  is_slow = match message {
+    :step(_, :vote(signed)) if @pace is :racing => to == 1 and signed.vote.phase is :prepare
+    else => @rng.below(4) > 0
+  }
+
+  held = if is_slow and from != to { @hold } else { 0 }
+  @network.send(now + held, from, to, Frozen.of(message))
+}
+
+fn Plot.send(self, edit wire: Wire, now: Tick, plotter: Member, to: NodeId, message: Message) {
   from = plotter.node.id()
   var is_leader = false, told = message
   if message is :step(position, step) and position < plotter.node.ledger.plan().end() {
@@ -92,30 +104,29 @@ fn Plot.send(
     // It says that every honest leader's position has stalled.
     if not @includes(leader) {
       alarm = Message.step(position, :stalled(Stall { wanted: 1, prepared: none }))
-      network.send(now, from, to, Frozen.of(alarm))
+      wire.send(now, from, to, alarm)
     }
   }
 
   match if @includes(to) { Timing.prompt } else { @timing(is_leader, to, message) } {
-    :prompt => network.send(now, from, to, Frozen.of(told))
-    :late(lag) => network.send(now + lag, from, to, Frozen.of(told))
+    :prompt => wire.send(now, from, to, told)
+    :late(lag) => wire.send(now + lag * @cluster.timeout / 60, from, to, told)
     :withheld => {}
   }
 }
 
 // Returns the honest nodes' diaries, once each of them has finished enough periods.
 fn Plot.run(self) -> List<Diary> {
-  var network = Network(Conditions { max_delay: @max_delay }, random.new(@seed))
-  var diaries = Map<NodeId, Diary>(), now = 0
-  var nodes = List.filled_by(@nodes, id => {
+  var wire = Wire(self), diaries = Map<NodeId, Diary>(), now = 0
+  var nodes = List.filled_by(@cluster.nodes, id => {
     if not @includes(id) { diaries[id] = Diary {} }
-    fault: Fault? = if @includes(id) and @is_two_faced { :equivocate } else { none }
-    Member(votes.issue_key(id), @cluster(), fault)
+    fault: Fault? = if @includes(id) and @conduct.is_two_faced { :equivocate } else { none }
+    Member(votes.issue_key(id), @cluster, fault)
   })
 
-  while diaries.any((_, diary) => diary.plans.size <= periods) {
-    expect now < 1000 * periods
-    for delivery in network.take_arrivals(now) {
+  while diaries.any((_, diary) => diary.plans.size <= @periods) {
+    expect now < (@cluster.turns * @cluster.turn_interval + 16 * @cluster.timeout) * @periods
+    for delivery in wire.network.take_arrivals(now) {
       if delivery.packet is :message(from, message) {
         nodes[delivery.to].receive(now, from, message.value)
       }
@@ -124,12 +135,12 @@ fn Plot.run(self) -> List<Diary> {
     for id, edit member in nodes {
       if now % 3 == 0 { member.submit(filing(now / 3)) }
       for outgoing in member.tick(now) {
-        for to in 0..@nodes {
+        for to in 0..@cluster.nodes {
           if not outgoing.is_for(to) { continue }
           if @includes(id) {
-            @send(edit network, now, member, to, outgoing.message)
+            @send(edit wire, now, member, to, outgoing.message)
           } else {
-            network.send(now, id, to, Frozen.of(outgoing.message))
+            wire.send(now, id, to, outgoing.message)
           }
         }
       }
@@ -163,23 +174,77 @@ fn Diary.held_up_by(self, period: Int) -> NodeId? {
 
 fn Plot.expect_only_stallers_sit_out(self) {
   diaries = @run()
-  plans = diaries[0].plans[..=periods]
-  for diary in diaries { expect diary.plans[..=periods] == plans }
+  plans = diaries[0].plans[..=@periods]
+  for diary in diaries { expect diary.plans[..=@periods] == plans }
 
-  for node in 0..@nodes {
-    if not @includes(node) { expect plans.all(plan => plan.leaders.has(node)) }
-    for period in 0..periods - 1 {
+  for node in 0..@cluster.nodes {
+    // A plotter's longer ban could hide an honest leader's, so this looks at the failures too.
+    if not @includes(node) {
+      expect plans.all(plan => plan.leaders.has(node) and plan.standings[node].failures == 0)
+    }
+
+    for period in 0..@periods - 1 {
       kept_waiting = diaries.count(diary => diary.held_up_by(period) == node)
-      if kept_waiting > @cluster().max_faulty() { expect not plans[period + 2].leaders.has(node) }
+      if kept_waiting > @cluster.max_faulty() { expect not plans[period + 2].leaders.has(node) }
     }
   }
 }
 
+type FewNodes = Int where 4 <= it <= 7
+type FewTurns = Int where 1 <= it <= 2
+type ShortDelay = Int where 1 <= it <= 5
+
 test "whatever the plot, a leader that keeps the others waiting sits out, and no honest one does" (
-  plot: Plot,
+  nodes: FewNodes,
+  turns: FewTurns,
+  max_delay: ShortDelay,
+  first: u8,
+  conduct: Conduct,
+  seed: u32,
 ) {
   set_time_limit(120s)
-  plot.expect_only_stallers_sit_out()
+  cluster = Cluster { nodes, turns }
+  plotters = List.filled_by(cluster.max_faulty(), at => NodeId((Int(first) + at) % nodes))
+  Plot { cluster, plotters, conduct, max_delay, seed }.expect_only_stallers_sit_out()
+}
+
+type Nodes = Int where 4 <= it <= 16
+type Delay = Int where 1 <= it <= 25
+type Remainder = Int where 0 <= it < 12
+type TurnInterval = Int where 1 <= it <= 100
+
+// The timeout is always one of the shortest that README.md allows for the network.
+test "the same goes for other clusters, timeouts and turns, with the network at its limit" (
+  nodes: Nodes,
+  turns: Share,
+  turn_interval: TurnInterval,
+  max_delay: Delay,
+  remainder: Remainder,
+  pace: Pace,
+  conduct: Conduct,
+  seed: u32,
+) {
+  set_time_limit(120s)
+
+  // Only the small clusters get many turns, since a period's work grows with nodes cubed.
+  cluster = Cluster {
+    nodes,
+    turns: min(turns, max(1024 / nodes.pow(3), 2)),
+    turn_interval,
+    timeout: 12 * max_delay + remainder,
+  }
+
+  var rng = random.new(seed)
+  plotters = rng.sample(Plan.first(cluster).leaders, cluster.max_faulty())
+  Plot {
+    cluster,
+    plotters,
+    conduct,
+    max_delay,
+    pace,
+    periods: 6,
+    seed,
+  }.expect_only_stallers_sit_out()
 }
 
 const straight = Tactic {
@@ -195,14 +260,10 @@ test "a leader sits out if it has its batch prepared, but keeps it from being co
   as_leader.prepare[2] = :withheld
   as_leader.prepare[3] = :withheld
   plot = Plot {
-    nodes: 4,
-    turns: 1,
+    cluster: Cluster { turns: 1 },
+    plotters: [0],
+    conduct: Conduct { as_leader, as_voter: straight },
     max_delay: 1,
-    first: 0,
-    is_two_faced: false,
-    as_leader,
-    as_voter: straight,
-    seed: 0,
   }
 
   expect plot.run()[0].plans[..3].map(plan => plan.leaders.has(0)) == [true, true, false]
@@ -215,14 +276,37 @@ test "a plotter can't bench an honest leader by helping just one node to decide"
   as_voter.prepare[1] = :withheld
   as_voter.commit[1] = :prompt
   plot = Plot {
-    nodes: 4,
-    turns: 2,
+    cluster: Cluster {},
+    plotters: [0],
+    conduct: Conduct { as_leader: Tactic { ..straight, propose: [:withheld; 7] }, as_voter },
     max_delay: 5,
-    first: 0,
-    is_two_faced: false,
-    as_leader: Tactic { ..straight, propose: [:withheld; 7] },
-    as_voter,
     seed: u32(each(0..50)),
+  }
+
+  plot.expect_only_stallers_sit_out()
+}
+
+// This is the worst that's known for an honest leader. Node 3 lets only node 2 finish a period, so
+// node 0 begins the next one late, and then it lets only node 1 decide node 0's position. Each of
+// those is made up for by a report of progress and its answer, and both fit in node 2's timeout.
+test "a plotter can't bench an honest leader by making it start late as well" (seed: u32) {
+  set_time_limit(120s)
+  var rng = random.new(seed)
+  var as_leader = Tactic { ..straight, commit: [:withheld; 7], other: [:withheld; 7] }
+  var as_voter = copy as_leader
+  as_leader.propose[0] = :withheld
+  as_leader.prepare[0] = :withheld
+  as_leader.commit[2] = :late(rng.below(30))
+  as_voter.prepare[1] = :withheld
+  as_voter.commit[1] = :prompt
+  plot = Plot {
+    cluster: Cluster { turns: 1, turn_interval: 1 + rng.below(20) },
+    plotters: [3],
+    conduct: Conduct { as_leader, as_voter },
+    max_delay: 5,
+    pace: :racing,
+    periods: 50,
+    seed,
   }
 
   plot.expect_only_stallers_sit_out()
