@@ -4,7 +4,7 @@ import ./cluster { Cluster, NodeId, Tick }
 import ./filings { FilingId }
 import ./ledger { Ledger }
 import ./members { Fault, Member }
-import ./network { Conditions, Network }
+import ./network { Conditions, Delivery, Network }
 import ./node { Node, Outgoing }
 import ./votes
 import ./workload { Submission, Workload }
@@ -62,29 +62,30 @@ type Simulation {
 }
 
 pub fn run(scenario: Scenario) -> Outcome {
-  cluster = scenario.cluster
-  var simulation = Simulation {
-    members: List.filled_by(cluster.nodes, id => {
-      Member(votes.issue_key(id), cluster, scenario.faults.get(id))
+  var simulation = Simulation(scenario)
+  while not simulation.is_complete() and simulation.now < scenario.max_ticks { simulation.step() }
+  simulation.outcome()
+}
+
+fn Simulation.new(scenario: Scenario) -> Simulation {
+  Simulation {
+    members: List.filled_by(scenario.cluster.nodes, id => {
+      Member(votes.issue_key(id), scenario.cluster, scenario.faults.get(id))
     }),
     network: Network(scenario.conditions, random.new(scenario.seed)),
     submissions: scenario.workload.submissions(scenario.seed),
   }
+}
 
-  while not simulation.is_complete() and simulation.now < scenario.max_ticks { simulation.step() }
-
+fn Simulation.outcome(take self) -> Outcome {
   Outcome {
-    is_complete: simulation.is_complete(),
-    ticks: simulation.now,
-    messages: simulation.network.sent,
-    lost_messages: simulation.network.lost,
-    honest: simulation.members.filter_map(member => if member.fault is none {
-      member.node
-    } else {
-      none
-    }),
-    submissions: simulation.submissions,
-    registered_at: simulation.registered_at,
+    is_complete: @is_complete(),
+    ticks: @now,
+    messages: @network.sent,
+    lost_messages: @network.lost,
+    honest: @members.filter_map(member => if member.fault is none { member.node } else { none }),
+    submissions: @submissions,
+    registered_at: @registered_at,
   }
 }
 
@@ -96,19 +97,20 @@ fn Simulation.is_complete(self) -> Bool {
 
 fn Simulation.step(edit self) {
   @submit_due_filings()
-  for delivery in @network.take_arrivals(@now) {
-    match delivery.packet {
-      :message(from, message) => @members[delivery.to].receive(@now, from, message.value)
-      :filing(filing) => @members[delivery.to].submit(filing)
-    }
-  }
-
+  for delivery in @network.take_arrivals(@now) { @deliver(delivery) }
   for id in 0..@members.size {
     for outgoing in @members[id].tick(@now) { @send(id, outgoing) }
     if @members[id].fault is none { @note_registrations(id) }
   }
 
   @now += 1
+}
+
+fn Simulation.deliver(edit self, delivery: Delivery) {
+  match delivery.packet {
+    :message(from, message) => @members[delivery.to].receive(@now, from, message.value)
+    :filing(filing) => @members[delivery.to].submit(filing)
+  }
 }
 
 // A sender can't know whom to trust, so it sends its filing to every node.

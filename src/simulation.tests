@@ -1,4 +1,5 @@
 import ./network { Outage }
+import ./vandals { Vandals }
 
 // Checks the rules against each honest node's log, without the help of the code under test.
 fn expect_rules_hold(outcome: Outcome) {
@@ -217,4 +218,31 @@ fn Trial.scenario(self) -> Scenario {
 test "the rules hold under any mix of faults" (trial: Trial) {
   set_time_limit(120s)
   expect_rules_hold(run(trial.scenario()))
+}
+
+// The faulty nodes are vandals too, and attack every honest node at every tick.
+fn run_with_vandals(scenario: Scenario) -> Outcome {
+  var simulation = Simulation(scenario), vandals = Vandals(scenario.faults.keys(), scenario.seed)
+  while not simulation.is_complete() and simulation.now < scenario.max_ticks {
+    for delivery in simulation.network.take_arrivals(simulation.now) {
+      vandals.overhear(delivery.packet)
+      simulation.deliver(delivery)
+    }
+
+    for to, member in simulation.members {
+      if member.fault is not none { continue }
+      for (from, message) in vandals.attack(member.node) {
+        simulation.network.send(simulation.now, from, to, Frozen.of(message))
+      }
+    }
+
+    simulation.step()
+  }
+
+  simulation.outcome()
+}
+
+test "the rules hold when the faulty nodes also send whatever they can forge" (trial: Trial) {
+  set_time_limit(120s)
+  expect_rules_hold(run_with_vandals(trial.scenario()))
 }
