@@ -152,3 +152,20 @@ test "a decision without a quorum of commits isn't believed" {
   node.receive(1, 0, :decisions([tally_of(vote, [0, 1]), prepared]))
   expect node.ledger.log == []
 }
+
+fn Node.answer_size(edit self, from: NodeId, question: Progress) -> Int {
+  @receive(1, from, :progress(question))
+  @take_outbox().sum(sent => if sent.message is :decisions(tallies) { tallies.size } else { 0 })
+}
+
+test "no question gets more than eight periods and the open decisions, and a stranger's gets none" {
+  var node = new_node(0)
+  for position in 0..98 {
+    if position != 96 { node.hear_commits(position, entry_of([])) }
+  }
+
+  undecided = List.filled(1000, Position(97)) + [0, 96, 104, 1 << 56]
+  expect node.answer_size(3, Progress { log_size: 0, undecided }) == 64 + 1
+  expect node.answer_size(3, Progress { log_size: 1 << 56, undecided }) == 1
+  expect node.answer_size(4, Progress { log_size: 0, undecided }) == 0
+}

@@ -8,6 +8,7 @@ import ./messages { Message, Stall, Step }
 import ./network { Conditions, Network }
 import ./plans { Plan }
 import ./samples { filing }
+import ./vandals { Vandals }
 import ./votes { Vote }
 
 type Lag = Int where 0 <= it <= 90  // in sixtieths of the timeout
@@ -30,6 +31,7 @@ data Plot {
   conduct: Conduct,
   max_delay: Interval,
   pace: Pace = :random,
+  are_vandals: Bool = false,  // whether they also send whatever they can forge
   periods: Size = 10,
   seed: u32 = 0,
 } where plotters.size <= cluster.max_faulty(), 12 * max_delay <= cluster.timeout
@@ -117,7 +119,8 @@ fn Plot.send(self, edit wire: Wire, now: Tick, plotter: Member, to: NodeId, mess
 
 // Returns the honest nodes' diaries, once each of them has finished enough periods.
 fn Plot.run(self) -> List<Diary> {
-  var wire = Wire(self), diaries = Map<NodeId, Diary>(), now = 0
+  var wire = Wire(self), vandals = Vandals(@plotters, @seed)
+  var diaries = Map<NodeId, Diary>(), now = 0
   var nodes = List.filled_by(@cluster.nodes, id => {
     if not @includes(id) { diaries[id] = Diary {} }
     fault: Fault? = if @includes(id) and @conduct.is_two_faced { :equivocate } else { none }
@@ -127,11 +130,13 @@ fn Plot.run(self) -> List<Diary> {
   while diaries.any((_, diary) => diary.plans.size <= @periods) {
     expect now < (@cluster.turns * @cluster.turn_interval + 16 * @cluster.timeout) * @periods
     for delivery in wire.network.take_arrivals(now) {
+      if @are_vandals { vandals.overhear(delivery.packet) }
       if delivery.packet is :message(from, message) {
         nodes[delivery.to].receive(now, from, message.value)
       }
     }
 
+    if now % 3 == 0 and @are_vandals { vandals.overhear(:filing(filing(now / 3))) }
     for id, edit member in nodes {
       if now % 3 == 0 { member.submit(filing(now / 3)) }
       for outgoing in member.tick(now) {
@@ -146,6 +151,10 @@ fn Plot.run(self) -> List<Diary> {
       }
 
       if edit diaries.get(id) is some(diary) {
+        if @are_vandals {
+          for (from, message) in vandals.attack(member.node) { wire.send(now, from, id, message) }
+        }
+
         diary.committed_at.grow_to(member.node.ledger.log.size, now)
         diary.plans.extend(member.node.ledger.plans[diary.plans.size..])
       }
@@ -208,6 +217,31 @@ test "whatever the plot, a leader that keeps the others waiting sits out, and no
   Plot { cluster, plotters, conduct, max_delay, seed }.expect_only_stallers_sit_out()
 }
 
+test "the same goes for plotters that also send whatever they can forge" (
+  nodes: FewNodes,
+  turns: FewTurns,
+  pace: Pace,
+  conduct: Conduct,
+  seed: u32,
+) {
+  set_time_limit(120s)
+  cluster = Cluster { nodes, turns }
+  Plot {
+    cluster,
+    plotters: any_f_nodes(cluster, seed),
+    conduct,
+    max_delay: 5,
+    pace,
+    are_vandals: true,
+    seed,
+  }.expect_only_stallers_sit_out()
+}
+
+fn any_f_nodes(cluster: Cluster, seed: Int) -> List<NodeId> {
+  var rng = random.new(seed)
+  rng.sample(Plan.first(cluster).leaders, cluster.max_faulty())
+}
+
 type Nodes = Int where 4 <= it <= 16
 type Delay = Int where 1 <= it <= 25
 type Remainder = Int where 0 <= it < 12
@@ -234,8 +268,7 @@ test "the same goes for other clusters, timeouts and turns, with the network at 
     timeout: 12 * max_delay + remainder,
   }
 
-  var rng = random.new(seed)
-  plotters = rng.sample(Plan.first(cluster).leaders, cluster.max_faulty())
+  plotters = any_f_nodes(cluster, seed)
   Plot {
     cluster,
     plotters,

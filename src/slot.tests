@@ -100,6 +100,57 @@ test "only the round's coordinator can settle it" {
   expect slot.voter.has_prepared
 }
 
+fn prepared_in(round: Round, entry: Entry, position: Position = 0) -> Tally {
+  tally_of(Vote { position, round, phase: :prepare, entry }, [0, 1, 2])
+}
+
+fn Slot.move_to(edit self, round: Round, prepared: Tally? = none) {
+  for from in [0, 1] { @hear_stall(1, from, Stall { wanted: round, prepared }) }
+}
+
+test "a settlement can't undo a lock with a stale, misplaced, short or missing certificate" {
+  var slot = new_slot(3)
+  slot.move_to(1)
+  slot.learn(1, prepared_in(1, entry_of([4])))
+  slot.move_to(4)
+  hostile: List<Tally?> = [
+    none,
+    prepared_in(0, entry_of([8])),
+    prepared_in(2, entry_of([8]), position: 4),
+    prepared_in(4, entry_of([8])),
+    tally_of(prepared_in(2, :empty).vote, [0, 1]),
+  ]
+
+  for prepared in hostile {
+    slot.hear_settlement(2, 0, Settlement { round: 4, prepared })
+  }
+
+  expect not slot.voter.has_prepared
+
+  slot.hear_settlement(2, 0, Settlement { round: 4, prepared: prepared_in(1, entry_of([4])) })
+  expect slot.voter.has_prepared
+}
+
+test "a coordinator settles on the newest certificate that it's told of, in any order" {
+  var slot = new_slot(3)
+  newest = prepared_in(1, entry_of([4]))
+  slot.move_to(3, prepared_in(0, :empty))
+  for prepared in [newest, prepared_in(0, :empty), prepared_in(2, :empty, position: 4)] {
+    slot.hear_stall(1, 2, Stall { wanted: 3, prepared })
+  }
+
+  slot.tick(100)
+  expect slot.take_outbox().has(:settle(Settlement { round: 3, prepared: newest }))
+}
+
+test "a vote for another position doesn't use up its signer's vote" {
+  var slot = new_slot(3)
+  vote = Vote { position: 0, round: 0, phase: :commit, entry: :empty }
+  slot.count_vote(1, votes.issue_key(0).sign(Vote { ..vote, position: 1 }))
+  for signer in 0..3 { slot.count_vote(1, votes.issue_key(signer).sign(vote)) }
+  expect slot.decision?.vote == vote
+}
+
 test "a vote counts once, and a stranger's or a short certificate doesn't count" {
   var slot = new_slot(3)
   vote = Vote { position: 0, round: 0, phase: :commit, entry: :empty }
