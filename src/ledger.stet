@@ -3,7 +3,7 @@ import ./cluster { Cluster, Position }
 import ./entries { Entry }
 import ./filings { FilingId }
 import ./plans { Plan }
-import ./register { Register, lists }
+import ./register { Record, Register, lists, with_batch }
 
 pub type Ledger {
   pub readonly cluster: Cluster,
@@ -21,6 +21,16 @@ pub type Ledger {
     spec before = @plans[period - 1]
     before.end() <= @log.size and @plans[period] == before.next(@log[before.start..before.end()])
   }
+
+  claim @register.records == records_of(@log)
+
+// The register of a log: its filings by position, and within a position in the order of the batch.
+// A repeat is left out.
+pub spec fn records_of(log: [Entry]) -> [Record] {
+  entry = log.last() else return []
+  before = records_of(log[..log.size - 1])
+  if entry is :batch(batch) { with_batch(before, batch.filings, log.size - 1) } else { before }
+}
 
 pub fn Ledger.new(cluster: Cluster) -> Ledger {
   claim result.cluster == cluster and result.log.is_empty() and result.register.records.is_empty()
@@ -54,6 +64,38 @@ pub fn Ledger.append(edit self, entry: Entry) {
 
 pub spec fn holds(entry: Entry, id: FilingId) -> Bool {
   entry is :batch(batch) and any filing in batch.filings { filing.id == id }
+}
+
+// The register loses nothing that's in the log, and each record is a filing from the position that
+// it names. No filing is put ahead of one from an earlier position, or is dated later than the
+// first position that has it.
+pub proof fn register_is_faithful(log: [Entry]) {
+  spec records = records_of(log)
+  claim every id: FilingId {
+    lists(records, id) == any entry in log { holds(entry, id) }
+  }
+
+  claim every record in records {
+    record.position < log.size
+      and log[record.position] is :batch(batch)
+      and batch.filings.has(record.filing)
+  }
+
+  claim every record in records {
+    every entry in log[..record.position] { not holds(entry, record.filing.id) }
+  }
+
+  claim every at in 1..records.size { records[at - 1].position <= records[at].position }
+
+  if log.size > 0 { register_is_faithful(log[..log.size - 1]) }
+}
+
+// A node that's further on has the same register, with more at the end.
+pub proof fn longer_log_extends_register(log: [Entry], longer: [Entry]) {
+  require log.is_prefix_of(longer)
+  claim records_of(log).is_prefix_of(records_of(longer))
+
+  if longer.size > log.size { longer_log_extends_register(log, longer[..longer.size - 1]) }
 }
 
 // Two nodes whose logs agree as far as both go derive the same leaders, positions and buckets for

@@ -37,7 +37,26 @@ pub fn Register.enter(edit self, filing: Filing, position: Position) {
   if @ids.add(filing.id) { @records.push(Record { filing, position }) }
 }
 
+// The records, followed by each of the batch's filings in turn that they don't list yet.
+pub spec fn with_batch(records: [Record], batch: [Filing], position: Position) -> [Record] {
+  claim records.is_prefix_of(result)
+  claim every id: FilingId {
+    lists(result, id) == (lists(records, id) or any filing in batch { filing.id == id })
+  }
+
+  claim every at in records.size..result.size {
+    result[at].position == position
+      and batch.has(result[at].filing)
+      and not lists(records, result[at].filing.id)
+  }
+
+  filing = batch.last() else return records
+  before = with_batch(records, batch[..batch.size - 1], position)
+  if lists(before, filing.id) { before } else { before + [Record { filing, position }] }
+}
+
 pub fn Register.enter_all(edit self, batch: [Filing], position: Position) {
+  claim @records == with_batch(old @records, batch, position)
   claim (old @records).is_prefix_of(@records)
   claim every id: FilingId {
     lists(@records, id) == (lists(old @records, id) or any filing in batch { filing.id == id })
