@@ -35,6 +35,6 @@ None.
 - A node that sits out still votes.
 - A leader's timeout starts when its proposal is due. It's `--timeout` times k + 1, where k is the
   most failures that more than f nodes have each had. So it grows on a slow network, and dishonest
-  leaders can't lengthen it just by failing. It never shrinks.
+  leaders can't, just by failing, make k larger than some honest node's failures. It never shrinks.
 - The command refuses more than f faulty nodes. Any number of honest nodes may be cut off.
 - The report shows the log of the honest node that got furthest, so its last period may be partial.

@@ -19,6 +19,7 @@ pub type Plan {
 }
   claim @standings.size == @cluster.nodes and @owners.size == @cluster.bucket_count()
   claim are_leaders(@leaders, @cluster)
+  claim follows_bans(@leaders, @cluster, @standings, @period)
 
   // Every bucket has a leader, which is its home node whenever that node leads.
   claim every bucket, owner in @owners {
@@ -34,6 +35,34 @@ pub spec fn are_leaders(leaders: [NodeId], cluster: Cluster) -> Bool {
   cluster.nodes - cluster.max_faulty() <= leaders.size <= cluster.nodes
     and leaders.all_distinct(leader => leader)
     and every leader in leaders { leader < cluster.nodes }
+}
+
+// Only a banned node sits out. One leads in spite of its ban only if f others sit out whose bans
+// end later, or end with its own and belong to lower numbers.
+pub spec fn follows_bans(
+  leaders: [NodeId],
+  cluster: Cluster,
+  standings: [Standing],
+  period: Period,
+) -> Bool {
+  every node, standing in standings {
+    if leaders.has(node) {
+      standing.banned_until <= period or leaders.size == cluster.nodes - cluster.max_faulty()
+    } else {
+      standing.banned_until > period and is_banned_longest(node, leaders, standings)
+    }
+  }
+}
+
+spec fn is_banned_longest(node: Int, leaders: [NodeId], standings: [Standing]) -> Bool {
+  require 0 <= node < standings.size
+
+  ends = standings[node].banned_until
+  every other, standing in standings {
+    if leaders.has(other) {
+      standing.banned_until < ends or (standing.banned_until == ends and node < other)
+    }
+  }
 }
 
 // A bucket's home moves on by one node each period, whoever leads, so failing on purpose can't
@@ -97,8 +126,21 @@ pub fn Plan.owner_of(self, id: FilingId) -> NodeId {
 // slow for the timeout, but only as more than f nodes fail, or a dishonest leader could earn itself
 // ever longer stalls.
 pub fn Plan.patience(self) -> Int {
+  claim result % @cluster.timeout == 0
+  claim @nodes_that_failed(result / @cluster.timeout - 1) > @cluster.max_faulty()
+  claim @nodes_that_failed(result / @cluster.timeout) <= @cluster.max_faulty()
+
   failures = @standings.map(standing => standing.failures).sorted()
-  @cluster.timeout * (1 + failures[failures.size - 1 - @cluster.max_faulty()])
+  at = failures.size - 1 - @cluster.max_faulty()
+  proof counts_around(failures, at)
+  prove @nodes_that_failed(failures[at]) == failures.count(each => each >= failures[at])
+  prove @nodes_that_failed(failures[at] + 1) == failures.count(each => each >= failures[at] + 1)
+  @cluster.timeout * (1 + failures[at])
+}
+
+// How many nodes have failed at least this many times.
+pub spec fn Plan.nodes_that_failed(self, times: Int) -> Int {
+  @standings.count(standing => standing.failures >= times)
 }
 
 // Whether one of the node's positions was closed as empty, given the period's entries.
@@ -173,6 +215,19 @@ pub fn Plan.next(self, entries: [Entry]) -> Plan {
       and (@has_failed(node, entries) or result.standings[node] == @standings[node])
   }
 
+  // A node's kth failure bans it for 2k periods. They start with the next period, or if the node is
+  // sitting out, when its last ban ends.
+  claim every node, after in result.standings {
+    spec before = @standings[node]
+    spec added = Int(@was_late(node, entries)) + Int(@was_closed(node, entries))
+    spec length = range_list(before.failures + 1, after.failures + 1).sum(k => 2 * k)
+    spec starts = if @leaders.has(node) { result.period } else { before.banned_until }
+    after.failures == before.failures + added
+      and if added > 0 {
+        after.banned_until == max(before.banned_until, starts + length)
+      }
+  }
+
   period = @period + 1
   standings = List.filled_by(@cluster.nodes, node => @standing_after(node, entries))
 
@@ -205,6 +260,7 @@ fn Plan.standing_after(self, node: NodeId, entries: [Entry]) -> Standing {
 fn choose_leaders(cluster: Cluster, standings: [Standing], period: Period) -> List<NodeId> {
   require standings.size == cluster.nodes
   claim are_leaders(result, cluster)
+  claim follows_bans(result, cluster, standings, period)
   claim every node in 0..cluster.nodes { result.has(node) or standings[node].banned_until > period }
   claim result.size == cluster.nodes - cluster.max_faulty()
     or every leader in result { standings[leader].banned_until <= period }
@@ -253,6 +309,66 @@ pub proof fn every_node_gets_a_turn(cluster: Cluster, bucket: Bucket, from: Peri
 proof fn found_turn(cluster: Cluster, bucket: Bucket, from: Period, node: NodeId, found: Int) {
   require from <= found < from + cluster.nodes, home(cluster, bucket, found) == node
   claim any period in from..from + cluster.nodes { home(cluster, bucket, period) == node }
+}
+
+// However often f dishonest nodes fail, the timeout is no longer than some honest node's failures
+// call for. So until an honest node fails, it's the one that the cluster was started with.
+pub proof fn failing_buys_no_time(plan: Plan, dishonest: [NodeId], most: Size) {
+  require dishonest.size <= plan.cluster.max_faulty()
+  require every node, standing in plan.standings {
+    dishonest.has(node) or standing.failures <= most
+  }
+
+  claim plan.patience() <= plan.cluster.timeout * (1 + most)
+
+  spec worse =
+    range_list(0, plan.standings.size).filter(node => plan.standings[node].failures > most)
+  pigeonhole(worse, node => node, dishonest)
+  prove plan.nodes_that_failed(most + 1) == worse.size
+  spec earned = plan.patience() / plan.cluster.timeout - 1
+  if earned > most {
+    failures_only_add_up(plan.standings, earned, plan.standings, most + 1)
+  }
+}
+
+pub proof fn timeout_never_shrinks(plan: Plan, entries: [Entry], next: Plan) {
+  require entries.size == plan.size(), next == plan.next(entries)
+  claim next.patience() >= plan.patience()
+
+  spec earned = plan.patience() / plan.cluster.timeout - 1
+  spec too_many = next.patience() / plan.cluster.timeout
+  if earned >= too_many {
+    failures_only_add_up(plan.standings, earned, next.standings, too_many)
+  }
+
+  prove plan.nodes_that_failed(earned) > plan.cluster.max_faulty()
+  prove next.nodes_that_failed(too_many) <= plan.cluster.max_faulty()
+  prove earned < too_many
+  prove plan.patience() == plan.cluster.timeout * (earned + 1)
+  prove next.patience() == plan.cluster.timeout * too_many
+  scaling_keeps_order(earned + 1, too_many, plan.cluster.timeout)
+}
+
+proof fn failures_only_add_up(before: [Standing], more: Int, after: [Standing], fewer: Int) {
+  require fewer <= more, before.size == after.size
+  require every node, standing in before { standing.failures <= after[node].failures }
+  claim before.count(standing => standing.failures >= more)
+    <= after.count(standing => standing.failures >= fewer)
+
+  if before.size > 0 { failures_only_add_up(before[1..], more, after[1..], fewer) }
+}
+
+proof fn counts_around(sorted: [Size], at: Int) {
+  require 0 <= at < sorted.size
+  require every i in 0..sorted.size {
+    every j in i..sorted.size { sorted[i] <= sorted[j] }
+  }
+
+  claim sorted.count(each => each >= sorted[at]) >= sorted.size - at
+  claim sorted.count(each => each >= sorted[at] + 1) < sorted.size - at
+
+  prove sorted[at..].count(each => each >= sorted[at]) == sorted.size - at
+  prove sorted[..at + 1].count(each => each >= sorted[at] + 1) == 0
 }
 
 // Whatever f dishonest nodes say of a leader, it doesn't count as late.
