@@ -13,6 +13,8 @@ pub type Ledger {
 }
   claim @plans.size > 0 and @plans[0] == Plan.first(@cluster)
 
+  claim every plan in @plans { plan.cluster == @cluster }
+
   // The current period is the one that has the log's first free position.
   claim @plans[@plans.size - 1].start <= @log.size < @plans[@plans.size - 1].end()
 
@@ -49,6 +51,14 @@ pub fn Ledger.plan_at(self, position: Position) -> read Plan {
 // Commits the next position. If it's the last of its period, the next period begins.
 pub fn Ledger.append(edit self, entry: Entry) {
   claim @log == old @log + [entry] and @cluster == old @cluster
+
+  // The plans gain one just when the log fills a period.
+  claim (old @plans).is_prefix_of(@plans)
+  claim if @log.size == (old self).plan().end() {
+    @plans.size == old @plans.size + 1 and @plan().start == @log.size
+  } else {
+    @plans == old @plans
+  }
 
   // The register gains the entry's filings and no others, and loses nothing.
   claim (old @register.records).is_prefix_of(@register.records)

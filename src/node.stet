@@ -2,7 +2,7 @@
 // messages, and takes out what it has to send.
 import ./admission { Refusal }
 import ./cluster { Cluster, NodeId, Position, Tick }
-import ./entries { Batch, Complaints, Proposal }
+import ./entries { Batch, Complaints, Entry, Proposal }
 import ./filings { Filing, FilingId }
 import ./ledger { Ledger }
 import ./messages { Message, Progress, Step }
@@ -23,7 +23,7 @@ data EarlyStep { from: NodeId, position: Position, phase: Phase? }
 pub type Node {
   key: Key,
   pub readonly ledger: Ledger,
-  decisions: List<Tally> = [],  // the certificate for each position in the log
+  pub readonly decisions: List<Tally> = [],  // the certificate for each position in the log
   pool: Pool = Pool(),
   period_began: Tick = 0,
   slots: List<Slot>,  // for the current period's positions
@@ -33,6 +33,29 @@ pub type Node {
   early: Map<EarlyStep, Step> = Map(),  // from nodes that are already in the next period
   report_progress_at: Tick = 0,
   outbox: List<Outgoing> = [],
+}
+  claim are_slots_of(@slots, @ledger.plan())
+  claim are_certificates_of(@decisions, @ledger.log, @ledger.cluster)
+
+  // What's committed stays as it is.
+  claim every method except [slot] {
+    @ledger.cluster == old @ledger.cluster and (old @ledger.log).is_prefix_of(@ledger.log)
+  }
+
+// There's one slot for each of the period's positions, in order.
+spec fn are_slots_of(slots: [Slot], plan: Plan) -> Bool {
+  slots.size == plan.size() and every at, slot in slots {
+    slot.voter.cluster == plan.cluster
+      and slot.voter.position == plan.start + at
+      and slot.leader == plan.leaders[at % plan.leaders.size]
+  }
+}
+
+// A quorum committed each of the log's entries, for the very position that holds it.
+spec fn are_certificates_of(decisions: [Tally], log: [Entry], cluster: Cluster) -> Bool {
+  decisions.size == log.size and every position, decision in decisions {
+    decision.certifies(cluster, position, :commit) and decision.vote.entry == log[position]
+  }
 }
 
 // The node's clock starts at 0.
@@ -195,23 +218,31 @@ fn Node.consider(edit self, now: Tick, proposer: NodeId, position: Position, bat
 
 // Positions are decided in any order, and committed in the order of the log.
 fn Node.commit_decided(edit self, now: Tick) {
-  while @slot(@ledger.log.size).decision is some(decision) {
-    entry = decision.vote.entry
-    if entry is :batch(batch) {
-      for filing in batch.filings { @pool.remove(filing.id) }
-    }
-
-    @decisions.push(decision)
-    @ledger.append(entry)
-    if @ledger.log.size == @ledger.plan().start { @begin_period(now) }
+  while @slot(@ledger.log.size).decision is not none {
+    @commit_next(now)
+    if @ledger.log.size == @ledger.plan().start { @handle_early_steps(now) }
   }
 }
 
-fn Node.begin_period(edit self, now: Tick) {
-  @period_began = now
-  @complaints = late_leaders(@slots)
-  @slots = open_slots(@key, @ledger.plan(), now)
-  @claimed.clear()
+// If the position is the last of its period, this begins the next period.
+fn Node.commit_next(edit self, now: Tick) {
+  decision = @slot(@ledger.log.size).decision else panic("the position is decided")
+  entry = decision.vote.entry
+  if entry is :batch(batch) {
+    for filing in batch.filings { @pool.remove(filing.id) }
+  }
+
+  @decisions.push(decision)
+  @ledger.append(entry)
+  if @ledger.log.size == @ledger.plan().start {
+    @period_began = now
+    @complaints = late_leaders(@slots)
+    @slots = open_slots(@key, @ledger.plan(), now)
+    @claimed.clear()
+  }
+}
+
+fn Node.handle_early_steps(edit self, now: Tick) {
   for early, step in replace(edit @early, Map()) { @handle(now, early.from, early.position, step) }
 }
 
@@ -228,6 +259,8 @@ fn late_leaders(slots: [Slot]) -> Complaints {
 }
 
 fn open_slots(key: Key, plan: Plan, now: Tick) -> List<Slot> {
+  claim are_slots_of(result, plan)
+
   patience = plan.patience()
   List.filled_by(plan.size(), at => {
     position = plan.start + at

@@ -9,7 +9,7 @@ import ./votes { Key, Round, SignedVote, Tally }
 pub type Slot {
   me: NodeId,
   pub readonly leader: NodeId,
-  voter: Voter,
+  pub readonly voter: Voter,
   deadline: Tick,           // when the current round counts as stalled
   wanted: List<Round>,      // the highest round that each node has asked for
   settle_at: Tick? = none,  // when to propose, if this node coordinates the round
@@ -23,6 +23,15 @@ pub type Slot {
   // Only a quorum of commits decides a position.
   claim if @decision is some(tally) { tally.certifies(@voter.cluster, @voter.position, :commit) }
 
+  // It keeps its place and its voter's memory, and never goes back on a decision.
+  claim every method {
+    @leader == old @leader
+      and @voter.cluster == old @voter.cluster
+      and @voter.position == old @voter.position
+      and (old @voter.history).is_prefix_of(@voter.history)
+      and if old @decision is not none { @decision == old @decision }
+  }
+
 pub fn Slot.new(
   key: Key,
   cluster: Cluster,
@@ -30,6 +39,9 @@ pub fn Slot.new(
   leader: NodeId,
   deadline: Tick,
 ) -> Slot {
+  claim result.voter.cluster == cluster and result.voter.position == position
+  claim result.leader == leader and result.voter.history.is_empty() and result.decision is none
+
   Slot {
     me: key.node,
     leader,
@@ -78,8 +90,6 @@ pub fn Slot.count_vote(edit self, now: Tick, signed: SignedVote) {
 
 // Acts on a certificate, whether this node collected it or another one did.
 pub fn Slot.learn(edit self, now: Tick, tally: Tally) {
-  claim if old @decision is not none { @decision == old @decision }
-
   if @decision is not none { return }
   if not tally.certifies(@voter.cluster, @voter.position, tally.vote.phase) { return }
   match tally.vote.phase {
