@@ -10,6 +10,7 @@ import ./plans { Plan }
 import ./pool { Pool }
 import ./register { lists }
 import ./slot { Slot }
+import ./voter { Cast, includes, is_lawful }
 import ./votes { Key, Phase, Tally }
 
 // A message for every node, including its sender, unless it names one.
@@ -27,6 +28,7 @@ pub type Node {
   pool: Pool = Pool(),
   period_began: Tick = 0,
   slots: List<Slot>,  // for the current period's positions
+  retired: ProofOnly<List<Slot>> = proof_only([]),  // for all earlier positions
   claimed: Set<FilingId> = Set(),  // in the batches that it has voted for in this period
   complaints: Complaints = [],  // about the period before
   pub readonly refusals: Map<Position, Refusal> = Map(),  // of leaders' proposals
@@ -35,12 +37,47 @@ pub type Node {
   outbox: List<Outgoing> = [],
 }
   claim are_slots_of(@slots, @ledger.plan())
+  claim @retired.size == @ledger.plan().start and every position, slot in @retired {
+    slot.voter.cluster == @ledger.cluster and slot.voter.position == position
+  }
+
   claim are_certificates_of(@decisions, @ledger.log, @ledger.cluster)
+
+  // Every vote that it sends is one that its position's voter remembers.
+  claim every outgoing in @outbox { is_on_record(outgoing.message, @retired, @slots) }
+
+  // A position's voter is never replaced, and forgets nothing.
+  claim every method except [slot] {
+    every position: Position {
+      (old self).votes_at(position).is_prefix_of(@votes_at(position))
+    }
+  }
 
   // What's committed stays as it is.
   claim every method except [slot] {
     @ledger.cluster == old @ledger.cluster and (old @ledger.log).is_prefix_of(@ledger.log)
   }
+
+// All the votes that the node has ever cast on the position.
+pub spec fn Node.votes_at(self, position: Position) -> [Cast] {
+  claim is_lawful(result, @ledger.cluster, position)
+
+  history_at(@retired, @slots, position)
+}
+
+spec fn history_at(retired: [Slot], slots: [Slot], position: Position) -> [Cast] {
+  if position < retired.size { return retired[position].voter.history }
+  if position - retired.size >= slots.size { return [] }
+  slots[position - retired.size].voter.history
+}
+
+spec fn is_on_record(message: Message, retired: [Slot], slots: [Slot]) -> Bool {
+  if message is :step(position, :vote(signed)) {
+    includes(history_at(retired, slots, position), signed.vote)
+  } else {
+    true
+  }
+}
 
 // There's one slot for each of the period's positions, in order.
 spec fn are_slots_of(slots: [Slot], plan: Plan) -> Bool {
@@ -237,6 +274,7 @@ fn Node.commit_next(edit self, now: Tick) {
   if @ledger.log.size == @ledger.plan().start {
     @period_began = now
     @complaints = late_leaders(@slots)
+    @retired = proof_only(@retired + @slots)
     @slots = open_slots(@key, @ledger.plan(), now)
     @claimed.clear()
   }

@@ -3,7 +3,7 @@
 import ./cluster { Cluster, NodeId, Position, Tick }
 import ./entries { Batch }
 import ./messages { Settlement, Stall, Step }
-import ./voter { Voter }
+import ./voter { Cast, Voter, includes }
 import ./votes { Key, Round, SignedVote, Tally }
 
 pub type Slot {
@@ -23,6 +23,9 @@ pub type Slot {
   // Only a quorum of commits decides a position.
   claim if @decision is some(tally) { tally.certifies(@voter.cluster, @voter.position, :commit) }
 
+  // Its voter remembers every vote that it sends.
+  claim are_on_record(@sent, @voter.history) and are_on_record(@outbox, @voter.history)
+
   // It keeps its place and its voter's memory, and never goes back on a decision.
   claim every method {
     @leader == old @leader
@@ -31,6 +34,12 @@ pub type Slot {
       and (old @voter.history).is_prefix_of(@voter.history)
       and if old @decision is not none { @decision == old @decision }
   }
+
+pub spec fn are_on_record(steps: [Step], history: [Cast]) -> Bool {
+  every step in steps {
+    if step is :vote(signed) { includes(history, signed.vote) }
+  }
+}
 
 pub fn Slot.new(
   key: Key,
@@ -51,7 +60,11 @@ pub fn Slot.new(
   }
 }
 
-pub fn Slot.take_outbox(edit self) -> List<Step> { replace(edit @outbox, []) }
+pub fn Slot.take_outbox(edit self) -> List<Step> {
+  claim are_on_record(result, @voter.history)
+
+  replace(edit @outbox, [])
+}
 
 // Whether the node can still vote for the leader's proposal.
 pub fn Slot.awaits_batch(self) -> Bool {
@@ -169,6 +182,8 @@ fn Slot.stall(self) -> Step {
 }
 
 fn Slot.send(edit self, now: Tick, take step: Step) {
+  proved require if step is :vote(signed) { includes(@voter.history, signed.vote) }
+
   @resend_at = now + @voter.cluster.resend_interval()
   @sent.push(step)
   @outbox.push(step)

@@ -30,6 +30,17 @@ pub type Voter {
     }
   }
 
+// Whether these votes on one position follow the rules, as those of every Voter do.
+pub spec fn is_lawful(history: [Cast], cluster: Cluster, position: Position) -> Bool {
+  every a in history {
+    is_founded(a, cluster, position) and every b in history { are_consistent(a, b) }
+  }
+}
+
+pub spec fn includes(history: [Cast], vote: Vote) -> Bool {
+  any cast in history { cast.vote == vote }
+}
+
 // A commit rests on a quorum of prepares in its own round. A prepare rests on one from an earlier
 // round, unless it's for the leader's own proposal or for closing the position.
 pub spec fn is_founded(cast: Cast, cluster: Cluster, position: Position) -> Bool {
