@@ -2,31 +2,35 @@
 // network does and whatever up to f other nodes sign.
 import ./cluster { Cluster, NodeId, Position }
 import ./entries { Entry }
-import ./voter { Cast, Voter, are_consistent, is_founded }
+import ./voter { Cast, are_consistent, includes, is_founded, is_lawful }
 import ./votes { Phase, Tally }
 
-// Every node's Voter for one position, at any moment. Those of the faulty nodes play no part.
-pub data World { cluster: Cluster, position: Position, voters: List<Voter>, faulty: List<NodeId> }
+// The votes that each node has cast on one position, at any moment. Those of the faulty nodes play
+// no part.
+pub spec data World {
+  cluster: Cluster,
+  position: Position,
+  histories: List<List<Cast>>,
+  faulty: List<NodeId>,
+}
 
-// All that's assumed: at most f nodes are faulty, and no honest node's signature is forged.
+// At most f nodes are faulty, the others vote as a Voter does, and their signatures aren't forged.
 pub spec fn World.is_possible(self) -> Bool {
   @faulty.size <= @cluster.max_faulty()
-    and @voters.size == @cluster.nodes
-    and every node, voter in @voters {
+    and @histories.size == @cluster.nodes
+    and every node, history in @histories {
       @faulty.has(node)
-        or (voter.cluster == @cluster
-          and voter.position == @position
-          and every cast in voter.history {
-            if cast.basis is some(basis) { @is_genuine(basis) }
-          })
+        or (is_lawful(history, @cluster, @position) and every cast in history {
+          if cast.basis is some(basis) { @is_genuine(basis) }
+        })
     }
 }
 
 // Each honest node that the tally names did cast that vote.
 pub spec fn World.is_genuine(self, tally: Tally) -> Bool {
   every signer in tally.signers {
-    if signer < @voters.size and not @faulty.has(signer) {
-      any cast in @voters[signer].history { cast.vote == tally.vote }
+    if signer < @histories.size and not @faulty.has(signer) {
+      includes(@histories[signer], tally.vote)
     }
   }
 }
@@ -59,8 +63,8 @@ pub proof fn decided_batch_was_admitted(world: World, decision: Tally) {
 }
 
 pub spec fn World.was_admitted(self, entry: Entry) -> Bool {
-  any node, voter in @voters {
-    not @faulty.has(node) and any cast in voter.history {
+  any node, history in @histories {
+    not @faulty.has(node) and any cast in history {
       cast.vote.phase is :prepare and cast.vote.round == 0 and cast.vote.entry == entry
     }
   }
@@ -111,12 +115,12 @@ spec fn cast_by(world: World, node: NodeId, tally: Tally) -> Cast {
   opaque
 
   require world.is_possible(), world.is_genuine(tally)
-  require tally.signers.has(node), node < world.voters.size, not world.faulty.has(node)
-  claim result.vote == tally.vote and world.voters[node].history.has(result)
+  require tally.signers.has(node), node < world.histories.size, not world.faulty.has(node)
+  claim result.vote == tally.vote and world.histories[node].has(result)
   claim is_founded(result, world.cluster, world.position)
   claim if result.basis is some(basis) { world.is_genuine(basis) }
 
-  world.voters[node].history.first_where(cast => cast.vote == tally.vote)
+  world.histories[node].first_where(cast => cast.vote == tally.vote)
     else Cast { vote: tally.vote, basis: none }
 }
 
