@@ -15,6 +15,11 @@ pub type Ledger {
 
   claim every plan in @plans { plan.cluster == @cluster }
 
+  // Periods don't overlap.
+  claim every later, plan in @plans {
+    every earlier in 0..later { @plans[earlier].end() <= plan.start }
+  }
+
   // The current period is the one that has the log's first free position.
   claim @plans[@plans.size - 1].start <= @log.size < @plans[@plans.size - 1].end()
 
@@ -25,6 +30,9 @@ pub type Ledger {
   }
 
   claim @register.records == records_of(@log)
+  claim every id: FilingId {
+    lists(@register.records, id) == any entry in @log { holds(entry, id) }
+  }
 
 // The register of a log: its filings by position, and within a position in the order of the batch.
 // A repeat is left out.

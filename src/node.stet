@@ -4,12 +4,12 @@ import ./admission { Refusal }
 import ./cluster { Cluster, NodeId, Position, Tick }
 import ./entries { Batch, Complaints, Entry, Proposal }
 import ./filings { Filing, FilingId }
-import ./ledger { Ledger }
+import ./ledger { Ledger, holds }
 import ./messages { Message, Progress, Step }
 import ./plans { Plan }
 import ./pool { Pool }
 import ./register { lists }
-import ./slot { Slot }
+import ./slot { Slot, has_accepted }
 import ./voter { Cast, includes, is_lawful }
 import ./votes { Key, Phase, Tally }
 
@@ -46,6 +46,12 @@ pub type Node {
   // Every vote that it sends is one that its position's voter remembers.
   claim every outgoing in @outbox { is_on_record(outgoing.message, @retired, @slots) }
 
+  claim every id: FilingId {
+    @claimed.has(id) == any slot in @slots { has_accepted(slot.voter.history, id) }
+  }
+
+  claim every plan in @ledger.plans { were_admissible(plan, @ledger.log, @retired, @slots) }
+
   // A position's voter is never replaced, and forgets nothing.
   claim every method except [slot] {
     every position: Position {
@@ -76,6 +82,24 @@ spec fn is_on_record(message: Message, retired: [Slot], slots: [Slot]) -> Bool {
     includes(history_at(retired, slots, position), signed.vote)
   } else {
     true
+  }
+}
+
+// Each filing that the node accepted in this period was in a bucket of its position's leader. It
+// wasn't in an earlier period's log, and the node accepted it for no other position of the period.
+spec fn were_admissible(plan: Plan, log: [Entry], retired: [Slot], slots: [Slot]) -> Bool {
+  every position: Position {
+    every id: FilingId {
+      if plan.covers(position) and has_accepted(history_at(retired, slots, position), id) {
+        plan.owner_of(id) == plan.leader_at(position)
+          and (every at, entry in log { at >= plan.start or not holds(entry, id) })
+          and every other: Position {
+            if plan.covers(other) and has_accepted(history_at(retired, slots, other), id) {
+              other == position
+            }
+          }
+      }
+    }
   }
 }
 
@@ -247,10 +271,18 @@ fn Node.consider(edit self, now: Tick, proposer: NodeId, position: Position, bat
     some(:not_the_leader) => {}  // Anyone can send this, so it isn't held against the leader.
     some(refusal) => @refusals[position] = refusal
     none => {
-      for filing in batch.filings { @claimed.add(filing.id) }
+      add_ids(edit @claimed, batch.filings)
       @slot(position).accept(now, batch)
     }
   }
+}
+
+fn add_ids(edit ids: Set<FilingId>, filings: [Filing]) {
+  claim every id: FilingId {
+    ids.has(id) == ((old ids).has(id) or any filing in filings { filing.id == id })
+  }
+
+  for filing in filings { ids.add(filing.id) }
 }
 
 // Positions are decided in any order, and committed in the order of the log.

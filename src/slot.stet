@@ -2,6 +2,8 @@
 // sending again what may have been lost. All that it sends goes to every node, including itself.
 import ./cluster { Cluster, NodeId, Position, Tick }
 import ./entries { Batch }
+import ./filings { FilingId }
+import ./ledger { holds }
 import ./messages { Settlement, Stall, Step }
 import ./voter { Cast, Voter, includes }
 import ./votes { Key, Round, SignedVote, Tally }
@@ -26,6 +28,13 @@ pub type Slot {
   // Its voter remembers every vote that it sends.
   claim are_on_record(@sent, @voter.history) and are_on_record(@outbox, @voter.history)
 
+  // Only `accept` votes for a leader's proposal.
+  claim every method except [accept] {
+    every id: FilingId {
+      has_accepted(@voter.history, id) == has_accepted(old @voter.history, id)
+    }
+  }
+
   // It keeps its place and its voter's memory, and never goes back on a decision.
   claim every method {
     @leader == old @leader
@@ -38,6 +47,13 @@ pub type Slot {
 pub spec fn are_on_record(steps: [Step], history: [Cast]) -> Bool {
   every step in steps {
     if step is :vote(signed) { includes(history, signed.vote) }
+  }
+}
+
+// Whether one of the votes is to prepare, in the leader's own round, a batch that has this filing.
+pub spec fn has_accepted(history: [Cast], id: FilingId) -> Bool {
+  any cast in history {
+    cast.vote.round == 0 and cast.vote.phase is :prepare and holds(cast.vote.entry, id)
   }
 }
 
@@ -77,6 +93,10 @@ pub fn Slot.has_stalled(self) -> Bool { @wanted[@me] > 0 }
 // Votes for the leader's batch, which the caller has checked. The leader also sends it out.
 pub fn Slot.accept(edit self, now: Tick, batch: Batch) {
   require @awaits_batch()
+  claim every id: FilingId {
+    has_accepted(@voter.history, id)
+      == (has_accepted(old @voter.history, id) or holds(:batch(batch), id))
+  }
 
   if @me == @leader { @send(now, :propose(batch)) }
   if @voter.prepare(:batch(batch), none) is some(signed) { @send(now, :vote(signed)) }
