@@ -59,7 +59,9 @@ pub proof fn decided_batch_was_admitted(world: World, decision: Tally) {
   require decision.vote.entry is :batch(_)
   claim world.was_admitted(decision.vote.entry)
 
-  prepared_batch_was_admitted(world, basis_of(world, decision))
+  spec first = first_prepares(world, decision)
+  spec node = shared_honest_node(world, first, first)
+  prove includes(world.histories[node], first.vote)
 }
 
 pub spec fn World.was_admitted(self, entry: Entry) -> Bool {
@@ -70,14 +72,29 @@ pub spec fn World.was_admitted(self, entry: Entry) -> Bool {
   }
 }
 
-proof fn prepared_batch_was_admitted(world: World, prepared: Tally) {
+// The quorum that prepared a decided batch in round 0, whichever round decided it.
+pub spec fn first_prepares(world: World, decision: Tally) -> Tally {
+  opaque
+
+  require world.is_possible(), world.has_certificate(decision, :commit)
+  require decision.vote.entry is :batch(_)
+  claim world.has_certificate(result, :prepare)
+  claim result.vote.round == 0 and result.vote.entry == decision.vote.entry
+
+  traced_back(world, basis_of(world, decision))
+}
+
+spec fn traced_back(world: World, prepared: Tally) -> Tally {
+  opaque
+
   require world.is_possible(), world.has_certificate(prepared, :prepare)
   require prepared.vote.entry is :batch(_)
   decreases prepared.vote.round
-  claim world.was_admitted(prepared.vote.entry)
+  claim world.has_certificate(result, :prepare)
+  claim result.vote.round == 0 and result.vote.entry == prepared.vote.entry
 
-  spec cast = cast_by(world, shared_honest_node(world, prepared, prepared), prepared)
-  if cast.basis is some(earlier) { prepared_batch_was_admitted(world, earlier) }
+  cast = cast_by(world, shared_honest_node(world, prepared, prepared), prepared)
+  if cast.basis is some(earlier) { traced_back(world, earlier) } else { prepared }
 }
 
 // From the round of a decision on, no quorum prepares anything else. One of that quorum is locked
@@ -124,12 +141,13 @@ spec fn cast_by(world: World, node: NodeId, tally: Tally) -> Cast {
     else Cast { vote: tally.vote, basis: none }
 }
 
-spec fn shared_honest_node(world: World, a: Tally, b: Tally) -> NodeId {
+// The two quorums can be for different positions.
+pub spec fn shared_honest_node(world: World, a: Tally, b: Tally) -> NodeId {
   opaque
 
   require world.faulty.size <= world.cluster.max_faulty()
-  require a.certifies(world.cluster, world.position, a.vote.phase)
-  require b.certifies(world.cluster, world.position, b.vote.phase)
+  require a.certifies(world.cluster, a.vote.position, a.vote.phase)
+  require b.certifies(world.cluster, b.vote.position, b.vote.phase)
   claim a.signers.has(result) and b.signers.has(result)
   claim result < world.cluster.nodes and not world.faulty.has(result)
 

@@ -15,7 +15,9 @@ pub type Ledger {
 
   claim every plan in @plans { plan.cluster == @cluster }
 
-  // Periods don't overlap.
+  // The periods divide the log between them, with no gap or overlap.
+  claim @plans[0].start == 0
+  claim every period in 1..@plans.size { @plans[period].start == @plans[period - 1].end() }
   claim every later, plan in @plans {
     every earlier in 0..later { @plans[earlier].end() <= plan.start }
   }
@@ -53,6 +55,8 @@ pub fn Ledger.plan(self) -> read Plan { @plans[@plans.size - 1] }
 
 // The plan of the period that has this position, which can't be a later one.
 pub fn Ledger.plan_at(self, position: Position) -> read Plan {
+  claim result.covers(position) and @plans.has(result)
+
   @plans[@plans.partition_point(plan => plan.end() <= position)]
 }
 
@@ -80,8 +84,22 @@ pub fn Ledger.append(edit self, entry: Entry) {
   if @log.size == plan.end() { @plans.push(plan.next(@log[plan.start..])) }
 }
 
+// The period that has this position.
+pub spec fn Ledger.period_of(self, position: Position) -> Size {
+  opaque
+
+  require position < @plan().end()
+  claim result < @plans.size and @plans[result].covers(position)
+
+  @plans.find_where(plan => position < plan.end()) else 0
+}
+
 pub spec fn holds(entry: Entry, id: FilingId) -> Bool {
   entry is :batch(batch) and any filing in batch.filings { filing.id == id }
+}
+
+pub spec fn has_no_repeat(entry: Entry) -> Bool {
+  if entry is :batch(batch) { batch.filings.all_distinct(filing => filing.id) } else { true }
 }
 
 // The register loses nothing that's in the log, and each record is a filing from the position that

@@ -1,11 +1,14 @@
 // The proofs about a whole cluster of Nodes. They hold whatever the network does, and whatever up
 // to f faulty nodes send.
-import ./agreement { World, decisions_agree }
+import ./agreement { World, decisions_agree, first_prepares, shared_honest_node }
 import ./cluster { Cluster, NodeId, Position }
-import ./ledger { longer_log_extends_register, same_log_same_plan }
+import ./entries { Entry }
+import ./filings { FilingId }
+import ./ledger { has_no_repeat, holds, longer_log_extends_register, same_log_same_plan }
 import ./node { Node }
+import ./slot { has_accepted }
 import ./voter { includes }
-import ./votes { Tally }
+import ./votes { Tally, Vote }
 
 // Every node of a cluster, at any moment. The faulty ones' states play no part.
 pub spec data Office { cluster: Cluster, nodes: List<Node>, faulty: List<NodeId> }
@@ -64,6 +67,140 @@ pub proof fn honest_nodes_agree(office: Office, behind: NodeId, ahead: NodeId) {
   } by {
     same_log_same_plan(a, b, period)
   }
+}
+
+// No leader gets a filing from another leader's bucket into an honest node's log, even at a
+// position whose proposal that node never saw.
+pub proof fn nothing_is_stolen(office: Office, node: NodeId, position: Position, id: FilingId) {
+  require office.is_possible(), office.is_honest(node)
+
+  spec ledger = office.nodes[node].ledger
+
+  require position < ledger.log.size, holds(ledger.log[position], id)
+
+  spec plan = ledger.plans[ledger.period_of(position)]
+  claim plan.owner_of(id) == plan.leader_at(position)
+
+  spec witness = office.witness(node, position, position)
+  same_period(office, node, witness, position, id)
+}
+
+// No filing is in an honest node's log twice, so the register never has a repeat to leave out.
+pub proof fn nothing_is_repeated(office: Office, node: NodeId) {
+  require office.is_possible(), office.is_honest(node)
+
+  spec log = office.nodes[node].ledger.log
+  claim every entry in log { has_no_repeat(entry) }
+  claim every later in 0..log.size {
+    every earlier in 0..later {
+      every id: FilingId { not (holds(log[earlier], id) and holds(log[later], id)) }
+    }
+  }
+
+  prove every position in 0..log.size { has_no_repeat(log[position]) } by {
+    batch_has_no_repeat(office, node, position)
+  }
+
+  prove every later in 0..log.size {
+    every earlier in 0..later {
+      every id: FilingId { not (holds(log[earlier], id) and holds(log[later], id)) }
+    }
+  } by {
+    not_at_both(office, node, earlier, later, id)
+  }
+}
+
+proof fn batch_has_no_repeat(office: Office, node: NodeId, position: Position) {
+  require office.is_possible(), office.is_honest(node)
+
+  spec log = office.nodes[node].ledger.log
+
+  require position < log.size
+
+  claim has_no_repeat(log[position])
+
+  if log[position] is :batch(_) {
+    spec witness = office.witness(node, position, position)
+    prove includes(office.nodes[witness].votes_at(position), first_vote(position, log[position]))
+  }
+}
+
+// One honest node accepted both batches. It would have refused the later one if the earlier was in
+// its log, and else whichever it was offered second.
+proof fn not_at_both(
+  office: Office,
+  node: NodeId,
+  earlier: Position,
+  later: Position,
+  id: FilingId,
+) {
+  require office.is_possible(), office.is_honest(node)
+
+  spec log = office.nodes[node].ledger.log
+
+  require earlier < later < log.size
+
+  claim not (holds(log[earlier], id) and holds(log[later], id))
+
+  if holds(log[earlier], id) and holds(log[later], id) {
+    spec witness = office.witness(node, earlier, later)
+    prove has_accepted(office.nodes[witness].votes_at(earlier), id)
+    prove has_accepted(office.nodes[witness].votes_at(later), id)
+    spec theirs = office.nodes[witness].ledger
+    spec plan = theirs.plans[theirs.period_of(later)]
+    prove not plan.covers(earlier)
+    prove earlier < plan.start <= theirs.log.size
+    entries_agree(office, node, witness, earlier)
+  }
+}
+
+// A node that accepted a filing for a position had the same plan for it as a node that's committed
+// it.
+proof fn same_period(
+  office: Office,
+  node: NodeId,
+  witness: NodeId,
+  position: Position,
+  id: FilingId,
+) {
+  require office.is_possible(), office.is_honest(node), office.is_honest(witness)
+
+  spec ours = office.nodes[node].ledger
+  spec theirs = office.nodes[witness].ledger
+
+  require position < ours.log.size, has_accepted(office.nodes[witness].votes_at(position), id)
+
+  claim position < theirs.plan().end()
+    and ours.plans[ours.period_of(position)] == theirs.plans[theirs.period_of(position)]
+
+  prove every at in 0..min(ours.log.size, theirs.log.size) { ours.log[at] == theirs.log[at] } by {
+    entries_agree(office, node, witness, at)
+  }
+
+  same_log_same_plan(ours, theirs, min(ours.period_of(position), theirs.period_of(position)))
+}
+
+// An honest node that voted in round 0 for both of these batches of the node's log.
+spec fn Office.witness(self, node: NodeId, a: Position, b: Position) -> NodeId {
+  opaque
+
+  require @is_possible(), @is_honest(node)
+
+  spec log = @nodes[node].ledger.log
+
+  require a < log.size, log[a] is :batch(_), b < log.size, log[b] is :batch(_)
+
+  claim @is_honest(result)
+  claim includes(@nodes[result].votes_at(a), first_vote(a, log[a]))
+  claim includes(@nodes[result].votes_at(b), first_vote(b, log[b]))
+
+  for_a = first_prepares(@world_at(a), @nodes[node].decisions[a])
+  for_b = first_prepares(@world_at(b), @nodes[node].decisions[b])
+  shared_honest_node(@world_at(a), for_a, for_b)
+}
+
+spec fn first_vote(position: Position, entry: Entry) -> Vote {
+  Vote { position, round: 0, phase: :prepare, entry }
 }
 
 proof fn entries_agree(office: Office, a: NodeId, b: NodeId, position: Position) {

@@ -3,7 +3,7 @@
 import ./cluster { Cluster, NodeId, Position, Tick }
 import ./entries { Batch }
 import ./filings { FilingId }
-import ./ledger { holds }
+import ./ledger { has_no_repeat, holds }
 import ./messages { Settlement, Stall, Step }
 import ./voter { Cast, Voter, includes }
 import ./votes { Key, Round, SignedVote, Tally }
@@ -27,6 +27,10 @@ pub type Slot {
 
   // Its voter remembers every vote that it sends.
   claim are_on_record(@sent, @voter.history) and are_on_record(@outbox, @voter.history)
+
+  claim every cast in @voter.history {
+    if cast.vote.round == 0 and cast.vote.phase is :prepare { has_no_repeat(cast.vote.entry) }
+  }
 
   // Only `accept` votes for a leader's proposal.
   claim every method except [accept] {
@@ -93,6 +97,7 @@ pub fn Slot.has_stalled(self) -> Bool { @wanted[@me] > 0 }
 // Votes for the leader's batch, which the caller has checked. The leader also sends it out.
 pub fn Slot.accept(edit self, now: Tick, batch: Batch) {
   require @awaits_batch()
+  proved require has_no_repeat(:batch(batch))
   claim every id: FilingId {
     has_accepted(@voter.history, id)
       == (has_accepted(old @voter.history, id) or holds(:batch(batch), id))
