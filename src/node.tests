@@ -100,6 +100,29 @@ test "a node complains for one period of a leader that was late, unless its posi
   expect node.proposals_at(21) == [(16, batch_of([])), (19, batch_of([]))]
 }
 
+test "a node complains of every leader that was late" {
+  var node = new_node(3)
+  for position in [1, 3, 5, 7] { node.hear_commits(position, entry_of([])) }
+  node.tick(80)
+  for position in [0, 2, 4, 6] { node.hear_commits(position, entry_of([])) }
+  expect node.proposals_at(11).map(((_, batch)) => batch.complaints) == [[0, 2]]
+}
+
+test "a node waits twice as long for a leader once more than f have failed" {
+  (failed, timeout) = each((1, 60), (2, 120))
+  var node = new_node(3)
+  for position in 0..8 {
+    node.hear_commits(position, if position < failed { :empty } else { entry_of([]) })
+  }
+
+  // The period began at tick 1, so its first proposal is due at 11.
+  node.tick(11 + timeout - 1)
+  expect not node.slots[0].has_stalled()
+
+  node.tick(11 + timeout)
+  expect node.slots[0].has_stalled()
+}
+
 test "messages for the next period are kept until it begins, and later ones aren't" {
   var node = new_node(3)
   for position in 8..1000 { node.hear_commits(position, entry_of([position])) }

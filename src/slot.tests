@@ -87,6 +87,14 @@ test "one node can't force a new round, and two can" {
   expect slot.voter.round == 2
 }
 
+test "a node joins f + 1 that ask for a round, and only enters it with a quorum" {
+  var slot = Slot(votes.issue_key(6), Cluster { nodes: 7 }, 0, 0, 60)
+  for (from, has_stalled, round) in [(0, false, 0), (1, false, 0), (2, true, 0), (3, true, 1)] {
+    slot.hear_stall(1, from, Stall { wanted: 1, prepared: none })
+    expect slot.has_stalled() == has_stalled and slot.voter.round == round
+  }
+}
+
 test "only the round's coordinator can settle it" {
   var slot = new_slot(3)
   for from in 0..2 {
@@ -106,6 +114,17 @@ fn prepared_in(round: Round, entry: Entry, position: Position = 0) -> Tally {
 
 fn Slot.move_to(edit self, round: Round, prepared: Tally? = none) {
   for from in [0, 1] { @hear_stall(1, from, Stall { wanted: round, prepared }) }
+}
+
+test "round r lasts r timeouts" {
+  round = each(1..=3)
+  var slot = new_slot(3)
+  slot.move_to(round)
+  slot.tick(round * 60)
+  expect slot.wanted[3] == round
+
+  slot.tick(1 + round * 60)
+  expect slot.wanted[3] == round + 1
 }
 
 test "a settlement can't undo a lock with a stale, misplaced, short or missing certificate" {
