@@ -11,4 +11,6 @@ limits src/main.stet
 
   // A vote for a leader's batch has no way around the node's check of it.
   only src/slot may use src/voter.Voter.new
+  only src/slot may use src/voter.Voter.prepare
+  only src/slot may use src/voter.Voter.commit
   only src/node may use src/slot.Slot.accept
