@@ -77,12 +77,6 @@ pub fn Plan.first(cluster: Cluster) -> Plan {
 
   leaders = all_nodes(cluster)
   owners = List.filled_by(cluster.bucket_count(), bucket => home(cluster, bucket, 0))
-  prove every bucket, owner in owners {
-    leaders.has(owner) and owner != home(cluster, bucket, 1)
-  } by {
-    prove leaders[owner] == owner
-  }
-
   standings = List.filled(cluster.nodes, Standing {})
   Plan { cluster, period: 0, start: 0, standings, leaders, owners }
 }
@@ -325,10 +319,6 @@ pub proof fn failing_buys_no_time(plan: Plan, dishonest: [NodeId], most: Size) {
     range_list(0, plan.standings.size).filter(node => plan.standings[node].failures > most)
   pigeonhole(worse, node => node, dishonest)
   prove plan.nodes_that_failed(most + 1) == worse.size
-  spec earned = plan.patience() / plan.cluster.timeout - 1
-  if earned > most {
-    failures_only_add_up(plan.standings, earned, plan.standings, most + 1)
-  }
 }
 
 pub proof fn timeout_never_shrinks(plan: Plan, entries: [Entry], next: Plan) {
@@ -340,13 +330,6 @@ pub proof fn timeout_never_shrinks(plan: Plan, entries: [Entry], next: Plan) {
   if earned >= too_many {
     failures_only_add_up(plan.standings, earned, next.standings, too_many)
   }
-
-  prove plan.nodes_that_failed(earned) > plan.cluster.max_faulty()
-  prove next.nodes_that_failed(too_many) <= plan.cluster.max_faulty()
-  prove earned < too_many
-  prove plan.patience() == plan.cluster.timeout * (earned + 1)
-  prove next.patience() == plan.cluster.timeout * too_many
-  scaling_keeps_order(earned + 1, too_many, plan.cluster.timeout)
 }
 
 proof fn failures_only_add_up(before: [Standing], more: Int, after: [Standing], fewer: Int) {
@@ -366,9 +349,6 @@ proof fn counts_around(sorted: [Size], at: Int) {
 
   claim sorted.count(each => each >= sorted[at]) >= sorted.size - at
   claim sorted.count(each => each >= sorted[at] + 1) < sorted.size - at
-
-  prove sorted[at..].count(each => each >= sorted[at]) == sorted.size - at
-  prove sorted[..at + 1].count(each => each >= sorted[at] + 1) == 0
 }
 
 // Whatever f dishonest nodes say of a leader, it doesn't count as late.

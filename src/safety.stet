@@ -62,6 +62,8 @@ pub proof fn honest_nodes_agree(office: Office, behind: NodeId, ahead: NodeId) {
   }
 
   longer_log_extends_register(a.log, b.log)
+
+  // Plans follow from the log alone.
   prove every period in 0..min(a.plans.size, b.plans.size) {
     a.plans[period] == b.plans[period]
   } by {
@@ -149,6 +151,8 @@ proof fn not_at_both(
     spec theirs = office.nodes[witness].ledger
     spec plan = theirs.plans[theirs.period_of(later)]
     prove not plan.covers(earlier)
+
+    // So the earlier batch was in its log before it accepted the later one.
     prove earlier < plan.start <= theirs.log.size
     entries_agree(office, node, witness, earlier)
   }
