@@ -86,35 +86,69 @@ nodes 0 1 3`. The rule has these limits:
 
 ## What's proved
 
-- No filing appears twice in a register, whatever is committed. Committing a batch adds its filings
-  and no others, and changes nothing that's already there.
-- A node accepts a leader's proposal only if it comes from that position's leader, and each filing
-  is in one of that leader's buckets and isn't registered yet. (It can still follow a quorum that has
+Of a whole cluster, at any moment, whatever the network does and whatever the faulty nodes send
+(src/safety.stet). These assume that at most f nodes are faulty, that the others have the same
+settings, and that signatures can't be forged.
+
+- Any two honest nodes have the same log, register, leaders, positions and buckets, as far as both
+  have got.
+- No filing is in an honest node's log twice.
+- Each filing in an honest node's log is from a bucket that its position's leader had in that
+  period.
+- A decided batch was first prepared by an honest node in the leader's own round
+  (src/agreement.stet).
+
+Of one node, however many of the others are faulty:
+
+- Its register is exactly its log's filings, by position and then in the order of the batch. Each is
+  there once, with the first position that has it. The log and the register only grow at the end.
+- Each entry in its log has a quorum's commits for that very position. It has one voter for each
+  position, which follows the voting rules and remembers every vote that the node sends.
+- It accepts a leader's proposal only if it comes from that position's leader, and each filing is in
+  one of that leader's buckets and isn't registered yet. (It can still follow a quorum that has
   accepted one.) Its check refuses just the batches that break those rules, are too large, or repeat
-  a filing of their own or of the period's earlier batches. Keeping the list of those earlier filings
-  is only tested.
-- Nodes with the same settings, whose logs agree, derive the same leaders, positions and buckets.
-- Under the voting rules, a position can't be decided in two ways, and a decided batch was first
-  prepared by an honest node in the leader's own round (src/agreement.stet). This assumes that at
-  most f nodes are faulty, and that signatures can't be forged. That a node has one voter for each
-  position, and copies each decision to the right place in its log, is only tested.
+  a filing of their own or of another batch that it accepted in the period.
+
+Of the plans, which follow from the settings and the log alone:
+
 - No leader holds a bucket for two periods in a row. Each bucket comes round to every node within n
   periods, and goes to that node unless it's sitting out.
-- At most f nodes sit out. A leader sits out the next period, unless f others do, if a period's log
-  has an empty position of its own, or complaints of it from more than f leaders. Complaints from f
-  leaders or fewer count for nothing. A node that didn't fail, and has no ban left, leads. That
-  honest nodes complain of the leaders that stalled, and of no others, is only tested.
+- A leader has a failure if a period's log has an empty position of its own, and another if it has
+  complaints of it from more than f leaders. Complaints from f leaders or fewer count for nothing.
+- A node's kth failure bans it for 2k periods, from the next period, or if it's sitting out, from
+  the end of its last ban. No ban is cut short. The banned nodes sit out and no others do, except
+  that if more than f are banned, only the f whose bans end last sit out.
+- A period's timeout is `--timeout` times k + 1, where k is the most failures that more than f nodes
+  have each had. It never shrinks. However often f nodes fail, k is at most the failures of one of
+  the others.
+
+The proofs say what can't happen, and a cluster that never decided anything would keep them. They're
+about the calls that return, so they don't rule out a panic. They stop at a node's log, register and
+outgoing messages, and don't cover the simulator or the report.
+
+Signatures are modeled by types that only their signer's code can create (package.stet), and not by
+cryptography. Nodes keep everything in memory and don't restart, so a long run's memory grows with
+its log.
 
 ## What's only tested
 
-That every filing is eventually registered, how long it waits, how long a ban lasts, timeouts, round
-changes, catching up, and the report. The tests mix faulty nodes with delays, losses and outages, and
-check every honest node's log. Each run also ends by checking that the honest nodes agree. A script
-runs 100 nodes with 33 of them faulty, and a million filings on 4 nodes.
+That every filing is eventually registered, how long it waits, that a node gives up on a position
+when its timeout ends, round changes, catching up, the report and the exit codes. The tests mix
+faulty nodes with delays, losses and outages on 4 to 8 nodes, and check every honest node's log. In
+some, the faulty nodes also send whatever they can forge from their keys and all that they overhear:
+hostile settlements, stale and misplaced certificates, and hostile questions and answers in catching
+up (src/vandals.tests). A script runs 100 nodes with 33 of them faulty, and a million filings on 4
+nodes.
 
-That a leader which keeps the others waiting sits out, and that an honest one on a good network
-doesn't, is tested with drawn plots on 4 to 7 nodes and the default timeout (src/plots.tests). In
-those, f nodes delay and withhold messages, equivocate, and complain falsely of every honest node.
+That honest nodes complain of the leaders that stalled, and of no others, is only tested. So is what
+follows from it: that a leader which keeps the others waiting sits out, and that an honest one
+doesn't while messages take at most a twelfth of the timeout. In drawn plots, f nodes delay and
+withhold messages, equivocate, and complain falsely of every honest node (src/plots.tests). The
+plots have 4 to 16 nodes, timeouts of 12 to 311 ticks, turn intervals of 1 to 100, and up to 16
+turns on 4 nodes, falling to 2 turns from 7 nodes on. On 4 to 7 nodes with the default timeout, the
+plotters also forge messages. The worst plot known takes most of the timeout, so the twelfth has
+little to spare.
 
-Signatures are modeled by types that only their signer's code can create, and not by cryptography.
-Nodes keep everything in memory and don't restart, so a long run's memory grows with its log.
+## What's checked as it runs
+
+Each run ends by checking that the honest nodes agree, and panics if they don't.
