@@ -64,6 +64,23 @@ test "a scenario that makes no sense is refused" with scenarios {
   })
 }
 
+test "the help is printed whole, and a bad option gets one line that points to it" with scenarios {
+  with_tool(() => {
+    help = run_command("--help")
+    expect help.exit_code == 0 and help.stderr == ""
+    expect help.stdout.starts_with("usage: intake [options]\nSimulates a patent office's")
+    expect help.stdout.ends_with("\n  -h, --help\n")
+
+    (options, stderr) = each(
+      ("--nodes 3", "intake: --nodes must be 4 to 100 (see --help)\n"),
+      ("--cut 4 0 1", "intake: --cut: the nodes are 0 to 3 (see --help)\n"),
+      ("--bogus", "intake: unknown option --bogus (see --help)\n"),
+    )
+
+    expect run_command(options) == CommandResult { exit_code: 2, stderr }
+  })
+}
+
 test "an equivocator doesn't hold the office up" with scenarios {
   set_time_limit(120s)
   options = each(
@@ -108,8 +125,8 @@ test "the notes say why an equivocator sits out, though none of its positions is
   })
 }
 
-test "a report that can't be written exits with 3, whether or not the run finished" with scenarios {
-  options = each("--filings 6", "--max-ticks 4")
+test "output that can't be written exits with 3, be it a report or the help" with scenarios {
+  options = each("--filings 6", "--max-ticks 4", "--help")
   with_tool(() => {
     tool = start_command(options)
     tool.close_output()
