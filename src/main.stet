@@ -79,13 +79,22 @@ fn Options.outages(self) -> List<Outage> {
 
 fn invalid(message: LogLine) -> cli.Error { cli.invalid("intake", message) }
 
+fn report_lost_output(error: io.Error) -> u8 { io.report(3, "intake: output was lost: {error}") }
+
+fn print_help(lines: [LogLine]) -> u8 {
+  text = lines.map(line => line.unquoted() + "\n").join("")
+  io.write_stdout(text) catch e { return report_lost_output(e) }
+  0
+}
+
 fn main() -> u8 {
-  scenario = cli.read<Options>("intake").scenario() catch e { return cli.report(e) }
-  outcome = simulation.run(scenario)
-  io.write_stdout(report.report(scenario, outcome)) catch e {
-    return io.report(3, "intake: output was lost: {e}")
+  // If cli printed the help, it would choose the exit code when that output is lost.
+  scenario = cli.read<Options>("intake", prints_help: false).scenario() catch e {
+    return if e.reason is :help { print_help(e.help) } else { cli.report(e) }
   }
 
+  outcome = simulation.run(scenario)
+  io.write_stdout(report.report(scenario, outcome)) catch e { return report_lost_output(e) }
   if not outcome.is_unanimous() { panic("honest nodes disagree") }
   if not outcome.is_complete {
     return io.report(
