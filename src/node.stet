@@ -9,7 +9,7 @@ import ./messages { Message, Progress, Step }
 import ./plans { Plan }
 import ./pool { Pool }
 import ./register { lists }
-import ./slot { Slot, has_accepted }
+import ./slot { Slot, has_accepted, has_backed }
 import ./voter { Cast, includes, is_lawful }
 import ./votes { Key, Phase, Tally }
 
@@ -20,6 +20,9 @@ pub fn Outgoing.is_for(self, node: NodeId) -> Bool { @to is none or @to == node 
 
 // Which of round 0's messages this is. The proposal has no phase.
 data EarlyStep { from: NodeId, position: Position, phase: Phase? }
+
+// A batch that `from` proposed for a position, whether or not that's its own.
+data Offer { from: NodeId, position: Position, entry: Entry }
 
 pub type Node {
   key: Key,
@@ -33,6 +36,7 @@ pub type Node {
   complaints: Complaints = [],  // about the period before
   pub readonly refusals: Map<Position, Refusal> = Map(),  // of leaders' proposals
   early: Map<EarlyStep, Step> = Map(),  // from nodes that are already in the next period
+  offers: ProofOnly<List<Offer>> = proof_only([]),  // all that it has received or made
   report_progress_at: Tick = 0,
   outbox: List<Outgoing> = [],
 }
@@ -51,6 +55,20 @@ pub type Node {
   }
 
   claim every plan in @ledger.plans { were_admissible(plan, @ledger.log, @retired, @slots) }
+
+  // Nobody can propose in a leader's name, not even while the node is a period behind.
+  claim every slot in @slots {
+    every entry: Entry {
+      if has_backed(slot.voter.history, entry) {
+        @offers.has(Offer { from: slot.leader, position: slot.voter.position, entry })
+      }
+    }
+  }
+
+  claim every early, step in @early { is_offered(@offers, early.from, early.position, step) }
+
+  // `receive` and `tick` say which offers they add.
+  claim every method except [slot, receive, tick, propose] { @offers == old @offers }
 
   // A position's voter is never replaced, and forgets nothing.
   claim every method except [slot] {
@@ -80,6 +98,14 @@ spec fn history_at(retired: [Slot], slots: [Slot], position: Position) -> [Cast]
 spec fn is_on_record(message: Message, retired: [Slot], slots: [Slot]) -> Bool {
   if message is :step(position, :vote(signed)) {
     includes(history_at(retired, slots, position), signed.vote)
+  } else {
+    true
+  }
+}
+
+spec fn is_offered(offers: [Offer], from: NodeId, position: Position, step: Step) -> Bool {
+  if step is :propose(batch) {
+    offers.has(Offer { from, position, entry: :batch(batch) })
   } else {
     true
   }
@@ -138,7 +164,19 @@ pub fn Node.submit(edit self, filing: Filing) {
 pub fn Node.receive(edit self, now: Tick, from: NodeId, message: Message) {
   claim never uses Slot.accept except [Node.consider]
 
+  // A proposal is only ever taken for the word of the node that sent it.
+  claim every offer in @offers {
+    (old @offers).has(offer)
+      or (offer.from == from
+        and offer.entry is :batch(batch)
+        and message == :step(offer.position, :propose(batch)))
+  }
+
   if from >= @ledger.cluster.nodes { return }
+  if message is :step(position, :propose(batch)) {
+    @offers = proof_only(@offers + [Offer { from, position, entry: :batch(batch) }])
+  }
+
   match message {
     :step(position, step) => @handle(now, from, position, step)
     :progress(progress) => @help_catch_up(from, progress)
@@ -150,6 +188,7 @@ pub fn Node.receive(edit self, now: Tick, from: NodeId, message: Message) {
 
 pub fn Node.tick(edit self, now: Tick) {
   claim never uses Slot.accept except [Node.consider]
+  claim every offer in @offers { (old @offers).has(offer) or offer.from == (old self).id() }
 
   for position in @ledger.log.size..@ledger.plan().end() {
     if @is_turn_to_propose(now, position) { @propose(now, position) }
@@ -172,6 +211,8 @@ fn Node.collect(edit self, position: Position) {
 }
 
 fn Node.handle(edit self, now: Tick, from: NodeId, position: Position, step: Step) {
+  proved require is_offered(@offers, from, position, step)
+
   if position < @ledger.plan().start { return }
   if position >= @ledger.plan().end() { return @keep_for_next_period(from, position, step) }
   match step {
@@ -187,6 +228,8 @@ fn Node.handle(edit self, now: Tick, from: NodeId, position: Position, step: Ste
 // Keeps at most three messages from each node for each position, so that nobody can flood it. What
 // it drops will be sent again, or made up for by a decision.
 fn Node.keep_for_next_period(edit self, from: NodeId, position: Position, step: Step) {
+  proved require is_offered(@offers, from, position, step)
+
   if position >= @ledger.plan().end() + @ledger.cluster.longest_period() { return }
   match step {
     :propose(_) => @early[EarlyStep { from, position, phase: none }] = step
@@ -252,11 +295,14 @@ fn Node.propose(edit self, now: Tick, position: Position) {
     @ledger.plan().owner_of(id) == @id() and not @claimed.has(id)
   })
 
-  @consider(now, @id(), position, Frozen.of(Proposal { filings: chosen, complaints: @complaints }))
+  batch = Frozen.of(Proposal { filings: chosen, complaints: @complaints })
+  @offers = proof_only(@offers + [Offer { from: @id(), position, entry: :batch(batch) }])
+  @consider(now, @id(), position, batch)
 }
 
 // Every batch comes through here before the node votes for it in round 0, even its own.
 fn Node.consider(edit self, now: Tick, proposer: NodeId, position: Position, batch: Batch) {
+  proved require is_offered(@offers, proposer, position, :propose(batch))
   claim before Slot.accept(_, _, accepted) {
     spec plan = (old @ledger).plan()
     proposer == plan.leader_at(position) and every filing in accepted.filings {

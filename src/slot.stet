@@ -1,7 +1,7 @@
 // One node's part in deciding one position: counting votes, noticing a stall, changing rounds and
 // sending again what may have been lost. All that it sends goes to every node, including itself.
 import ./cluster { Cluster, NodeId, Position, Tick }
-import ./entries { Batch }
+import ./entries { Batch, Entry }
 import ./filings { FilingId }
 import ./ledger { has_no_repeat, holds }
 import ./messages { Settlement, Stall, Step }
@@ -39,6 +39,12 @@ pub type Slot {
     }
   }
 
+  claim every method except [accept] {
+    every entry: Entry {
+      has_backed(@voter.history, entry) == has_backed(old @voter.history, entry)
+    }
+  }
+
   // It keeps its place and its voter's memory, and never goes back on a decision.
   claim every method {
     @leader == old @leader
@@ -58,6 +64,13 @@ pub spec fn are_on_record(steps: [Step], history: [Cast]) -> Bool {
 pub spec fn has_accepted(history: [Cast], id: FilingId) -> Bool {
   any cast in history {
     cast.vote.round == 0 and cast.vote.phase is :prepare and holds(cast.vote.entry, id)
+  }
+}
+
+// Whether one of the votes is to prepare this entry in the leader's own round.
+pub spec fn has_backed(history: [Cast], entry: Entry) -> Bool {
+  any cast in history {
+    cast.vote.round == 0 and cast.vote.phase is :prepare and cast.vote.entry == entry
   }
 }
 
@@ -101,6 +114,11 @@ pub fn Slot.accept(edit self, now: Tick, batch: Batch) {
   claim every id: FilingId {
     has_accepted(@voter.history, id)
       == (has_accepted(old @voter.history, id) or holds(:batch(batch), id))
+  }
+
+  claim every entry: Entry {
+    has_backed(@voter.history, entry)
+      == (has_backed(old @voter.history, entry) or entry == :batch(batch))
   }
 
   if @me == @leader { @send(now, :propose(batch)) }
