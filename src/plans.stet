@@ -75,6 +75,10 @@ pub fn Plan.first(cluster: Cluster) -> Plan {
   claim result.cluster == cluster and result.period == 0 and result.start == 0
   claim result.leaders.size == cluster.nodes
 
+  // Nobody starts with a failure, so the first timeout is the one in the settings.
+  claim every standing in result.standings { standing.failures == 0 }
+  claim result.patience() == cluster.timeout
+
   leaders = all_nodes(cluster)
   owners = List.filled_by(cluster.bucket_count(), bucket => home(cluster, bucket, 0))
   standings = List.filled(cluster.nodes, Standing {})
