@@ -46,6 +46,39 @@ test "a run with no filings ends at once" with scenarios {
   })
 }
 
+test "every option reaches its own part of the scenario" {
+  words = """
+    --nodes 7 --buckets-per-node 3 --turns 5 --batch-size 6 --turn-interval 8 --timeout 9
+    --senders 10 --filings 11 --gap 12 --max-delay 13 --loss 14 --cut 0 15 16 --cut 2 17 18
+    --fault 1=steal --fault 4=silent --seed -19 --max-ticks 20
+    """.words()
+    .list()
+
+  outages: List<Outage> = [
+    Outage { node: 0, from: 15, until: 16 },
+    Outage { node: 2, from: 17, until: 18 },
+  ]
+
+  expect cli.parse<Options>("intake", words).scenario() == Scenario {
+    cluster: Cluster {
+      nodes: 7,
+      buckets_per_node: 3,
+      turns: 5,
+      batch_size: 6,
+      turn_interval: 8,
+      timeout: 9,
+    },
+    workload: Workload { senders: 10, filings: 11, gap: 12 },
+    conditions: Conditions { max_delay: 13, loss: 14, outages },
+    faults: Map.of_pairs([(NodeId(1), Fault.steal), (NodeId(4), Fault.silent)]),
+    seed: -19,
+    max_ticks: 20,
+  }
+}
+
+// The other modules' tests start from the default Scenario.
+expect cli.parse<Options>("intake", []).scenario() == Scenario {}
+
 test "a scenario that makes no sense is refused" with scenarios {
   (options, message) = each(
     ("--fault 4=ignore", "--fault: the nodes are 0 to 3"),
