@@ -132,6 +132,17 @@ test "messages for the next period are kept until it begins, and later ones aren
   expect node.ledger.log.size == 16
 }
 
+test "an early proposal gets its vote as the period begins, and an impostor's doesn't" {
+  var node = new_node(3)
+  for from in each([1, 2], [2, 1]) {
+    node.receive(1, from, :step(9, :propose(batch_of([4 * from]))))
+  }
+
+  for position in 0..8 { node.hear_commits(position, entry_of([])) }
+  vote = Vote { position: 9, round: 0, phase: :prepare, entry: entry_of([4]) }
+  expect node.take_outbox() == [Outgoing { message: :step(9, :vote(node.key.sign(vote))) }]
+}
+
 test "a node that missed several periods catches up from one other node" {
   var ahead = new_node(0), behind = new_node(3)
   for position in 0..100 {

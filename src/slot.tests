@@ -56,6 +56,18 @@ test "a silent leader's position is closed as empty, but not before its deadline
   expect group.has_decided([1, 2, 3], 1, :empty)
 }
 
+test "a coordinator that missed a prepared batch hears of it from the others, and finishes it" {
+  var group = Group()
+  group.slots[0].accept(0, batch_of([4]))
+  group.run(
+    10,
+    (_, to, step) => to != 1 and not (step is :vote(signed) and signed.vote.phase is :commit),
+  )
+
+  group.run(100, (_, _, step) => not (step is :vote(signed) and signed.vote.round == 0))
+  expect group.has_decided([0, 1, 2, 3], 1, entry_of([4]))
+}
+
 test "a silent coordinator is passed over" {
   var group = Group()
   group.run(200, (from, _, _) => from != 1)
