@@ -1,5 +1,8 @@
 import ./cluster { Cluster }
+import ./members { Fault }
+import ./network { Conditions }
 import ./samples { complaints_about, entry_of }
+import ./workload { Workload }
 
 test "the notes give every failure, and no complaint that didn't count" {
   var ledger = Ledger(Cluster { turns: 1 })
@@ -27,4 +30,71 @@ test "the notes give every failure, and no complaint that didn't count" {
                3  1 5            0
 
     """
+}
+
+// The rows under a table's heading, with one space between words.
+fn rows_of(table: Str) -> List<Text> {
+  table.lines().map(line => line.words().list().join(" ")).split_off(1)
+}
+
+// The period and the leader of each position, counted out without the plans' own arithmetic.
+fn schedule(ledger: Ledger) -> List<(Int, Int)> {
+  var turns = List<(Int, Int)>()
+  for period, plan in ledger.plans {
+    for _ in 0..ledger.cluster.turns {
+      for leader in plan.leaders { turns.push((period, leader)) }
+    }
+  }
+
+  turns
+}
+
+type Nodes = Int where 4 <= it <= 7
+type Few = Int where 1 <= it <= 3
+
+test "the tables say what the log does, whoever leads" (
+  nodes: Nodes,
+  buckets_per_node: Few,
+  turns: Few,
+  fault: Fault,
+  seed: u32,
+) {
+  outcome = simulation.run(Scenario {
+    cluster: Cluster { nodes, buckets_per_node, turns },
+    workload: Workload { filings: 60, gap: 10 },
+    conditions: Conditions { loss: 10 },
+    faults: Map.of_pairs([(NodeId(1), fault)]),
+    seed,
+  })
+
+  ledger = outcome.longest_ledger()
+  turn_at = schedule(ledger)
+  var rows = List<Text>(), ordered = Map<(Int, Int), Int>()
+  for position, entry in ledger.log {
+    :batch(batch) = entry else continue
+    (period, leader) = turn_at[position]
+    for filing in batch.filings {
+      ordered.increment((period, leader))
+      bucket = (filing.id.sender + filing.id.number) % (nodes * buckets_per_node)
+      submission = outcome.submissions.first_where(submission => submission.filing == filing)
+      sent = submission?.sent else panic("only a filing that was sent is in the log")
+      wait = outcome.registered_at[filing.id] - sent
+      rows.push(
+        "{rows.size + 1} {filing.id} {filing.title} {bucket} {period} {position} {leader} {sent} {wait}"
+      )
+    }
+  }
+
+  expect rows.size == 60 and rows_of(register(ledger, outcome)) == rows
+
+  for period, plan in ledger.plans {
+    for leader in plan.leaders {
+      expect leader_cells(ledger, plan, leader)[1] == "{ordered.get((period, leader)) else 0}"
+    }
+  }
+
+  // Only node 1 is ever refused.
+  if outcome.honest.any(node => not node.refusals.is_empty()) {
+    for row in rows_of(refusals(outcome)) { expect row.words().get(1) == "1" }
+  }
 }

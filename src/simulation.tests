@@ -220,6 +220,27 @@ test "the rules hold under any mix of faults" (trial: Trial) {
   expect_rules_hold(run(trial.scenario()))
 }
 
+test "a filing's wait ends at the first tick at which an honest node has it" (trial: Trial) {
+  set_time_limit(120s)
+  scenario = trial.scenario()
+  var simulation = Simulation(scenario), first_seen = Map<FilingId, Int>()
+  while not simulation.is_complete() {
+    now = simulation.now
+    expect now < scenario.max_ticks
+    simulation.step()
+    for member in simulation.members {
+      if member.fault is not none { continue }
+      for record in member.node.ledger.register.records {
+        if not first_seen.has(record.filing.id) { first_seen[record.filing.id] = now }
+      }
+    }
+  }
+
+  outcome = simulation.outcome()
+  expect outcome.waits()
+    == outcome.submissions.map(submission => first_seen[submission.filing.id] - submission.sent)
+}
+
 // The faulty nodes are vandals too, and attack every honest node at every tick.
 fn run_with_vandals(scenario: Scenario) -> Outcome {
   var simulation = Simulation(scenario), vandals = Vandals(scenario.faults.keys(), scenario.seed)
