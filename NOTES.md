@@ -1,7 +1,20 @@
 # Notes
 
 ## Open questions
-None.
+- **Should a leader that's slow, but never late, sit out?** Today it doesn't. With `--timeout 600`,
+  one that always proposes 550 ticks late stretches every period from 30 ticks to about 580, and
+  has no failure. That's far worse than a crash, and it can keep f leaders waiting past the timeout
+  too. Leaders could also complain of one that's much slower than the rest, but then an honest
+  leader on a slow link would sit out, and rule 8 would promise less.
+- **Should failures be forgiven?** Today they aren't, so one honest node's outage can lengthen the
+  timeout for good, if f others fail too. After `--nodes 7 --fault 1=steal --fault 4=steal --cut 0 0
+  20000`, a stalled period takes about 900 ticks in place of 100, however good the network is from
+  then on. A slow leader gets all of that time. Failures could lapse after some clean periods, but
+  then a slow network would have to earn its timeout again, and a leader could space out its stalls.
+- **Should a node that sits out still coordinate a stalled position?** Today it does, so faulty nodes
+  with neighboring numbers cost the most. If 10 of 31 nodes are silent, the default run takes 3,066
+  ticks when they're nodes 0 to 9, and 151 when they're every third node. Skipping those that sit out
+  would help only once they do. Shorter early rounds would help at once, but not on a slow network.
 
 ## Rules that must always hold
 1. No filing appears twice in the register.
@@ -33,6 +46,10 @@ None.
   ban is ever cut short.
 - A node complains only in the period after a stall, so complaints that miss that period's log lapse.
 - A node that sits out still votes.
+- The nodes after a position's leader take turns to coordinate its later rounds, and round r lasts r
+  times `--timeout`.
+- Stand-ins share each absent node's buckets, but much the same ones stand in for all the absent
+  nodes. So for a period, a few leaders can have many more buckets than the rest.
 - A leader's timeout starts when its proposal is due. It's `--timeout` times k + 1, where k is the
   most failures that more than f nodes have each had. So it grows on a slow network, and dishonest
   leaders can't, just by failing, make k larger than some honest node's failures. It never shrinks.

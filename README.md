@@ -105,16 +105,18 @@ Of one node, however many of the others are faulty:
 - Each entry in its log has a quorum's commits for that very position. It has one voter for each
   position, which follows the voting rules and remembers every vote that the node sends.
 - It accepts a leader's proposal only if it comes from that position's leader, and each filing is in
-  one of that leader's buckets and isn't registered yet. (It can still follow a quorum that has
-  accepted one.) Its check refuses just the batches that break those rules, are too large, or repeat
-  a filing of their own or of another batch that it accepted in the period.
+  one of that leader's buckets and isn't registered yet. That includes a proposal that it kept until
+  its period began. (It can still follow a quorum that has accepted one.) Its check refuses just the
+  batches that break those rules, are too large, or repeat a filing of their own or of another batch
+  that it accepted in the period.
 
 Of the plans, which follow from the settings and the log alone:
 
 - No leader holds a bucket for two periods in a row. Each bucket comes round to every node within n
   periods, and goes to that node unless it's sitting out.
-- A leader has a failure if a period's log has an empty position of its own, and another if it has
-  complaints of it from more than f leaders. Complaints from f leaders or fewer count for nothing.
+- Every node starts with no failures. A leader has one if a period's log has an empty position of
+  its own, and another if it has complaints of it from more than f leaders. Complaints from f
+  leaders or fewer count for nothing.
 - A node's kth failure bans it for 2k periods, from the next period, or if it's sitting out, from
   the end of its last ban. No ban is cut short. The banned nodes sit out and no others do, except
   that if more than f are banned, only the f whose bans end last sit out.
@@ -127,18 +129,19 @@ about the calls that return, so they don't rule out a panic. They stop at a node
 outgoing messages, and don't cover the simulator or the report.
 
 Signatures are modeled by types that only their signer's code can create (package.stet), and not by
-cryptography. Nodes keep everything in memory and don't restart, so a long run's memory grows with
-its log.
+cryptography. The network is trusted to say who sent a message. Nodes keep everything in memory and
+don't restart, so a long run's memory grows with its log. A million filings on 4 nodes take about
+1.5 GB.
 
 ## What's only tested
 
 That every filing is eventually registered, how long it waits, that a node gives up on a position
-when its timeout ends, round changes, catching up, the report and the exit codes. The tests mix
-faulty nodes with delays, losses and outages on 4 to 8 nodes, and check every honest node's log. In
-some, the faulty nodes also send whatever they can forge from their keys and all that they overhear:
-hostile settlements, stale and misplaced certificates, and hostile questions and answers in catching
-up (src/vandals.tests). A script runs 100 nodes with 33 of them faulty, and a million filings on 4
-nodes.
+when its timeout ends, round changes, catching up, the options, the report and the exit codes. The
+tests mix faulty nodes with delays, losses and outages on 4 to 8 nodes, and check every honest
+node's log. In some, the faulty nodes also send whatever they can forge from their keys and all that
+they overhear: hostile settlements, stale and misplaced certificates, and hostile questions and
+answers in catching up (src/vandals.tests). A script runs 100 nodes with 33 of them faulty, and a
+million filings on 4 nodes.
 
 That honest nodes complain of the leaders that stalled, and of no others, is only tested. So is what
 follows from it: that a leader which keeps the others waiting sits out, and that an honest one
