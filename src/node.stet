@@ -356,6 +356,14 @@ fn Node.commit_next(edit self, now: Tick) {
     @slots = open_slots(@key, @ledger.plan(), now)
     @claimed.clear()
   }
+
+  // Retiring the slots changes no position's votes.
+  prove every position: Position {
+    every id: FilingId {
+      has_accepted(history_at(@retired, @slots, position), id)
+        == has_accepted(history_at(old @retired, old @slots, position), id)
+    }
+  }
 }
 
 fn Node.handle_early_steps(edit self, now: Tick) {
