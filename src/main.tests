@@ -127,6 +127,29 @@ test "an equivocator doesn't hold the office up" with scenarios {
   with_tool(() => { expect run_command(options).exit_code == 0 })
 }
 
+fn silent(nodes: [Int]) -> Text { nodes.map(node => "--fault {node}=silent").join(" ") }
+
+test "losing a rack doesn't hold the office up, however its nodes are numbered" with scenarios {
+  set_time_limit(120s)
+  (options, rack) = each(
+    ("--nodes 31 --max-ticks 500", silent([0, 1, 2, 3, 4, 5, 6, 7, 8, 9])),
+    ("--nodes 16 --max-ticks 500", silent([14, 15, 0, 1, 2])),
+    ("--nodes 31 --max-ticks 500", silent([0, 3, 6, 9, 12, 15, 18, 21, 24, 27])),
+    ("--nodes 40 --max-ticks 500", silent([5, 7, 9, 11, 13, 15, 17, 19, 21, 23, 25, 27, 29])),
+    ("--nodes 22 --filings 1500 --max-ticks 5200", silent([8, 9, 10, 11, 12, 13, 14])),
+  )
+
+  with_tool(() => { expect run_command("{options} {rack}").exit_code == 0 })
+}
+
+test "a network that's far slower than the timeout doesn't hold the office up" with scenarios {
+  set_time_limit(120s)
+  options = each("--filings 3000 --gap 30 --max-ticks 92000", "--nodes 13 --max-ticks 3000")
+  with_tool(() => {
+    expect run_command("--max-delay 100 --timeout 10 {options}").exit_code == 0
+  })
+}
+
 test "a long timeout doesn't slow an honest cluster" with scenarios {
   with_tool(() => {
     expect run_command("--filings 2000 --timeout 600 --max-ticks 6100").exit_code == 0
