@@ -168,6 +168,51 @@ test "an equivocator makes filings wait at most twice as long as a silent leader
   expect total_wait_with(:equivocate) <= 2 * total_wait_with(:silent)
 }
 
+type ManyNodes = Int where 4 <= it <= 25
+type Stride = Int where 1 <= it <= 3
+type Layout = spaced(first: u8, Stride) | scattered
+
+// Up to f nodes that go down together.
+data Rack { nodes: ManyNodes, spared: u8, layout: Layout, seed: u32 }
+
+fn Rack.members(self) -> List<NodeId> {
+  most = Cluster { nodes: @nodes }.max_faulty()
+  size = most - Int(@spared) % most
+  match @layout {
+    :spaced(first, stride) =>
+      List.filled_by(size, at => NodeId((Int(first) + at * stride) % @nodes))
+    :scattered => {
+      var rng = random.new(@seed)
+      rng.sample(List.filled_by(@nodes, node => NodeId(node)), size)
+    }
+  }
+}
+
+fn Rack.scenario(self) -> Scenario {
+  Scenario { cluster: Cluster { nodes: @nodes }, seed: @seed, max_ticks: 500 }
+}
+
+test "whichever f nodes are silent, the run finishes within 500 ticks" (rack: Rack) {
+  set_time_limit(120s)
+  faults = Map.of(rack.members(), node => (node, Fault.silent))
+  expect_rules_hold(run(Scenario { ..rack.scenario(), faults }))
+}
+
+type Early = Int where 0 <= it <= 100  // The default run has its last proposals by then.
+
+test "whichever f nodes are cut off, and whenever, the others finish within 500 ticks" (
+  rack: Rack,
+  from: Early,
+) {
+  set_time_limit(120s)
+  lost = rack.members()
+  outages = lost.map(node => Outage { node, from, until: 500 })
+  outcome = run(Scenario { ..rack.scenario(), conditions: Conditions { outages } })
+  for node in outcome.honest {
+    if not lost.has(node.id()) { expect node.ledger.register.records.size == 24 }
+  }
+}
+
 type Nodes = Int where 4 <= it <= 8
 type Few = Int where 1 <= it <= 3
 type Short = Int where 1 <= it <= 30
