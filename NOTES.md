@@ -11,18 +11,15 @@
   20000`, a stalled period takes about 900 ticks in place of 100, however good the network is from
   then on. A slow leader gets all of that time. Failures could lapse after some clean periods, but
   then a slow network would have to earn its timeout again, and a leader could space out its stalls.
-- **Should a node that sits out still coordinate a stalled position?** Today it does, so faulty nodes
-  with neighboring numbers cost the most. If 10 of 31 nodes are silent, the default run takes 3,066
-  ticks when they're nodes 0 to 9, and 151 when they're every third node. Skipping those that sit out
-  would help only once they do. Shorter early rounds would help at once, but not on a slow network.
 
 ## Rules that must always hold
 1. No filing appears twice in the register.
 2. An honest node rejects a proposal that takes a filing from another leader's bucket.
 3. Every node derives the same next leaders and bucket assignments from the committed log alone.
 4. Honest nodes never disagree about what a log position holds.
-5. No leader keeps control of a filing: its bucket changes hands every period, and once the network
-   delivers messages, every filing is registered.
+5. No leader keeps control of a filing: its bucket changes hands every period. Whichever f nodes are
+   faulty, and however slow the network is for the timeout, every filing is registered once messages
+   get through.
 6. A stalled position is closed as empty, unless an honest node may have decided its batch. Then the
    batch stands.
 7. A leader that keeps stalling its positions sits out, unless f others do, whether or not they're
@@ -47,7 +44,10 @@
 - A node complains only in the period after a stall, so complaints that miss that period's log lapse.
 - A node that sits out still votes.
 - The nodes after a position's leader take turns to coordinate its later rounds, and round r lasts r
-  times `--timeout`.
+  times `--timeout`. That includes nodes that sit out. A node that has no settlement from the
+  coordinator halfway through a round votes on what it knows itself.
+- With the default options, a run finishes within 500 ticks whichever f nodes are silent. The others
+  get past f nodes that are cut off just as fast.
 - Stand-ins share each absent node's buckets, but much the same ones stand in for all the absent
   nodes. So for a period, a few leaders can have many more buckets than the rest.
 - A leader's timeout starts when its proposal is due. It's `--timeout` times k + 1, where k is the

@@ -59,7 +59,8 @@ node registers it. The exit code is 0 if every honest node registered every fili
 - **Ordering.** A leader proposes a batch for each of its positions, and each node checks it
   (src/admission.stet). A quorum prepares it, and then a quorum commits it (src/voter.stet).
 - **Stalls.** If a position times out, the nodes move to a new round. They finish a batch that may
-  already have been decided, or else close the position as empty (src/slot.stet).
+  already have been decided, or else close the position as empty (src/slot.stet). Each round has a
+  coordinator, which says which. If it's silent for half the round, the others vote without it.
 - **Complaints.** A position that was finished late looks like any other in the log. So each leader's
   batches also name the leaders whose positions it saw stall in the period before.
 - **Periods.** When its last position is committed, each node works out the next period from its log

@@ -14,7 +14,7 @@ pub type Slot {
   pub readonly voter: Voter,
   deadline: Tick,           // when the current round counts as stalled
   wanted: List<Round>,      // the highest round that each node has asked for
-  settle_at: Tick? = none,  // when to propose, if this node coordinates the round
+  settle_at: Tick? = none,  // when to settle the round on what this node knows
   resend_at: Tick = 0,
   sent: List<Step> = [],      // in the current round
   tallies: List<Tally> = [],  // of the current round
@@ -167,11 +167,16 @@ pub fn Slot.hear_stall(edit self, now: Tick, from: NodeId, stall: Stall) {
 }
 
 pub fn Slot.hear_settlement(edit self, now: Tick, from: NodeId, settlement: Settlement) {
+  if @decision is not none or settlement.round != @voter.round { return }
+  if from == @coordinator() { @follow(now, settlement) }
+}
+
+// Votes as the settlement says, unless the node has already voted in this round.
+fn Slot.follow(edit self, now: Tick, settlement: Settlement) {
   // A settlement can't bring in a round 0 batch that the node hasn't checked.
   claim before Voter.prepare(voter, _, _) { voter.round > 0 }
 
-  if @decision is not none or @voter.round == 0 { return }
-  if settlement.round != @voter.round or from != @coordinator() { return }
+  if @voter.round == 0 { return }
   if @voter.prepare(settlement.entry(), settlement.prepared) is some(signed) {
     @send(now, :vote(signed))
   }
@@ -182,7 +187,8 @@ pub fn Slot.tick(edit self, now: Tick) {
   if now >= @deadline and @wanted[@me] <= @voter.round { @ask_for(now, @voter.round + 1) }
   if @settle_at is some(due) and now >= due {
     @settle_at = none
-    @send(now, :settle(Settlement { round: @voter.round, prepared: @prepared }))
+    own = Settlement { round: @voter.round, prepared: @prepared }
+    if @coordinator() == @me { @send(now, :settle(own)) } else { @follow(now, own) }
   }
 
   if now >= @resend_at {
@@ -196,12 +202,14 @@ pub fn Slot.tick(edit self, now: Tick) {
 fn Slot.coordinator(self) -> NodeId { (@leader + @voter.round) % @voter.cluster.nodes }
 
 // Each round is longer than the last, so one is eventually long enough for the network. Its
-// coordinator spends the first quarter hearing what the others have prepared.
+// coordinator spends the first quarter hearing what the others have prepared. They wait for its
+// settlement until halfway, and then each follows its own, so a dead coordinator doesn't cost the
+// round. They only need a live one if they know of different certificates.
 fn Slot.enter(edit self, now: Tick, round: Round) {
   length = @voter.cluster.timeout * round
   @voter.enter(round)
   @deadline = now + length
-  @settle_at = if @coordinator() == @me { now + length / 4 } else { none }
+  @settle_at = now + if @coordinator() == @me { length / 4 } else { length / 2 }
   @sent.clear()
   @tallies.clear()
 }

@@ -33,6 +33,14 @@ fn Group.deliver(edit self, from: NodeId, to: NodeId, step: Step) {
   }
 }
 
+fn Group.move_to(edit self, round: Round) {
+  for from in 0..4 {
+    for to in 0..4 {
+      @deliver(from, to, :stalled(Stall { wanted: round, prepared: none }))
+    }
+  }
+}
+
 fn Group.has_decided(self, nodes: [Int], round: Round, entry: Entry) -> Bool {
   nodes.all(
     node => @slots[node].decision?.vote == Vote { position: 0, round, phase: :commit, entry }
@@ -68,10 +76,31 @@ test "a coordinator that missed a prepared batch hears of it from the others, an
   expect group.has_decided([0, 1, 2, 3], 1, entry_of([4]))
 }
 
-test "a silent coordinator is passed over" {
+test "a silent coordinator doesn't cost the round" {
   var group = Group()
-  group.run(200, (from, _, _) => from != 1)
-  expect group.has_decided([0, 2, 3], 2, :empty)
+  group.run(100, (from, _, _) => from != 1)
+  expect group.has_decided([0, 2, 3], 1, :empty)
+}
+
+test "with a silent coordinator, the others finish a batch that only one of them saw prepared" {
+  var group = Group()
+  group.slots[3].learn(0, prepared_in(0, entry_of([4])))
+  group.run(100, (from, _, _) => from != 1)
+  expect group.has_decided([0, 2, 3], 1, entry_of([4]))
+}
+
+test "nodes that would each settle differently are brought together by the next coordinator" {
+  var group = Group()
+  group.slots[2].learn(0, prepared_in(0, entry_of([4])))
+
+  // Node 1 is silent, and only a settlement can tell the others of node 2's certificate.
+  group.move_to(1)
+  group.run(55, (from, _, step) => from != 1 and step is :vote(_))
+  expect [0, 2, 3].all(node => group.slots[node].voter.has_prepared)
+
+  group.move_to(2)
+  group.run(50, (from, _, step) => from != 1 and step is :vote(_) | :settle(_))
+  expect group.has_decided([0, 2, 3], 2, entry_of([4]))
 }
 
 test "a batch that one node has decided isn't closed by the others" {
@@ -107,7 +136,7 @@ test "a node joins f + 1 that ask for a round, and only enters it with a quorum"
   }
 }
 
-test "only the round's coordinator can settle it" {
+test "only the round's coordinator can settle it for another node" {
   var slot = new_slot(3)
   for from in 0..2 {
     slot.hear_stall(1, from, Stall { wanted: 1, prepared: none })
@@ -137,6 +166,19 @@ test "round r lasts r timeouts" {
 
   slot.tick(1 + round * 60)
   expect slot.wanted[3] == round + 1
+}
+
+test "a node waits half a round for the coordinator, and then votes without it" {
+  round = each(1, 2, 4)
+  var slot = new_slot(3)
+  slot.move_to(round)
+  slot.tick(round * 30)
+  expect not slot.voter.has_prepared
+
+  _ = slot.take_outbox()
+  slot.tick(1 + round * 30)
+  vote = Vote { position: 0, round, phase: :prepare, entry: :empty }
+  expect slot.take_outbox() == [:vote(votes.issue_key(3).sign(vote))]
 }
 
 test "a settlement can't undo a lock with a stale, misplaced, short or missing certificate" {
