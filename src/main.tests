@@ -150,6 +150,14 @@ test "a network that's far slower than the timeout doesn't hold the office up" w
   })
 }
 
+test "an old outage isn't paid for forever" with scenarios {
+  set_time_limit(120s)
+  options = "--nodes 7 --filings 60000 --gap 1 --fault 1=steal --fault 4=steal --cut 0 0 20000"
+  with_tool(() => {
+    expect run_command("{options} --max-ticks 88000").exit_code == 0
+  })
+}
+
 test "a long timeout doesn't slow an honest cluster" with scenarios {
   with_tool(() => {
     expect run_command("--filings 2000 --timeout 600 --max-ticks 6100").exit_code == 0

@@ -6,8 +6,17 @@ import ./filings { Bucket, FilingId }
 
 pub type Period = Size
 
-// A node's record as a leader. It's banned from the periods before `banned_until`.
-pub data Standing { failures: Size = 0, banned_until: Period = 0 }
+// A node is forgiven one failure each time that it has led this many periods in a row without one.
+const periods_to_forgive = 20
+
+type Streak = Int where 0 <= it < periods_to_forgive
+
+// A node's record as a leader.
+pub data Standing {
+  failures: Size = 0,        // that haven't been forgiven
+  banned_until: Period = 0,  // It's banned from the periods before this one.
+  streak: Streak = 0,        // the periods that count toward its next forgiveness
+}
 
 pub type Plan {
   pub readonly cluster: Cluster,
@@ -76,7 +85,7 @@ pub fn Plan.first(cluster: Cluster) -> Plan {
   claim result.leaders.size == cluster.nodes
 
   // Nobody starts with a failure, so the first timeout is the one in the settings.
-  claim every standing in result.standings { standing.failures == 0 }
+  claim every standing in result.standings { standing.failures == 0 and standing.streak == 0 }
   claim result.patience() == cluster.timeout
 
   leaders = all_nodes(cluster)
@@ -122,7 +131,7 @@ pub fn Plan.owner_of(self, id: FilingId) -> NodeId {
 
 // How long a leader gets before its position counts as stalled. This grows if the network is too
 // slow for the timeout, but only as more than f nodes fail, or a dishonest leader could earn itself
-// ever longer stalls.
+// ever longer stalls. It shrinks again as they're forgiven.
 pub fn Plan.patience(self) -> Int {
   claim result % @cluster.timeout == 0
   claim @nodes_that_failed(result / @cluster.timeout - 1) > @cluster.max_faulty()
@@ -136,7 +145,7 @@ pub fn Plan.patience(self) -> Int {
   @cluster.timeout * (1 + failures[at])
 }
 
-// How many nodes have failed at least this many times.
+// How many nodes have at least this many failures.
 pub spec fn Plan.nodes_that_failed(self, times: Int) -> Int {
   @standings.count(standing => standing.failures >= times)
 }
@@ -185,6 +194,11 @@ spec fn Plan.has_failed(self, node: NodeId, entries: [Entry]) -> Bool {
   @was_closed(node, entries) or @was_late(node, entries)
 }
 
+// Whether the node led in this period, and its entries give it no failure.
+pub spec fn Plan.has_served(self, node: NodeId, entries: [Entry]) -> Bool {
+  @leaders.has(node) and not @has_failed(node, entries)
+}
+
 // Returns the next period's plan, given the entries that were committed in this one.
 pub fn Plan.next(self, entries: [Entry]) -> Plan {
   require entries.size == @size()
@@ -207,23 +221,33 @@ pub fn Plan.next(self, entries: [Entry]) -> Plan {
     }
   }
 
-  // Nothing else counts against a node, and no ban is cut short.
-  claim every node in 0..@cluster.nodes {
-    result.standings[node].banned_until >= @standings[node].banned_until
-      and (@has_failed(node, entries) or result.standings[node] == @standings[node])
+  // Nothing else bans a node, and no ban is cut short.
+  claim every node, after in result.standings {
+    after.banned_until >= @standings[node].banned_until
+      and (@has_failed(node, entries) or after.banned_until == @standings[node].banned_until)
   }
 
-  // A node's kth failure bans it for 2k periods. They start with the next period, or if the node is
-  // sitting out, when its last ban ends.
+  // A failure that brings a node's count to k bans it for 2k periods. They start with the next
+  // period, or if the node is sitting out, when its last ban ends.
   claim every node, after in result.standings {
     spec before = @standings[node]
     spec added = Int(@was_late(node, entries)) + Int(@was_closed(node, entries))
     spec length = range_list(before.failures + 1, after.failures + 1).sum(k => 2 * k)
     spec starts = if @leaders.has(node) { result.period } else { before.banned_until }
-    after.failures == before.failures + added
-      and if added > 0 {
-        after.banned_until == max(before.banned_until, starts + length)
-      }
+    if added > 0 {
+      after.failures == before.failures + added
+        and after.banned_until == max(before.banned_until, starts + length)
+    }
+  }
+
+  // Otherwise its count only changes as it ends a 20th period of service in a row, and falls by one
+  // if it can. The counting starts again then, and after any period without service.
+  claim every node, after in result.standings {
+    spec before = @standings[node]
+    spec served = if @has_served(node, entries) { before.streak + 1 } else { 0 }
+    after.streak == served % 20
+      and (@has_failed(node, entries)
+        or after.failures == before.failures - Int(served == 20 and before.failures > 0))
   }
 
   period = @period + 1
@@ -239,7 +263,7 @@ pub fn Plan.next(self, entries: [Entry]) -> Plan {
 
 // The first failure costs two periods, the second four, and so on. Complaints come a period late,
 // when the node may already be sitting out, or have failed again. Then one ban follows the other,
-// or stalling would cost a leader less than crashing.
+// or stalling would cost a leader less than crashing. Forgiveness leaves a ban as it is.
 fn Plan.standing_after(self, node: NodeId, entries: [Entry]) -> Standing {
   var standing = @standings[node]
   var ban_starts = if @leaders.has(node) { @period + 1 } else { standing.banned_until }
@@ -249,6 +273,15 @@ fn Plan.standing_after(self, node: NodeId, entries: [Entry]) -> Standing {
       ban_starts += 2 * standing.failures
       standing.banned_until = max(standing.banned_until, ban_starts)
     }
+  }
+
+  if standing.failures > @standings[node].failures or not @leaders.has(node) {
+    standing.streak = 0
+  } else if standing.streak + 1 < periods_to_forgive {
+    standing.streak += 1
+  } else {
+    standing.streak = 0
+    if standing.failures > 0 { standing.failures -= 1 }
   }
 
   standing
@@ -325,24 +358,34 @@ pub proof fn failing_buys_no_time(plan: Plan, dishonest: [NodeId], most: Size) {
   prove plan.nodes_that_failed(most + 1) == worse.size
 }
 
-pub proof fn timeout_never_shrinks(plan: Plan, entries: [Entry], next: Plan) {
+// The timeout only shrinks when a failure is forgiven, and then by one step, never below the first.
+pub proof fn timeout_shrinks_by_forgiveness(plan: Plan, entries: [Entry], next: Plan) {
   require entries.size == plan.size(), next == plan.next(entries)
-  claim next.patience() >= plan.patience()
+
+  spec is_any_forgiven = any node, after in next.standings {
+    after.failures < plan.standings[node].failures
+  }
+
+  claim next.patience() >= plan.cluster.timeout
+  claim next.patience() >= plan.patience() - if is_any_forgiven { plan.cluster.timeout } else { 0 }
 
   spec earned = plan.patience() / plan.cluster.timeout - 1
   spec too_many = next.patience() / plan.cluster.timeout
-  if earned >= too_many {
-    failures_only_add_up(plan.standings, earned, next.standings, too_many)
+  if earned - Int(is_any_forgiven) >= too_many {
+    counts_carry_over(plan.standings, earned, next.standings, too_many)
   }
 }
 
-proof fn failures_only_add_up(before: [Standing], more: Int, after: [Standing], fewer: Int) {
-  require fewer <= more, before.size == after.size
-  require every node, standing in before { standing.failures <= after[node].failures }
+proof fn counts_carry_over(before: [Standing], more: Int, after: [Standing], fewer: Int) {
+  require before.size == after.size
+  require every node, standing in before {
+    if standing.failures >= more { after[node].failures >= fewer }
+  }
+
   claim before.count(standing => standing.failures >= more)
     <= after.count(standing => standing.failures >= fewer)
 
-  if before.size > 0 { failures_only_add_up(before[1..], more, after[1..], fewer) }
+  if before.size > 0 { counts_carry_over(before[1..], more, after[1..], fewer) }
 }
 
 proof fn counts_around(sorted: [Size], at: Int) {

@@ -46,7 +46,7 @@ fn Plan.after_complaints(self, about: NodeId, from: [Int]) -> Plan {
 
 test "it takes more than f leaders to bench one, however often each complains" {
   plan = Plan.first(Cluster { nodes: 7 })
-  expect plan.after_complaints(2, [0, 5]).standings == plan.standings
+  expect plan.after_complaints(2, [0, 5]) == plan.after([])
   expect plan.after_complaints(2, [0, 5, 6]).leaders == [0, 1, 3, 4, 5, 6]
   expect plan.after_complaints(2, [0, 5, 6]) == plan.after([2])
 }
@@ -86,6 +86,56 @@ test "leaders only get longer once more than f of them have failed" {
   expect plan.after([0]).patience() == 120
 }
 
+// Returns the plan after this many periods in which nobody fails.
+fn Plan.after_quiet(self, periods: Int) -> Plan {
+  var plan = self
+  for _ in 0..periods { plan = plan.after([]) }
+  plan
+}
+
+test "a node that fails in period 0 is forgiven as period 22 ends, and its next ban is short" {
+  last = Plan.first(Cluster {}).after([2]).after_quiet(21)
+  expect last.period == 22 and last.standings[2].failures == 1
+  expect last.after([2]).standings[2] == Standing { failures: 2, banned_until: 23 + 4 }
+  expect last.after([]).standings[2].failures == 0
+  expect last.after([]).after([2]).standings[2] == Standing { failures: 1, banned_until: 24 + 2 }
+}
+
+test "each 20 periods forgive one failure, and the timeout shrinks to where it began" {
+  var plan = Plan.first(Cluster {}).after([0, 1, 2, 3]).after([0, 1, 2, 3])
+  var changes = List<(Int, Int)>()
+  expect plan.patience() == 180
+  for _ in 0..100 {
+    next = plan.after([])
+    if next.patience() != plan.patience() { changes.push((next.period, next.patience())) }
+    plan = next
+  }
+
+  expect changes == [(22, 120), (42, 60)]
+  expect plan.standings.all(standing => standing.failures == 0)
+}
+
+test "a node that leads in spite of a ban is forgiven too, and its ban runs on" {
+  var plan = Plan.first(Cluster {})
+  for _ in 0..30 { plan = plan.after([0, 1, 2, 3]) }
+  node = plan.leaders.min_by(leader => plan.standings[leader].banned_until) else panic("some lead")
+  before = plan.standings[node]
+  expect before.banned_until > plan.period + 20
+  expect plan.after_quiet(19).standings[node].failures == before.failures
+  expect plan.after_quiet(20).standings[node]
+    == Standing { ..before, failures: before.failures - 1 }
+}
+
+test "a leader that stalls once in 23 periods only ever sits out two, and can't do so more often" {
+  (spacing, failures) = each((23, 1), (22, 2))
+  var plan = Plan.first(Cluster {})
+  for period in 0..=spacing {
+    plan = plan.after(if period % spacing == 0 { [2] } else { [] })
+  }
+
+  expect plan.standings[2] == Standing { failures, banned_until: plan.period + 2 * failures }
+}
+
 type SmallCluster = Int where 4 <= it <= 10
 
 test "whoever fails, every leader has a bucket, and no bucket stays put" (
@@ -98,5 +148,48 @@ test "whoever fails, every leader has a bucket, and no bucket stays put" (
     expect Set.of(next.owners) == Set.of(next.leaders)
     for bucket, owner in next.owners { expect owner != plan.owners[bucket] }
     plan = next
+  }
+}
+
+type Mishap = nothing | closed(u8) | late(u8) | all_closed
+type Lull = Int where 0 <= it <= 45
+
+// Returns the nodes that fail in this period, and the next plan.
+fn Plan.suffer(self, mishap: Mishap) -> (List<Int>, Plan) {
+  leaders = @leaders.map(leader => Int(leader))
+  failed: List<Int> = match mishap {
+    :nothing => []
+    :closed(at) => [leaders[Int(at) % leaders.size]]
+    :late(node) => [Int(node) % @cluster.nodes]
+    :all_closed => leaders
+  }
+
+  (failed, if mishap is :late(_) { @after_complaints(failed[0], leaders) } else { @after(failed) })
+}
+
+test "a count is the failures so far, less one for each 20 periods of service in a row" (
+  nodes: SmallCluster,
+  story: [(Mishap, Lull); 12],
+) {
+  var plan = Plan.first(Cluster { nodes, turns: 1 })
+  var counts = List.filled(nodes, 0), counting_from = List.filled(nodes, 0)
+  for (mishap, lull) in story {
+    for at in 0..=lull {
+      (failed, next) = plan.suffer(if at == 0 { mishap } else { :nothing })
+      for node in 0..nodes {
+        if failed.has(node) { counts[node] += 1 }
+        if failed.has(node) or not plan.leaders.has(node) { counting_from[node] = next.period }
+        if next.period - counting_from[node] == 20 {
+          counts[node] = max(counts[node] - 1, 0)
+          counting_from[node] = next.period
+        }
+
+        expect next.standings[node].banned_until >= plan.standings[node].banned_until
+      }
+
+      expect next.standings.map(standing => Int(standing.failures)) == counts
+      expect next.patience() == 60 * (1 + counts.sorted().reversed()[(nodes - 1) / 3])
+      plan = next
+    }
   }
 }

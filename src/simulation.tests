@@ -150,6 +150,22 @@ test "a leader that fails whenever it returns can't make the waits grow" {
   expect outcome.longest_wait() <= 3 * (20 + 15) + 60 + 40
 }
 
+test "once an outage is forgiven, filings wait about as long as if it had never been" {
+  set_time_limit(120s)
+  outcome = run(Scenario {
+    cluster: Cluster { nodes: 7 },
+    workload: Workload { filings: 30_000 },
+    conditions: Conditions { outages: [Outage { node: 0, from: 0, until: 20_000 }] },
+    faults: Map.of_pairs([(NodeId(1), Fault.steal), (NodeId(4), Fault.steal)]),
+  })
+
+  expect outcome.is_complete and outcome.longest_ledger().plan().patience() == 60
+
+  // These are the filings sent from tick 45,000 on. Without the outage their mean wait is 23 ticks.
+  later = outcome.waits()[15_000..]
+  expect later.sum() <= 30 * later.size
+}
+
 test "an equivocator can't split the honest nodes" {
   expect_rules_hold(run_with(:equivocate, each(0..10)))
 }
