@@ -189,6 +189,16 @@ test "the notes say why an equivocator sits out, though none of its positions is
   })
 }
 
+test "a node that was cut off in period 0 has its failure forgiven in period 22" with scenarios {
+  with_tool(() => {
+    report = run_command("--filings 400 --cut 0 0 100").stdout
+    expect report.count("forgiven") == 1
+    expect report.lines().any(line => {
+      line.trim().starts_with("22     0") and line.ends_with("  one failure forgiven")
+    })
+  })
+}
+
 test "output that can't be written exits with 3, be it a report or the help" with scenarios {
   options = each("--filings 6", "--max-ticks 4", "--help")
   with_tool(() => {

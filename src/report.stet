@@ -76,7 +76,7 @@ fn leader_cells(ledger: Ledger, plan: Plan, node: NodeId) -> List<Text> {
     else => "positions {spaced(closed)} closed as empty"
   }
 
-  [spaced(buckets), "{ordered}", notes([closures, late])]
+  [spaced(buckets), "{ordered}", notes([closures, late, forgiveness(ledger, plan, node)])]
 }
 
 fn notes(parts: [Text]) -> Text { parts.filter(part => not part.is_empty()).join("; ") }
@@ -87,6 +87,13 @@ fn lateness(ledger: Ledger, plan: Plan, node: NodeId) -> Text {
   if not plan.was_late(node, entries) { return "" }
   complainers = plan.complainers(node, entries).sorted()
   "stalled in period {plan.period - 1}, according to nodes {spaced(complainers.map(leader => Int(leader)))}"
+}
+
+// A count falls as a period ends, so only the next period's plan shows it.
+fn forgiveness(ledger: Ledger, plan: Plan, node: NodeId) -> Text {
+  next = ledger.plans.get(plan.period + 1) else return ""
+  has_fallen = next.standings[node].failures < plan.standings[node].failures
+  if has_fallen { "one failure forgiven" } else { "" }
 }
 
 fn refusals(outcome: Outcome) -> Text {

@@ -37,6 +37,23 @@ fn rows_of(table: Str) -> List<Text> {
   table.lines().map(line => line.words().list().join(" ")).split_off(1)
 }
 
+test "a forgiven failure is noted once its period is complete, and only if the count fell" {
+  var ledger = Ledger(Cluster { turns: 1 })
+  for entry in [entry_of([]), :empty] { ledger.append(entry) }
+  while ledger.plan().period < 22 or ledger.log.size + 1 < ledger.plan().end() {
+    ledger.append(entry_of([]))
+  }
+
+  expect not periods(ledger).contains("forgiven")
+
+  ledger.append(entry_of([]))
+  expect rows_of(periods(ledger))[4 * 22..]
+    == ["22 0 2 6 0", "1 3 7 0 one failure forgiven", "2 0 4 0", "3 1 5 0"]
+
+  while ledger.plan().period < 50 { ledger.append(entry_of([])) }
+  expect periods(ledger).count("forgiven") == 1
+}
+
 // The period and the leader of each position, counted out without the plans' own arithmetic.
 fn schedule(ledger: Ledger) -> List<(Int, Int)> {
   var turns = List<(Int, Int)>()
