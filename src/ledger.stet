@@ -1,8 +1,8 @@
 // A node's committed log, with all that follows from it: the register, and each period's plan.
-import ./cluster { Cluster, Position }
+import ./cluster { Cluster, NodeId, Position }
 import ./entries { Entry }
 import ./filings { FilingId }
-import ./plans { Plan }
+import ./plans { Period, Plan }
 import ./register { Record, Register, lists, with_batch }
 
 pub type Ledger {
@@ -29,6 +29,13 @@ pub type Ledger {
   claim every period in 1..@plans.size {
     spec before = @plans[period - 1]
     before.end() <= @log.size and @plans[period] == before.next(@log[before.start..before.end()])
+  }
+
+  // The same goes for forgiveness. This says so without calling `next`, which a proof can't assume
+  // to return.
+  claim every period in 1..@plans.size {
+    spec before = @plans[period - 1]
+    before.credits_service(@log[before.start..before.end()], @plans[period])
   }
 
   claim @register.records == records_of(@log)
@@ -142,4 +149,65 @@ pub proof fn same_log_same_plan(a: Ledger, b: Ledger, period: Size) {
   claim a.plans[period] == b.plans[period]
 
   if period > 0 { same_log_same_plan(a, b, period - 1) }
+}
+
+// Whether the node led in this period, which is complete, and the log gives it no failure there.
+spec fn Ledger.has_served(self, node: NodeId, period: Int) -> Bool {
+  require 0 <= period < @plans.size - 1
+
+  plan = @plans[period]
+  plan.has_served(node, @log[plan.start..plan.end()])
+}
+
+// The node's count of failures as the period begins.
+spec fn Ledger.failures(self, node: NodeId, period: Int) -> Int {
+  require node < @cluster.nodes, 0 <= period < @plans.size
+
+  @plans[period].standings[node].failures
+}
+
+// A node's count only falls at the end of 20 periods in a row that it led without a failure. It
+// falls by one, and none of those periods has earned it anything else.
+pub proof fn forgiveness_is_earned(ledger: Ledger, node: NodeId, last: Period) {
+  require node < ledger.cluster.nodes, last + 1 < ledger.plans.size
+  require ledger.failures(node, last + 1) < ledger.failures(node, last)
+  claim last >= 19 and every period in last - 19..last + 1 {
+    ledger.has_served(node, period)
+      and ledger.failures(node, period) == ledger.failures(node, last + 1) + 1
+  }
+
+  streak_was_served(ledger, node, last)
+}
+
+proof fn streak_was_served(ledger: Ledger, node: NodeId, until: Period) {
+  require node < ledger.cluster.nodes, until < ledger.plans.size
+
+  spec from = until - ledger.plans[until].standings[node].streak
+  claim from >= 0 and every period in from..until {
+    ledger.has_served(node, period)
+      and ledger.failures(node, period) == ledger.failures(node, until)
+  }
+
+  if until > 0 { streak_was_served(ledger, node, until - 1) }
+}
+
+// Any 20 periods in a row that a node leads without a failure take one off its count, if it has
+// any.
+pub proof fn service_is_rewarded(ledger: Ledger, node: NodeId, from: Period) {
+  require node < ledger.cluster.nodes, from + 20 < ledger.plans.size
+  require every period in from..from + 20 { ledger.has_served(node, period) }
+  claim ledger.failures(node, from + 20) == max(ledger.failures(node, from) - 1, 0)
+
+  service_adds_up(ledger, node, from, from + 20)
+}
+
+proof fn service_adds_up(ledger: Ledger, node: NodeId, from: Period, until: Period) {
+  require node < ledger.cluster.nodes, from <= until <= from + 20, until < ledger.plans.size
+  require every period in from..until { ledger.has_served(node, period) }
+
+  spec served = ledger.plans[from].standings[node].streak + until - from
+  claim ledger.plans[until].standings[node].streak == served % 20
+  claim ledger.failures(node, until) == max(ledger.failures(node, from) - served / 20, 0)
+
+  if until > from { service_adds_up(ledger, node, from, until - 1) }
 }

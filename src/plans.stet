@@ -199,6 +199,22 @@ pub spec fn Plan.has_served(self, node: NodeId, entries: [Entry]) -> Bool {
   @leaders.has(node) and not @has_failed(node, entries)
 }
 
+// Unless a node fails, its count only changes as it ends a 20th period of service in a row, and
+// then falls by one if it can. The counting starts again then, and after any period without
+// service.
+pub spec fn Plan.credits_service(self, entries: [Entry], next: Plan) -> Bool {
+  next.standings.size == @standings.size and every node, after in next.standings {
+    spec before = @standings[node]
+    spec served = if @has_served(node, entries) { before.streak + 1 } else { 0 }
+    after.streak == served % 20
+      and if @has_failed(node, entries) {
+        after.failures > before.failures
+      } else {
+        after.failures == before.failures - Int(served == 20 and before.failures > 0)
+      }
+  }
+}
+
 // Returns the next period's plan, given the entries that were committed in this one.
 pub fn Plan.next(self, entries: [Entry]) -> Plan {
   require entries.size == @size()
@@ -240,15 +256,8 @@ pub fn Plan.next(self, entries: [Entry]) -> Plan {
     }
   }
 
-  // Otherwise its count only changes as it ends a 20th period of service in a row, and falls by one
-  // if it can. The counting starts again then, and after any period without service.
-  claim every node, after in result.standings {
-    spec before = @standings[node]
-    spec served = if @has_served(node, entries) { before.streak + 1 } else { 0 }
-    after.streak == served % 20
-      and (@has_failed(node, entries)
-        or after.failures == before.failures - Int(served == 20 and before.failures > 0))
-  }
+  // Otherwise its count stays as it is, unless it has earned forgiveness.
+  claim @credits_service(entries, result)
 
   period = @period + 1
   standings = List.filled_by(@cluster.nodes, node => @standing_after(node, entries))
