@@ -1,3 +1,4 @@
+import ./cluster { NodeCount }
 import ./samples { complaints_about, entry_of }
 
 // Returns the next plan, after a period in which these nodes' positions were closed as empty.
@@ -134,6 +135,14 @@ test "a leader that stalls once in 23 periods only ever sits out two, and can't 
   }
 
   expect plan.standings[2] == Standing { failures, banned_until: plan.period + 2 * failures }
+}
+
+// The log can't tell this from a network that's only ever slow for the owner of one bucket.
+test "failures that go round the nodes, one a period, only add up in a cluster of under 23" {
+  nodes = each(NodeCount(22), 23)
+  var plan = Plan.first(Cluster { nodes, turns: 1 })
+  for _ in 0..10 * nodes { plan = plan.after([plan.owners[0]]) }
+  expect (plan.patience() > 120) == (nodes < 23)
 }
 
 type SmallCluster = Int where 4 <= it <= 10

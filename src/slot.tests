@@ -103,6 +103,14 @@ test "nodes that would each settle differently are brought together by the next 
   expect group.has_decided([0, 2, 3], 2, entry_of([4]))
 }
 
+test "a dishonest coordinator can waste its round with a certificate that only it has" {
+  var group = Group()
+  group.move_to(1)
+  group.deliver(1, 3, :settle(Settlement { round: 1, prepared: prepared_in(0, entry_of([4])) }))
+  group.run(200, (from, _, _) => from != 1)
+  expect group.has_decided([0, 2, 3], 2, :empty)
+}
+
 test "a batch that one node has decided isn't closed by the others" {
   var group = Group()
   group.slots[0].accept(0, batch_of([4]))
