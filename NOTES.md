@@ -1,7 +1,13 @@
 # Notes
 
 ## Open questions
-None.
+- **Must rule 5 hold on a network that picks on one bucket?** It leans on failures adding up until
+  the timeout is long enough. With forgiveness they needn't. On 23 nodes, if only the owner of one
+  bucket is too slow in each period, each is forgiven before its next turn, so the timeout stays at
+  twice `--timeout` and that bucket's filings wait for as long as it goes on. The simulated network
+  can't keep that up, since its delays are random and its cuts end. Today forgiveness follows the
+  owner's rule even then, because the log looks just like maintenance on one node after another.
+  Needing more than n periods of service, where that's over 20, would make such failures add up.
 
 ## Rules that must always hold
 1. No filing appears twice in the register.
@@ -54,7 +60,7 @@ None.
 - Stand-ins share each absent node's buckets, but much the same ones stand in for all the absent
   nodes. So for a period, a few leaders can have many more buckets than the rest.
 - A leader's timeout starts when its proposal is due. It's `--timeout` times k + 1, where k is the
-  most failures that more than f nodes have each had. So it grows on a slow network, and dishonest
+  most failures that more than f nodes each have. So it grows on a slow network, and dishonest
   leaders can't, just by failing, make k larger than some honest node's failures. It shrinks as
   failures are forgiven, down to `--timeout`.
 - The command refuses more than f faulty nodes. Any number of honest nodes may be cut off.

@@ -66,6 +66,9 @@ node registers it. The exit code is 0 if every honest node registered every fili
 - **Periods.** When its last position is committed, each node works out the next period from its log
   (src/ledger.stet). A leader fails if it has an empty position, or if more than f leaders complain
   of it. It sits out 2 periods for its first failure, then 4, then 6, and so on.
+- **Forgiveness.** Each 20 periods in a row that a node leads without a failure take one off its
+  count, which the Periods table notes as `one failure forgiven`. New bans and the timeout go by the
+  counts as they stand, so both come down again after an outage (src/plans.stet).
 
 src/node.stet puts these together, and has no clock or network of its own. src/simulation.stet runs
 the nodes, and src/members.stet has the faulty ones.
@@ -81,9 +84,28 @@ nodes 0 1 3`. The rule has these limits:
   arrives within a twelfth of `--timeout`, as it does by default, none sits out, whatever f nodes do.
 - A leader can use nearly all of the timeout in every period and go on leading. It can even keep f
   leaders waiting past it, and any nodes that sit out, since f complaints could all be lies. They
-  then get the decision from the others, whom they ask every quarter of a timeout.
+  then get the decision from the others, whom they ask every quarter of a timeout. The timeout is
+  the office's own statement of what it will put up with.
 - Complaints reach the log a period late, so a leader can stall two periods in a row before it sits
   out. It then serves a ban for each.
+- A leader can space out its stalls to keep its bans short. If it stalls once in 23 periods, each
+  failure is forgiven before the next, and it never sits out more than 2 periods at a time.
+- Failures that are spread thinly don't add up to a longer timeout. On 23 nodes, the owner of one
+  bucket can fail in every period, and each is forgiven before its next turn. So a network that's
+  too slow for just that bucket's owner, period after period, could hold its filings back for as
+  long as it kept that up. The simulated network doesn't pick on anyone.
+
+## What losing nodes costs
+
+With the default options, a run finishes within 500 ticks whichever f nodes are silent, and the
+others get past f nodes that are cut off just as fast. Their numbers hardly matter: 31 nodes take
+196 ticks with nodes 0 to 9 silent, and 151 with every third.
+
+Neighbors that lie can still cost far more. The nodes after a position's leader coordinate its later
+rounds in turn, and round r lasts r times `--timeout`. A dishonest leader can get a batch prepared
+so that only its accomplices know, and each of them can then waste its round by telling just some
+nodes. So f neighbors can hold a position up for f(f - 1) / 2 more timeouts, which is 2,700 ticks for
+10 of 31 nodes. None of the `--fault` kinds sets out to do that.
 
 ## What's proved
 
@@ -91,8 +113,8 @@ Of a whole cluster, at any moment, whatever the network does and whatever the fa
 (src/safety.stet). These assume that at most f nodes are faulty, that the others have the same
 settings, and that signatures can't be forged.
 
-- Any two honest nodes have the same log, register, leaders, positions and buckets, as far as both
-  have got.
+- Any two honest nodes have the same log, register, leaders, positions, buckets and timeouts, as far
+  as both have got.
 - No filing is in an honest node's log twice.
 - Each filing in an honest node's log is from a bucket that its position's leader had in that
   period.
@@ -118,12 +140,14 @@ Of the plans, which follow from the settings and the log alone:
 - Every node starts with no failures. A leader has one if a period's log has an empty position of
   its own, and another if it has complaints of it from more than f leaders. Complaints from f
   leaders or fewer count for nothing.
-- A node's kth failure bans it for 2k periods, from the next period, or if it's sitting out, from
-  the end of its last ban. No ban is cut short. The banned nodes sit out and no others do, except
-  that if more than f are banned, only the f whose bans end last sit out.
-- A period's timeout is `--timeout` times k + 1, where k is the most failures that more than f nodes
-  have each had. It never shrinks. However often f nodes fail, k is at most the failures of one of
-  the others.
+- A node's count of failures falls only at the end of 20 periods in a row that it led without one,
+  and no period counts toward two falls. Any 20 such periods take exactly one off a count above 0.
+- A failure that brings a node's count to k bans it for 2k periods, from the next period, or if it's
+  sitting out, from the end of its last ban. No ban is cut short. The banned nodes sit out and no
+  others do, except that if more than f are banned, only the f whose bans end last sit out.
+- A period's timeout is `--timeout` times k + 1, where k is the highest count that more than f nodes
+  each have or exceed. It shrinks only when a failure is forgiven, by `--timeout` at most, and never
+  below `--timeout`. However often f nodes fail, k is at most the count of one of the others.
 
 The proofs say what can't happen, and a cluster that never decided anything would keep them. They're
 about the calls that return, so they don't rule out a panic. They stop at a node's log, register and
@@ -143,6 +167,10 @@ node's log. In some, the faulty nodes also send whatever they can forge from the
 they overhear: hostile settlements, stale and misplaced certificates, and hostile questions and
 answers in catching up (src/vandals.tests). A script runs 100 nodes with 33 of them faulty, and a
 million filings on 4 nodes.
+
+The 500 ticks are only tested too. On 4 to 25 nodes, the tests draw up to f nodes that are a block,
+every second, every third or scattered, and silence them or cut them off. The script silences 33 of
+100 in the first three ways.
 
 That honest nodes complain of the leaders that stalled, and of no others, is only tested. So is what
 follows from it: that a leader which keeps the others waiting sits out, and that an honest one
