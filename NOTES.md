@@ -24,8 +24,8 @@
    closed as empty.
 8. On a network that delivers well within the timeout, an honest leader never sits out, whatever the
    dishonest nodes say of it.
-9. A node's count of failures falls only after it has led 20 periods in a row without one, and no ban
-   is ever cut short.
+9. A node's count of failures falls only after it has led 20 periods in a row without one, and no
+   ban is ever cut short.
 
 ## Other rules
 - Two filings with the same sender and sequence number are the same filing, whatever their titles.
@@ -38,19 +38,20 @@
 - At most f of the n nodes sit out at once, where f = (n - 1) / 3. They're the ones whose bans end
   last, and the lowest numbers on a tie. The others lead in spite of a ban, which runs on meanwhile.
 - A leader that's slow but never late goes on leading.
-- A leader has one failure for each period in which it stalled. Nobody complains of a period in which
-  one of its positions was closed, since that's already counted.
+- A leader has one failure for each period in which it stalled. Nobody complains of a period in
+  which one of its positions was closed, since that's already counted.
 - Each time that a node has led 20 periods in a row without a failure, its count falls by one, never
-  below 0. That takes effect as the 20th period ends, and the counting starts again. So it does after
-  a period in which the node sits out, or in which the log gives it a failure. A period that it leads
-  in spite of a ban counts like any other.
+  below 0. That takes effect as the 20th period ends, and the counting starts again. So it does
+  after a period in which the node sits out, or in which the log gives it a failure. A period that
+  it leads in spite of a ban counts like any other.
 - A stall that only complaints show is a failure of the period that has the complaints. So a leader
   that stalls in its 20th period is forgiven one failure, and gets the new one in the next.
 - The timeout and the length of a new ban go by the counts as they then stand.
-- When a count falls, the node's row of that period has the note `one failure forgiven`. A period that
-  isn't complete has no such note.
+- When a count falls, the node's row of that period has the note `one failure forgiven`. A period
+  that isn't complete has no such note.
 - A ban that's earned while the node sits out, or together with another, follows the other one.
-- A node complains only in the period after a stall, so complaints that miss that period's log lapse.
+- A node complains only in the period after a stall, so complaints that miss that period's log
+  lapse.
 - A node that sits out still votes.
 - The nodes after a position's leader take turns to coordinate its later rounds, and round r lasts r
   times `--timeout`. That includes nodes that sit out. A node that has no settlement from the

@@ -54,15 +54,15 @@ node registers it. The exit code is 0 if every honest node registered every fili
 ## How it works
 
 - **Buckets.** A filing's bucket is (sender + sequence number) mod the number of buckets. In period
-  p, bucket b belongs to node (b + p) mod n, or to a stand-in if that node sits out. The leaders take
-  the period's log positions in turn (src/plans.stet).
+  p, bucket b belongs to node (b + p) mod n, or to a stand-in if that node sits out. The leaders
+  take the period's log positions in turn (src/plans.stet).
 - **Ordering.** A leader proposes a batch for each of its positions, and each node checks it
   (src/admission.stet). A quorum prepares it, and then a quorum commits it (src/voter.stet).
 - **Stalls.** If a position times out, the nodes move to a new round. They finish a batch that may
   already have been decided, or else close the position as empty (src/slot.stet). Each round has a
   coordinator, which says which. If it's silent for half the round, the others vote without it.
-- **Complaints.** A position that was finished late looks like any other in the log. So each leader's
-  batches also name the leaders whose positions it saw stall in the period before.
+- **Complaints.** A position that was finished late looks like any other in the log. So each
+  leader's batches also name the leaders whose positions it saw stall in the period before.
 - **Periods.** When its last position is committed, each node works out the next period from its log
   (src/ledger.stet). A leader fails if it has an empty position, or if more than f leaders complain
   of it. It sits out 2 periods for its first failure, then 4, then 6, and so on.
@@ -81,7 +81,8 @@ table notes this in the period that has the complaints, as in `stalled in period
 nodes 0 1 3`. The rule has these limits:
 
 - A slow or lossy network, or an outage, can make an honest leader sit out. While every message
-  arrives within a twelfth of `--timeout`, as it does by default, none sits out, whatever f nodes do.
+  arrives within a twelfth of `--timeout`, as it does by default, none sits out, whatever f nodes
+  do.
 - A leader can use nearly all of the timeout in every period and go on leading. It can even keep f
   leaders waiting past it, and any nodes that sit out, since f complaints could all be lies. They
   then get the decision from the others, whom they ask every quarter of a timeout. The timeout is
@@ -104,8 +105,8 @@ others get past f nodes that are cut off just as fast. Their numbers hardly matt
 Neighbors that lie can still cost far more. The nodes after a position's leader coordinate its later
 rounds in turn, and round r lasts r times `--timeout`. A dishonest leader can get a batch prepared
 so that only its accomplices know, and each of them can then waste its round by telling just some
-nodes. So f neighbors can hold a position up for f(f - 1) / 2 more timeouts, which is 2,700 ticks for
-10 of 31 nodes. None of the `--fault` kinds sets out to do that.
+nodes. So f neighbors can hold a position up for f(f - 1) / 2 more timeouts, which is 2,700 ticks
+for 10 of 31 nodes. None of the `--fault` kinds sets out to do that.
 
 ## What's proved
 

@@ -27,7 +27,7 @@ while [ "$node" -lt 33 ]; do
 done
 check 300 --nodes 100 --senders 100 --gap 0 --timeout 30 --max-delay 2 $faults
 
-# The most nodes again, with a rack of 33 silent: every node from 90 on, every second or every third.
+# The most nodes again, with 33 silent from node 90 on: a block, every second or every third.
 for stride in 1 2 3; do
   faults=$(for at in $(seq 0 32); do echo "--fault $(((90 + at * stride) % 100))=silent"; done)
   check 24 --nodes 100 --max-ticks 500 $faults
