@@ -167,15 +167,15 @@ pub fn Slot.hear_stall(edit self, now: Tick, from: NodeId, stall: Stall) {
 }
 
 pub fn Slot.hear_settlement(edit self, now: Tick, from: NodeId, settlement: Settlement) {
+  // A settlement can't bring in a round 0 batch that the node hasn't checked.
+  claim before Voter.prepare(voter, _, _) { voter.round > 0 }
+
   if @decision is not none or settlement.round != @voter.round { return }
   if from == @coordinator() { @follow(now, settlement) }
 }
 
 // Votes as the settlement says, unless the node has already voted in this round.
 fn Slot.follow(edit self, now: Tick, settlement: Settlement) {
-  // A settlement can't bring in a round 0 batch that the node hasn't checked.
-  claim before Voter.prepare(voter, _, _) { voter.round > 0 }
-
   if @voter.round == 0 { return }
   if @voter.prepare(settlement.entry(), settlement.prepared) is some(signed) {
     @send(now, :vote(signed))
@@ -183,6 +183,9 @@ fn Slot.follow(edit self, now: Tick, settlement: Settlement) {
 }
 
 pub fn Slot.tick(edit self, now: Tick) {
+  // The node's own settlement is no way around its check of a batch either.
+  claim before Voter.prepare(voter, _, _) { voter.round > 0 }
+
   if @decision is not none { return }
   if now >= @deadline and @wanted[@me] <= @voter.round { @ask_for(now, @voter.round + 1) }
   if @settle_at is some(due) and now >= due {
