@@ -1,13 +1,9 @@
 # Notes
 
 ## Open questions
-- **Must rule 5 hold on a network that picks on one bucket?** It leans on failures adding up until
-  the timeout is long enough. With forgiveness they needn't. On 23 nodes, if only the owner of one
-  bucket is too slow in each period, each is forgiven before its next turn, so the timeout stays at
-  twice `--timeout` and that bucket's filings wait for as long as it goes on. The simulated network
-  can't keep that up, since its delays are random and its cuts end. Today forgiveness follows the
-  owner's rule even then, because the log looks just like maintenance on one node after another.
-  Needing more than n periods of service, where that's over 20, would make such failures add up.
+- **Does an answer count from when a node sends it, or from when it arrives?** A line needs answers
+  "given since its tick". A sender only sees them arrive, so today that's what counts. An answer to
+  an earlier line that's still on its way counts for a later one, which can then wait 0 ticks.
 
 ## Rules that must always hold
 1. No filing appears twice in the register.
@@ -17,19 +13,40 @@
 4. Honest nodes never disagree about what a log position holds.
 5. No leader keeps control of a filing: its bucket changes hands every period. Whichever f nodes are
    faulty, and however slow the network is for the timeout, every filing is registered once messages
-   get through.
+   get through. That includes a network that picks on one bucket.
 6. A stalled position is closed as empty, unless an honest node may have decided its batch. Then the
    batch stands.
 7. A leader that keeps stalling its positions sits out, unless f others do, whether or not they're
    closed as empty.
 8. On a network that delivers well within the timeout, an honest leader never sits out, whatever the
    dishonest nodes say of it.
-9. A node's count of failures falls only after it has led 20 periods in a row without one, and no
-   ban is ever cut short.
+9. A node's count of failures falls only after it has led a full term without one, and no ban is
+   ever cut short. A term is 20 periods in a row, or as many as there are nodes if that's more.
+10. A receipt is never false, whatever f nodes tell the sender: every honest node's register has, or
+    will have, that filing at that number with that title.
+11. Every line of `--intake` gets its receipt once messages get through, even one that's given only
+    to faulty nodes.
+12. No sender can make an honest leader fail by resending a filing or changing its title.
 
 ## Other rules
 - Two filings with the same sender and sequence number are the same filing, whatever their titles.
-- A sender gives its filing to every node, and retries until each has it. Nodes don't relay filings.
+  A node keeps the first title that it's given, and the first to be registered stands.
+- A drawn filing is given to every node, and nobody answers it. So without `--intake`, `forge` is
+  the same as `ignore`, and `--retry` is accepted and does nothing.
+- A sender keeps trying until the node has its filing, and a node until the sender has its answer.
+  Neither arrives while that node is cut off. Nodes don't relay filings.
+- The million lines of `--intake` don't include those that are skipped. One more is a bad line.
+- A line may be indented, even a comment. Numbers are plain digits, and may have leading zeros. A
+  node that a line names twice is given the filing once.
+- A title is UTF-8, and is trimmed of any Unicode white space. Control characters are U+0000 to
+  U+001F, which includes a tab, and U+007F to U+009F. Titles are compared byte for byte.
+- A line is retried once, even if it was for `all`, and not if its receipt comes in that very tick.
+- Every node answers when it registers a filing, whether or not it was given it. Of the faulty ones,
+  a `silent` node never answers, and an `ignore` node only then. `repeat`, `steal` and `equivocate`
+  answer truly.
+- A node that gives several different answers counts once toward each.
+- Still waiting is in the order of sending, and leaves out a filing whose first tick hasn't come.
+  Receipts has such a line as `waiting`, and the summary counts its filing.
 - A sender's filings can be registered out of the order of their numbers, since different leaders
   have them. Each leader takes the filings that it received first.
 - One bad filing spoils a whole batch. The others wait for their buckets' next owners.
@@ -40,12 +57,12 @@
 - A leader that's slow but never late goes on leading.
 - A leader has one failure for each period in which it stalled. Nobody complains of a period in
   which one of its positions was closed, since that's already counted.
-- Each time that a node has led 20 periods in a row without a failure, its count falls by one, never
-  below 0. That takes effect as the 20th period ends, and the counting starts again. So it does
+- Each time that a node has led a full term without a failure, its count falls by one, never below
+  0. That takes effect as the term's last period ends, and the counting starts again. So it does
   after a period in which the node sits out, or in which the log gives it a failure. A period that
   it leads in spite of a ban counts like any other.
 - A stall that only complaints show is a failure of the period that has the complaints. So a leader
-  that stalls in its 20th period is forgiven one failure, and gets the new one in the next.
+  that stalls in its term's last period is forgiven one failure, and gets the new one in the next.
 - The timeout and the length of a new ban go by the counts as they then stand.
 - When a count falls, the node's row of that period has the note `one failure forgiven`. A period
   that isn't complete has no such note.
