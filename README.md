@@ -66,9 +66,10 @@ node registers it. The exit code is 0 if every honest node registered every fili
 - **Periods.** When its last position is committed, each node works out the next period from its log
   (src/ledger.stet). A leader fails if it has an empty position, or if more than f leaders complain
   of it. It sits out 2 periods for its first failure, then 4, then 6, and so on.
-- **Forgiveness.** Each 20 periods in a row that a node leads without a failure take one off its
-  count, which the Periods table notes as `one failure forgiven`. New bans and the timeout go by the
-  counts as they stand, so both come down again after an outage (src/plans.stet).
+- **Forgiveness.** A term is 20 periods in a row, or n if that's more. Each term that a node leads
+  without a failure takes one off its count, which the Periods table notes as `one failure
+  forgiven`. New bans and the timeout go by the counts as they stand, so both come down again after
+  an outage (src/plans.stet).
 
 src/node.stet puts these together, and has no clock or network of its own. src/simulation.stet runs
 the nodes, and src/members.stet has the faulty ones.
@@ -89,12 +90,9 @@ nodes 0 1 3`. The rule has these limits:
   the office's own statement of what it will put up with.
 - Complaints reach the log a period late, so a leader can stall two periods in a row before it sits
   out. It then serves a ban for each.
-- A leader can space out its stalls to keep its bans short. If it stalls once in 23 periods, each
-  failure is forgiven before the next, and it never sits out more than 2 periods at a time.
-- Failures that are spread thinly don't add up to a longer timeout. On 23 nodes, the owner of one
-  bucket can fail in every period, and each is forgiven before its next turn. So a network that's
-  too slow for just that bucket's owner, period after period, could hold its filings back for as
-  long as it kept that up. The simulated network doesn't pick on anyone.
+- A leader can space out its stalls to keep its bans short. If it stalls once in a term and three
+  periods, which is 23 on up to 20 nodes, each failure is forgiven before the next, and it never
+  sits out more than 2 periods at a time.
 
 ## What losing nodes costs
 
@@ -141,8 +139,10 @@ Of the plans, which follow from the settings and the log alone:
 - Every node starts with no failures. A leader has one if a period's log has an empty position of
   its own, and another if it has complaints of it from more than f leaders. Complaints from f
   leaders or fewer count for nothing.
-- A node's count of failures falls only at the end of 20 periods in a row that it led without one,
-  and no period counts toward two falls. Any 20 such periods take exactly one off a count above 0.
+- A node's count of failures falls only at the end of a term that it led without one, and no period
+  counts toward two falls. Any such term takes exactly one off a count above 0.
+- Once the owners of one bucket have failed n periods in a row, nobody is forgiven for as long as
+  that goes on. So on a network that picks on one bucket, the failures add up.
 - A failure that brings a node's count to k bans it for 2k periods, from the next period, or if it's
   sitting out, from the end of its last ban. No ban is cut short. The banned nodes sit out and no
   others do, except that if more than f are banned, only the f whose bans end last sit out.

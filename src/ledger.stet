@@ -1,8 +1,8 @@
 // A node's committed log, with all that follows from it: the register, and each period's plan.
 import ./cluster { Cluster, NodeId, Position }
 import ./entries { Entry }
-import ./filings { FilingId }
-import ./plans { Period, Plan }
+import ./filings { Bucket, FilingId }
+import ./plans { Period, Plan, home, term }
 import ./register { Record, Register, lists, with_batch }
 
 pub type Ledger {
@@ -13,7 +13,7 @@ pub type Ledger {
 }
   claim @plans.size > 0 and @plans[0] == Plan.first(@cluster)
 
-  claim every plan in @plans { plan.cluster == @cluster }
+  claim every period, plan in @plans { plan.cluster == @cluster and plan.period == period }
 
   // The periods divide the log between them, with no gap or overlap.
   claim @plans[0].start == 0
@@ -166,12 +166,14 @@ spec fn Ledger.failures(self, node: NodeId, period: Int) -> Int {
   @plans[period].standings[node].failures
 }
 
-// A node's count only falls at the end of 20 periods in a row that it led without a failure. It
-// falls by one, and none of those periods has earned it anything else.
+// A node's count only falls at the end of a full term that it led without a failure. It falls by
+// one, and none of those periods has earned it anything else.
 pub proof fn forgiveness_is_earned(ledger: Ledger, node: NodeId, last: Period) {
   require node < ledger.cluster.nodes, last + 1 < ledger.plans.size
   require ledger.failures(node, last + 1) < ledger.failures(node, last)
-  claim last >= 19 and every period in last - 19..last + 1 {
+
+  spec first = last + 1 - term(ledger.cluster)
+  claim first >= 0 and every period in first..last + 1 {
     ledger.has_served(node, period)
       and ledger.failures(node, period) == ledger.failures(node, last + 1) + 1
   }
@@ -191,23 +193,56 @@ proof fn streak_was_served(ledger: Ledger, node: NodeId, until: Period) {
   if until > 0 { streak_was_served(ledger, node, until - 1) }
 }
 
-// Any 20 periods in a row that a node leads without a failure take one off its count, if it has
-// any.
+// Any full term that a node leads without a failure takes one off its count, if it has any.
 pub proof fn service_is_rewarded(ledger: Ledger, node: NodeId, from: Period) {
-  require node < ledger.cluster.nodes, from + 20 < ledger.plans.size
-  require every period in from..from + 20 { ledger.has_served(node, period) }
-  claim ledger.failures(node, from + 20) == max(ledger.failures(node, from) - 1, 0)
+  spec until = from + term(ledger.cluster)
 
-  service_adds_up(ledger, node, from, from + 20)
+  require node < ledger.cluster.nodes, until < ledger.plans.size
+  require every period in from..until { ledger.has_served(node, period) }
+
+  claim ledger.failures(node, until) == max(ledger.failures(node, from) - 1, 0)
+
+  service_adds_up(ledger, node, from, until)
 }
 
 proof fn service_adds_up(ledger: Ledger, node: NodeId, from: Period, until: Period) {
-  require node < ledger.cluster.nodes, from <= until <= from + 20, until < ledger.plans.size
+  require node < ledger.cluster.nodes, until < ledger.plans.size
+  require from <= until <= from + term(ledger.cluster)
   require every period in from..until { ledger.has_served(node, period) }
 
   spec served = ledger.plans[from].standings[node].streak + until - from
-  claim ledger.plans[until].standings[node].streak == served % 20
-  claim ledger.failures(node, until) == max(ledger.failures(node, from) - served / 20, 0)
+  spec terms = Int(served >= term(ledger.cluster))
+  claim ledger.plans[until].standings[node].streak == served - terms * term(ledger.cluster)
+  claim ledger.failures(node, until) == max(ledger.failures(node, from) - terms, 0)
 
   if until > from { service_adds_up(ledger, node, from, until - 1) }
+}
+
+// While the owner of one bucket fails in every period, no node completes a term. So the failures
+// add up, however many nodes they're spread over.
+pub proof fn a_starved_bucket_stops_forgiveness(
+  ledger: Ledger,
+  bucket: Bucket,
+  node: NodeId,
+  last: Period,
+) {
+  spec first = last + 1 - ledger.cluster.nodes
+
+  require bucket < ledger.cluster.bucket_count(), node < ledger.cluster.nodes
+  require first >= 0, last + 1 < ledger.plans.size
+  require every period in first..last + 1 {
+    not ledger.has_served(ledger.plans[period].owners[bucket], period)
+  }
+
+  claim ledger.failures(node, last + 1) >= ledger.failures(node, last)
+
+  if ledger.failures(node, last + 1) < ledger.failures(node, last) {
+    forgiveness_is_earned(ledger, node, last)
+
+    // In its turn as the bucket's home, the node either sat out or failed.
+    spec turn = first + (node - home(ledger.cluster, bucket, first)).floor_mod(ledger.cluster.nodes)
+    prove home(ledger.cluster, bucket, turn) == node
+    prove ledger.has_served(node, turn)
+    prove ledger.plans[turn].owners[bucket] == node
+  }
 }

@@ -199,6 +199,17 @@ test "a node that was cut off in period 0 has its failure forgiven in period 22"
   })
 }
 
+test "on 23 nodes, it's forgiven in period 25" with scenarios {
+  set_time_limit(120s)
+  with_tool(() => {
+    report = run_command("--nodes 23 --turns 1 --filings 300 --cut 0 0 60").stdout
+    expect report.count("forgiven") == 1
+    expect report.lines().any(line => {
+      line.trim().starts_with("25     0") and line.ends_with("  one failure forgiven")
+    })
+  })
+}
+
 test "output that can't be written exits with 3, be it a report or the help" with scenarios {
   options = each("--filings 6", "--max-ticks 4", "--help")
   with_tool(() => {

@@ -7,15 +7,20 @@ import ./filings { Bucket, FilingId }
 pub type Period = Size
 
 // A node is forgiven one failure each time that it has led this many periods in a row without one.
-const periods_to_forgive = 20
+// That's long enough for every bucket to come round to it, so that a network which picks on one
+// bucket makes the failures add up, and the timeout grow.
+fn periods_to_forgive(cluster: Cluster) -> Size { max(20, cluster.nodes) }
 
-type Streak = Int where 0 <= it < periods_to_forgive
+// The same, for claims.
+pub spec fn term(cluster: Cluster) -> Int {
+  if cluster.nodes > 20 { cluster.nodes } else { 20 }
+}
 
 // A node's record as a leader.
 pub data Standing {
   failures: Size = 0,        // that haven't been forgiven
   banned_until: Period = 0,  // It's banned from the periods before this one.
-  streak: Streak = 0,        // the periods that count toward its next forgiveness
+  streak: Size = 0,          // the periods that count toward its next forgiveness
 }
 
 pub type Plan {
@@ -29,6 +34,7 @@ pub type Plan {
   claim @standings.size == @cluster.nodes and @owners.size == @cluster.bucket_count()
   claim are_leaders(@leaders, @cluster)
   claim follows_bans(@leaders, @cluster, @standings, @period)
+  claim every standing in @standings { standing.streak < term(@cluster) }
 
   // Every bucket has a leader, which is its home node whenever that node leads.
   claim every bucket, owner in @owners {
@@ -199,18 +205,17 @@ pub spec fn Plan.has_served(self, node: NodeId, entries: [Entry]) -> Bool {
   @leaders.has(node) and not @has_failed(node, entries)
 }
 
-// Unless a node fails, its count only changes as it ends a 20th period of service in a row, and
-// then falls by one if it can. The counting starts again then, and after any period without
-// service.
+// Unless a node fails, its count only changes as it ends a full term of service, and then falls by
+// one if it can. The counting starts again then, and after any period without service.
 pub spec fn Plan.credits_service(self, entries: [Entry], next: Plan) -> Bool {
   next.standings.size == @standings.size and every node, after in next.standings {
     spec before = @standings[node]
     spec served = if @has_served(node, entries) { before.streak + 1 } else { 0 }
-    after.streak == served % 20
+    after.streak == (if served == term(@cluster) { 0 } else { served })
       and if @has_failed(node, entries) {
         after.failures > before.failures
       } else {
-        after.failures == before.failures - Int(served == 20 and before.failures > 0)
+        after.failures == before.failures - Int(served == term(@cluster) and before.failures > 0)
       }
   }
 }
@@ -286,7 +291,7 @@ fn Plan.standing_after(self, node: NodeId, entries: [Entry]) -> Standing {
 
   if standing.failures > @standings[node].failures or not @leaders.has(node) {
     standing.streak = 0
-  } else if standing.streak + 1 < periods_to_forgive {
+  } else if standing.streak + 1 < periods_to_forgive(@cluster) {
     standing.streak += 1
   } else {
     standing.streak = 0

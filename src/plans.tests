@@ -137,12 +137,20 @@ test "a leader that stalls once in 23 periods only ever sits out two, and can't 
   expect plan.standings[2] == Standing { failures, banned_until: plan.period + 2 * failures }
 }
 
-// The log can't tell this from a network that's only ever slow for the owner of one bucket.
-test "failures that go round the nodes, one a period, only add up in a cluster of under 23" {
-  nodes = each(NodeCount(22), 23)
+test "on more than 20 nodes, forgiveness takes as many periods as there are nodes" {
+  (nodes, forgiven_in) = each((19, 22), (20, 22), (21, 23), (23, 25), (100, 102))
+  last = Plan.first(Cluster { nodes, turns: 1 }).after([2]).after_quiet(forgiven_in - 1)
+  expect last.period == forgiven_in and last.standings[2].failures == 1
+  expect last.after([]).standings[2].failures == 0
+}
+
+// This is the log of a network that's only ever slow for the owner of one bucket.
+test "failures that go round the nodes, one a period, add up in a cluster of any size" {
+  nodes = each(NodeCount(4), 20, 21, 22, 23, 24, 50, 100)
   var plan = Plan.first(Cluster { nodes, turns: 1 })
   for _ in 0..10 * nodes { plan = plan.after([plan.owners[0]]) }
-  expect (plan.patience() > 120) == (nodes < 23)
+  expect plan.standings.sum(standing => standing.failures) == 10 * nodes
+  expect plan.patience() >= 10 * 60
 }
 
 type SmallCluster = Int where 4 <= it <= 10
