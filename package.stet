@@ -5,7 +5,7 @@ limits src/main.stet
   only src/main may use ports
 
   // These lines stand in for cryptography: nobody can sign in another's name.
-  only src/workload may use src/filings.sign
+  only src/workload, src/intake may use src/filings.sign
   only src/simulation may use src/votes.issue_key
   only src/voter may use src/votes.Key.sign
 
