@@ -12,7 +12,7 @@ import ./workload { FilingCount, Gap, Workload }
 // prints the merged register with each filing's wait. Times are in ticks.
 data Options {
   nodes: NodeCount = 4,             // nodes in the cluster
-  fault: List<(NodeId, Fault)>,     // FAULT is ignore, repeat, steal, equivocate or silent
+  fault: List<(NodeId, Fault)>,     // FAULT is ignore, repeat, steal, equivocate, silent or forge
   filings: FilingCount = 24,        // filings to send
   senders: Count = 3,               // senders that they come from
   gap: Gap = 3,                     // time between filings

@@ -5,6 +5,7 @@ import ./entries { Batch, Proposal }
 import ./filings { Filing }
 import ./messages { Message }
 import ./node { Node, Outgoing }
+import ./register { Answer }
 import ./votes { Key }
 
 pub table Fault | description: Str {
@@ -13,6 +14,7 @@ pub table Fault | description: Str {
   steal         | "proposes filings from other leaders' buckets"
   equivocate    | "tells different nodes different things"
   silent        | "sends nothing"
+  forge         | "gives false receipts"
 }
 
 pub type Member {
@@ -29,13 +31,25 @@ pub fn Member.new(key: Key, cluster: Cluster, fault: Fault?) -> Member {
   Member { node: Node(key, cluster), fault, twin }
 }
 
-pub fn Member.submit(edit self, filing: Filing) {
-  if @fault is some(:ignore) { return }
+// Returns what the member answers at once.
+pub fn Member.submit(edit self, filing: Filing) -> List<Answer> {
+  if @fault is some(:ignore) { return [] }
+  if @fault is some(:forge) {
+    return List.filled(3, Answer { id: filing.id, number: 1, title: filing.title })
+  }
+
   if @fault is some(:steal) { @received.push(filing) }
-  @node.submit(filing)
 
   // The twin hears of only some filings, so its batches differ.
-  if edit @twin is some(twin) and filing.id.number % 2 == 0 { twin.submit(filing) }
+  if edit @twin is some(twin) and filing.id.number % 2 == 0 { _ = twin.submit(filing) }
+
+  answer = @node.submit(filing) else return []
+  if @fault is some(:silent) { [] } else { [answer] }
+}
+
+// Returns its answers about the filings that it has registered since the last call.
+pub fn Member.take_announcements(edit self) -> List<Answer> {
+  if @fault is some(:silent | :forge) { [] } else { @node.take_announcements() }
 }
 
 pub fn Member.receive(edit self, now: Tick, from: NodeId, message: Message) {
@@ -48,7 +62,7 @@ pub fn Member.tick(edit self, now: Tick) -> List<Outgoing> {
   @node.tick(now)
   var outbox = @node.take_outbox()
   match @fault {
-    none | some(:ignore) => outbox
+    none | some(:ignore | :forge) => outbox
     some(:silent) => []
     some(:repeat | :steal) => {
       for edit outgoing in outbox {

@@ -8,7 +8,7 @@ import ./ledger { Ledger, holds }
 import ./messages { Message, Progress, Step }
 import ./plans { Plan }
 import ./pool { Pool }
-import ./register { lists }
+import ./register { Answer, lists }
 import ./slot { Slot, has_accepted, has_backed }
 import ./voter { Cast, includes, is_lawful }
 import ./votes { Key, Phase, Tally }
@@ -39,6 +39,7 @@ pub type Node {
   offers: ProofOnly<List<Offer>> = proof_only([]),  // all that it has received or made
   report_progress_at: Tick = 0,
   outbox: List<Outgoing> = [],
+  announced: Size = 0,  // how many of the register's filings it has told their senders of
 }
   claim are_slots_of(@slots, @ledger.plan())
   claim @retired.size == @ledger.plan().start and every position, slot in @retired {
@@ -157,8 +158,18 @@ pub fn Node.id(self) -> NodeId { @key.node }
 
 pub fn Node.take_outbox(edit self) -> List<Outgoing> { replace(edit @outbox, []) }
 
-pub fn Node.submit(edit self, filing: Filing) {
-  if not @ledger.register.has(filing.id) { @pool.add(filing) }
+// Returns the answer for the sender, if the filing is already registered.
+pub fn Node.submit(edit self, filing: Filing) -> Answer? {
+  answer = @ledger.register.answer_for(filing.id)
+  if answer is none { @pool.add(filing) }
+  answer
+}
+
+// Returns an answer for the sender of each filing that it has registered since the last call.
+pub fn Node.take_announcements(edit self) -> List<Answer> {
+  register = @ledger.register
+  first = replace(edit @announced, register.records.size)
+  List.filled_by(register.records.size - first, at => register.answer_at(first + at))
 }
 
 pub fn Node.receive(edit self, now: Tick, from: NodeId, message: Message) {

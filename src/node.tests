@@ -1,4 +1,5 @@
 import ./entries { Entry }
+import ./filings
 import ./samples { batch_of, entry_of, filing, tally_of }
 import ./votes { Vote }
 
@@ -27,7 +28,7 @@ fn Node.proposals_at(edit self, now: Tick) -> List<(Position, Batch)> {
 
 test "a leader proposes its own buckets' oldest filings, each in one turn" {
   var node = new_node(1)
-  for number in [21, 2, 1, 5, 3, 9, 13] { node.submit(filing(number)) }
+  for number in [21, 2, 1, 5, 3, 9, 13] { _ = node.submit(filing(number)) }
   expect node.proposals_at(9) == []
   expect node.proposals_at(10) == [(1, batch_of([21, 1, 5, 9]))]
   expect node.proposals_at(20) == [(5, batch_of([13]))]
@@ -75,15 +76,41 @@ test "positions are committed in order, whatever order they're decided in" {
 
 test "a bucket's next owner takes over what's left in it, and can't repeat the rest" {
   var node = new_node(2)
-  for number in [1, 5] { node.submit(filing(number)) }
+  for number in [1, 5] { _ = node.submit(filing(number)) }
   expect node.accepts(1, 1, [5])
   for position in 0..8 {
     node.hear_commits(position, entry_of(if position == 5 { [1, 4] } else { [] }))
   }
 
-  node.submit(filing(1))
+  _ = node.submit(filing(1))
   expect node.proposals_at(11) == [(10, batch_of([5]))]
   expect not node.accepts(1, 9, [4])
+}
+
+test "a node answers once as it registers a filing, and whenever it's given that filing again" {
+  var node = new_node(3)
+  reworded = filings.sign(filing(5).id, "loom")
+  expect node.submit(reworded) is none
+
+  // A position that's decided isn't registered until those before it are.
+  node.hear_commits(1, entry_of([1, 5]))
+  expect node.take_announcements() == [] and node.submit(reworded) is none
+
+  node.hear_commits(0, entry_of([4]))
+  answers = node.take_announcements()
+  expect answers.map(answer => (answer.id.number, answer.number)) == [(4, 1), (1, 2), (5, 3)]
+  expect node.take_announcements() == []
+  expect node.submit(reworded) == Answer { id: reworded.id, number: 3, title: "kettle" }
+}
+
+test "a leader proposes a filing once, with its first title, however it's sent again" {
+  var node = new_node(1)
+  reworded = filings.sign(filing(1).id, "loom")
+  for sent in [filing(1), filing(1), reworded] { _ = node.submit(sent) }
+  expect node.proposals_at(10) == [(1, batch_of([1]))]
+
+  _ = node.submit(reworded)
+  expect node.proposals_at(20) == [(5, batch_of([]))]
 }
 
 test "a node complains for one period of a leader that was late, unless its position was closed" {

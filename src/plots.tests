@@ -138,7 +138,7 @@ fn Plot.run(self) -> List<Diary> {
 
     if now % 3 == 0 and @are_vandals { vandals.overhear(:filing(filing(now / 3))) }
     for id, edit member in nodes {
-      if now % 3 == 0 { member.submit(filing(now / 3)) }
+      if now % 3 == 0 { _ = member.submit(filing(now / 3)) }
       for outgoing in member.tick(now) {
         for to in 0..@cluster.nodes {
           if not outgoing.is_for(to) { continue }

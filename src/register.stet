@@ -4,6 +4,9 @@ import ./filings { Filing, FilingId }
 
 pub data Record { filing: Filing, position: Position }
 
+// What a node tells a sender: a filing's number in the register, counted from 1, and its title.
+pub data Answer { id: FilingId, number: Size, title: Text }
+
 pub type Register { pub readonly records: List<Record> = [], ids: Set<FilingId> = Set() }
   // No filing appears twice.
   claim @records.all_distinct(record => record.filing.id)
@@ -23,6 +26,16 @@ pub fn Register.has(self, id: FilingId) -> Bool {
   claim result == lists(@records, id)
 
   @ids.has(id)
+}
+
+// Returns none unless the filing is registered. The set keeps its ids in the records' order.
+pub fn Register.answer_for(self, id: FilingId) -> Answer? { @answer_at(try @ids.position(id)) }
+
+pub fn Register.answer_at(self, at: Size) -> Answer {
+  require at < @records.size
+
+  filing = @records[at].filing
+  Answer { id: filing.id, number: at + 1, title: filing.title }
 }
 
 // Honest nodes don't vote for a repeat, so none should get this far. If one does, it keeps its

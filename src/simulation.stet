@@ -109,7 +109,7 @@ fn Simulation.step(edit self) {
 fn Simulation.deliver(edit self, delivery: Delivery) {
   match delivery.packet {
     :message(from, message) => @members[delivery.to].receive(@now, from, message.value)
-    :filing(filing) => @members[delivery.to].submit(filing)
+    :filing(filing) => _ = @members[delivery.to].submit(filing)
   }
 }
 
