@@ -1,0 +1,82 @@
+// The senders of the office's own filings. Like a node, they have no clock or network of their own.
+// They can't know which nodes are honest, so they only believe what more than f of them say.
+import ./cluster { Cluster, Interval, NodeId, Tick }
+import ./filings { Filing, FilingId }
+import ./intake { Line }
+import ./register { Answer }
+
+pub data Receipt { answer: Answer, at: Tick }
+
+// A node that has given an answer, and when that last arrived.
+data Witness { node: NodeId, heard: Tick }
+
+// The lines that are waiting for one filing's receipt, earliest first, and what they've been told.
+// They share one record of that, so an answer costs the same however often the filing was sent.
+type Inquiry { waiting: Deque<Size> = Deque(), witnesses: Map<Answer, List<Witness>> = Map() }
+
+pub type Senders {
+  cluster: Cluster,
+  retry: Interval,
+  pub readonly lines: List<Line>,         // in the file's order
+  pub readonly receipts: List<Receipt?>,  // by line
+  schedule: List<Size>,                   // the lines by tick, and then in the file's order
+  sent: Size = 0,                         // how many of the schedule's lines were sent
+  past_retry: Size = 0,                   // and how many were retried, or didn't need to be
+  inquiries: Map<FilingId, Inquiry> = Map(),
+}
+
+pub fn Senders.new(cluster: Cluster, take lines: List<Line>, retry: Interval) -> Senders {
+  var schedule = List.filled_by(lines.size, at => Size(at))
+  schedule.sort_by_int(at => lines[at].sent)
+  Senders { cluster, retry, receipts: List.filled(lines.size, none), lines, schedule }
+}
+
+// Whether every line has its receipt.
+pub fn Senders.are_satisfied(self) -> Bool { @sent == @lines.size and @inquiries.is_empty() }
+
+// Returns the lines to send now. Call this for every tick, before that tick's answers.
+pub fn Senders.take_due(edit self, now: Tick) -> List<Line> {
+  var due = List<Line>()
+  while @schedule.get(@sent) is some(at) and @lines[at].sent <= now {
+    @inquiries.get_or_insert(@lines[at].filing.id, Inquiry {}).waiting.push_back(at)
+    due.push(@lines[at])
+    @sent += 1
+  }
+
+  due
+}
+
+// Returns the filings to give to every node now. Once is enough, since they're sure to arrive.
+pub fn Senders.take_overdue(edit self, now: Tick) -> List<Filing> {
+  var overdue = List<Filing>()
+  while @schedule.get(@past_retry) is some(at) and @lines[at].sent + @retry <= now {
+    if @receipts[at] is none { overdue.push(@lines[at].filing) }
+    @past_retry += 1
+  }
+
+  overdue
+}
+
+pub fn Senders.hear(edit self, now: Tick, from: NodeId, answer: Answer) {
+  if from >= @cluster.nodes { return }
+  edit inquiry = @inquiries.get(answer.id) else return
+  edit witnesses = inquiry.witnesses.get_or_insert(answer, [])
+  needed = @cluster.max_faulty() + 1
+  keep_latest(edit witnesses, Witness { node: from, heard: now }, needed)
+  if witnesses.size < needed { return }
+
+  while inquiry.waiting.first() is some(at) {
+    if witnesses.any(witness => witness.heard < @lines[at].sent) { return }
+    @receipts[at] = Receipt { answer, at: now }
+    _ = inquiry.waiting.pop_front()
+  }
+
+  _ = @inquiries.swap_remove(answer.id)
+}
+
+// Adds a witness, and keeps the `most` different nodes that were heard from last.
+fn keep_latest(edit witnesses: List<Witness>, latest: Witness, most: Size) {
+  witnesses.retain(witness => witness.node != latest.node)
+  witnesses.push(latest)
+  if witnesses.size > most { witnesses.remove(0) }
+}
