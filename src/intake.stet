@@ -1,6 +1,6 @@
 // The office's own filings, which are read from a file and replayed in place of drawn ones.
 import unicode
-import ./cluster { NodeCount, NodeId, Tick }
+import ./cluster { Interval, NodeCount, NodeId, Tick }
 import ./filings { Filing, FilingId }
 
 const max_lines = 1_000_000       // not counting those that are skipped
@@ -11,6 +11,9 @@ pub type Recipients = all | only(List<NodeId>)
 
 // At the tick `sent`, a sender gives a filing to some of the nodes.
 pub data Line { number: Size, sent: Tick, filing: Filing, recipients: Recipients }
+
+// A line that has no receipt after `retry` ticks is given to every node.
+pub data Intake { lines: List<Line>, retry: Interval = 200 }
 
 pub table Problem | message: LogLine {
   not_utf8        | "it isn't UTF-8"

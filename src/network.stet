@@ -3,6 +3,7 @@ import random
 import ./cluster { Interval, NodeId, Tick }
 import ./filings { Filing }
 import ./messages { Message }
+import ./register { Answer }
 
 pub type LossPercent = Int where 0 <= it <= 99
 
@@ -15,10 +16,14 @@ pub type Packet = message(from: NodeId, Frozen<Message>) | filing(Filing)
 
 pub data Delivery { to: NodeId, packet: Packet }
 
+// An answer on its way to a filing's sender.
+pub data Reply { from: NodeId, answer: Answer }
+
 pub type Network {
   conditions: Conditions,
   rng: random.Rng,
   in_flight: Map<Tick, List<Delivery>> = Map(),  // by time of arrival
+  replies: Map<Tick, List<Reply>> = Map(),       // the same
   pub readonly sent: Size = 0,                   // messages from one node to another
   pub readonly lost: Size = 0,
 }
@@ -42,17 +47,32 @@ pub fn Network.send(edit self, now: Tick, from: NodeId, to: NodeId, message: Fro
   @schedule(arrival, Delivery { to, packet: :message(from, message) })
 }
 
-// A sender keeps trying until the node has its filing, so here a loss is only a delay.
 pub fn Network.submit(edit self, now: Tick, to: NodeId, filing: Filing) {
+  arrival = @sure_arrival(now, to)
+  @schedule(arrival, Delivery { to, packet: :filing(filing) })
+}
+
+pub fn Network.reply(edit self, now: Tick, from: NodeId, take answer: Answer) {
+  arrival = @sure_arrival(now, from)
+  @replies.get_or_insert(arrival, []).push(Reply { from, answer })
+}
+
+// A sender and a node keep trying until they reach each other, so here a loss is only a delay.
+fn Network.sure_arrival(edit self, now: Tick, node: NodeId) -> Tick {
   var arrival = now + @delay()
   while @is_lost() { arrival += 2 * @conditions.max_delay }
-  while @outage(to, arrival) is some(outage) { arrival = outage.until }
-  @schedule(arrival, Delivery { to, packet: :filing(filing) })
+  while @outage(node, arrival) is some(outage) { arrival = outage.until }
+  arrival
 }
 
 // Call this for every tick in turn.
 pub fn Network.take_arrivals(edit self, now: Tick) -> List<Delivery> {
   @in_flight.swap_remove(now) else []
+}
+
+// Call this for every tick in turn too.
+pub fn Network.take_replies(edit self, now: Tick) -> List<Reply> {
+  @replies.swap_remove(now) else []
 }
 
 fn Network.schedule(edit self, arrival: Tick, take delivery: Delivery) {

@@ -43,3 +43,18 @@ test "every filing arrives, after any losses and outages" {
   times = network.drain()
   expect times.size == 100 and times.min() == 30
 }
+
+test "so does every answer, and it isn't counted as a message" {
+  outages: List<Outage> = [Outage { node: 1, from: 0, until: 30 }]
+  var network = Network(Conditions { loss: 90, outages }, random.new(1)), times = List<Int>()
+  for number in 0..100 {
+    network.reply(0, 1, Answer { id: filing(1).id, number, title: "kettle" })
+  }
+
+  for now in 0..10_000 {
+    for _ in network.take_replies(now) { times.push(now) }
+  }
+
+  expect times.size == 100 and times[0] == 30 and times[99] > 100
+  expect network.sent == 0 and network.lost == 0
+}

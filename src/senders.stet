@@ -3,7 +3,8 @@
 import ./cluster { Cluster, Interval, NodeId, Tick }
 import ./filings { Filing, FilingId }
 import ./intake { Line }
-import ./register { Answer }
+import ./register { Answer, Register }
+import ./workload { Submission }
 
 pub data Receipt { answer: Answer, at: Tick }
 
@@ -33,6 +34,21 @@ pub fn Senders.new(cluster: Cluster, take lines: List<Line>, retry: Interval) ->
 
 // Whether every line has its receipt.
 pub fn Senders.are_satisfied(self) -> Bool { @sent == @lines.size and @inquiries.is_empty() }
+
+// Each filing once, in the order of sending. That's its earliest line with the registered title,
+// or with any title if it isn't registered.
+pub fn Senders.submissions(self, register: Register) -> List<Submission> {
+  var earliest = Map<FilingId, Submission>()
+  for at in @schedule {
+    Line { filing, sent, .. } = @lines[at]
+    is_taken = register.answer_for(filing.id) is some(answer) and answer.title != filing.title
+    if not is_taken and not earliest.has(filing.id) {
+      earliest[filing.id] = Submission { filing, sent }
+    }
+  }
+
+  earliest.values()
+}
 
 // Returns the lines to send now. Call this for every tick, before that tick's answers.
 pub fn Senders.take_due(edit self, now: Tick) -> List<Line> {

@@ -1,3 +1,5 @@
+import ./filings
+import ./intake { Line, Recipients }
 import ./network { Outage }
 import ./vandals { Vandals }
 
@@ -318,6 +320,11 @@ fn run_with_vandals(scenario: Scenario) -> Outcome {
       }
     }
 
+    // They also tell each sender the same lie.
+    if simulation.senders is not none and vandals.false_answer() is some(answer) {
+      for from, _ in scenario.faults { simulation.network.reply(simulation.now, from, answer) }
+    }
+
     simulation.step()
   }
 
@@ -327,4 +334,77 @@ fn run_with_vandals(scenario: Scenario) -> Outcome {
 test "the rules hold when the faulty nodes also send whatever they can forge" (trial: Trial) {
   set_time_limit(120s)
   expect_rules_hold(run_with_vandals(trial.scenario()))
+}
+
+type Retry = Int where 1 <= it <= 300
+
+// There are so few filings and titles that most lines are a resending, or reuse a number.
+data DrawnLine { sent: u8, sender: Few, number: Few, title: Few, recipients: List<u8> }
+
+data Post { lines: [DrawnLine; 12], retry: Retry }
+
+fn Post.intake(self, nodes: Int) -> Intake {
+  var lines = List<Line>()
+  for at, drawn in @lines {
+    id = FilingId { sender: drawn.sender, number: drawn.number }
+    named = drawn.recipients.first_items(2).map(node => NodeId(Int(node) % nodes))
+    lines.push(Line {
+      number: at + 1,
+      sent: drawn.sent,
+      filing: filings.sign(id, "Kettle {drawn.title}"),
+      recipients: if named.is_empty() { Recipients.all } else { :only(named) },
+    })
+  }
+
+  Intake { lines, retry: @retry }
+}
+
+fn expect_true_receipts(intake: Intake, outcome: Outcome) {
+  expect_rules_hold(outcome)
+  expect outcome.submissions.size == Set.of(intake.lines.map(line => line.filing.id)).size
+  for at, line in intake.lines {
+    receipt = outcome.receipts[at] else panic("every line has its receipt")
+    expect receipt.at >= line.sent and receipt.at > outcome.registered_at[line.filing.id]
+    for node in outcome.honest {
+      filing = node.ledger.register.records[receipt.answer.number - 1].filing
+      expect filing.id == line.filing.id and filing.title == receipt.answer.title
+    }
+  }
+}
+
+test "every line gets a true receipt under any mix of faults, whatever the faulty nodes say" (
+  trial: Trial,
+  post: Post,
+  are_vandals: Bool,
+) {
+  set_time_limit(120s)
+  intake = post.intake(trial.nodes)
+  scenario = Scenario { ..trial.scenario(), intake }
+  outcome = if are_vandals { run_with_vandals(scenario) } else { run(scenario) }
+  expect_true_receipts(intake, outcome)
+}
+
+test "no sender can make an honest leader fail" (
+  nodes: Nodes,
+  post: Post,
+  fault: Fault,
+  seed: u32,
+) {
+  set_time_limit(120s)
+  intake = post.intake(nodes)
+  faults = Map.of_pairs([(NodeId(1), fault)])
+  outcome = run(Scenario { cluster: Cluster { nodes }, intake, faults, seed })
+  expect_true_receipts(intake, outcome)
+  for plan in outcome.longest_ledger().plans {
+    for node, standing in plan.standings { expect node == 1 or standing.failures == 0 }
+  }
+}
+
+test "a line that's given only to a faulty node gets its receipt after the retry" {
+  filing = filings.sign(FilingId { sender: 7, number: 1 }, "Kettle")
+  intake = Intake { lines: [Line { number: 1, sent: 9, filing, recipients: :only([2]) }] }
+  faults = Map.of_pairs([(NodeId(2), each(Fault.ignore, Fault.silent, Fault.forge))])
+  outcome = run(Scenario { intake, faults })
+  expect_true_receipts(intake, outcome)
+  expect outcome.registered_at[filing.id] > 9 + 200
 }

@@ -7,6 +7,7 @@ import ./filings { Filing }
 import ./messages { Message, Progress, Settlement, Stall, Step }
 import ./network { Packet }
 import ./node { Node }
+import ./register { Answer }
 import ./votes { Phase, Round, SignedVote, Tally, Vote }
 
 const largest = 1 << 56  // of a position or a round
@@ -78,6 +79,13 @@ pub fn Vandals.attack(edit self, target: Node) -> List<(NodeId, Message)> {
   }
 
   @nodes.flat_map(from => tricks.map(message => (from, message)))
+}
+
+// An answer about a filing that they've overheard, with a title that it was sent with, or another.
+pub fn Vandals.false_answer(edit self) -> Answer? {
+  filing = try @rng.choice(@filings)
+  title = if @rng.below(4) == 0 { "Perpetual motion" } else { filing.title }
+  Answer { id: filing.id, number: @rng.below(4), title }
 }
 
 // They mostly tell each node that they agree with it, in both phases.
