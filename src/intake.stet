@@ -5,6 +5,7 @@ import ./filings { Filing, FilingId }
 
 const max_lines = 1_000_000       // not counting those that are skipped
 const max_number = 1_000_000_000  // for a tick, a sender or a sequence number
+pub const default_retry = 200
 const separators = ascii_set(" \t")
 
 pub type Recipients = all | only(List<NodeId>)
@@ -13,7 +14,7 @@ pub type Recipients = all | only(List<NodeId>)
 pub data Line { number: Size, sent: Tick, filing: Filing, recipients: Recipients }
 
 // A line that has no receipt after `retry` ticks is given to every node.
-pub data Intake { lines: List<Line>, retry: Interval = 200 }
+pub data Intake { lines: List<Line>, retry: Interval = default_retry }
 
 pub table Problem | message: LogLine {
   not_utf8        | "it isn't UTF-8"

@@ -2,10 +2,11 @@
 import cli
 import io
 import ./cluster { Cluster, Count, Interval, NodeCount, NodeId, Share, Tick }
+import ./intake { BadLine, Intake, Parser, default_retry }
 import ./members { Fault }
 import ./network { Conditions, LossPercent, Outage }
 import ./report
-import ./simulation { Scenario }
+import ./simulation { Outcome, Scenario }
 import ./workload { FilingCount, Gap, Workload }
 
 // Simulates a patent office's intake cluster, in which several leaders order filings at once, and
@@ -13,9 +14,11 @@ import ./workload { FilingCount, Gap, Workload }
 data Options {
   nodes: NodeCount = 4,             // nodes in the cluster
   fault: List<(NodeId, Fault)>,     // FAULT is ignore, repeat, steal, equivocate, silent or forge
-  filings: FilingCount = 24,        // filings to send
-  senders: Count = 3,               // senders that they come from
-  gap: Gap = 3,                     // time between filings
+  filings: FilingCount?,            // filings to draw, 24 by default
+  senders: Count?,                  // senders that they come from, 3 by default
+  gap: Gap?,                        // time between them, 3 by default
+  intake: cli.FileOrDash?,          // replay lines of TICK SENDER/NUMBER NODES TITLE instead
+  retry: Interval = default_retry,  // time until a line with no receipt is given to every node
   buckets_per_node: Share = 2,      // buckets for each node
   turns: Share = 2,                 // log positions for each leader in a period
   batch_size: Count = 4,            // most filings in one position
@@ -44,12 +47,33 @@ fn Options.scenario(self) -> Scenario {
 
   Scenario {
     cluster,
-    workload: Workload { senders: @senders, filings: @filings, gap: @gap },
+    workload: @workload(),
     conditions: Conditions { max_delay: @max_delay, loss: @loss, outages: @outages() },
     faults: @faults(cluster),
     seed: @seed,
     max_ticks: @max_ticks,
+    intake: @read_intake(),  // last, so that a bad option doesn't wait for standard input
   }
+}
+
+fn Options.workload(self) -> Workload {
+  if @intake is not none and (@filings is not none or @senders is not none or @gap is not none) {
+    fail invalid("--intake can't be used with --filings, --senders or --gap")
+  }
+
+  usual = Workload {}
+  Workload {
+    senders: @senders else usual.senders,
+    filings: @filings else usual.filings,
+    gap: @gap else usual.gap,
+  }
+}
+
+fn Options.read_intake(self) -> Intake? {
+  file = try @intake
+  var parser = Parser(@nodes)
+  io.reader_or_stdin(file.path()).each_line(line => parser.add(line))
+  Intake { lines: parser.finish(), retry: @retry }
 }
 
 fn Options.faults(self, cluster: Cluster) -> Map<NodeId, Fault> {
@@ -87,21 +111,33 @@ fn print_help(lines: [LogLine]) -> u8 {
   0
 }
 
+fn report_giving_up(outcome: Outcome) -> u8 {
+  filings = outcome.submissions.size
+  goal: LogLine = if outcome.honest.all(node => node.ledger.register.records.size == filings) {
+    "every line had its receipt"
+  } else {
+    "every honest node had every filing"
+  }
+
+  io.report(1, "intake: gave up at tick {outcome.ticks}, before {goal}")
+}
+
 fn main() -> u8 {
   // If cli printed the help, it would choose the exit code when that output is lost.
-  scenario = cli.read<Options>("intake", prints_help: false).scenario() catch e {
+  options = cli.read<Options>("intake", prints_help: false) catch e {
     return if e.reason is :help { print_help(e.help) } else { cli.report(e) }
+  }
+
+  scenario = options.scenario() catch e {
+    return match e {
+      cli.Error(error) => cli.report(error)
+      io.Error(error) => io.report(2, "intake: {error}")
+      BadLine(bad) => io.report(2, "intake: line {bad.number}: {bad.problem.message}")
+    }
   }
 
   outcome = simulation.run(scenario)
   io.write_stdout(report.report(scenario, outcome)) catch e { return report_lost_output(e) }
   if not outcome.is_unanimous() { panic("honest nodes disagree") }
-  if not outcome.is_complete {
-    return io.report(
-      1,
-      "intake: gave up at tick {outcome.ticks}, before every honest node had every filing",
-    )
-  }
-
-  0
+  if outcome.is_complete { 0 } else { report_giving_up(outcome) }
 }

@@ -1,5 +1,5 @@
 // These tests run the real main on a simulated machine.
-import server/scenarios { CommandResult, run_command, start_command }
+import server/scenarios { CommandResult, run_command, start_command, write_file }
 
 fn with_tool(scene: fn()) { scenarios.run(main, autostart: false, scene) }
 
@@ -46,7 +46,19 @@ test "a run with no filings ends at once" with scenarios {
   })
 }
 
-test "every option reaches its own part of the scenario" {
+// Only a program can read options that name a file, so this runs one that only compares them.
+fn expect_scenario(options: Str, expected: Scenario) {
+  scenarios.run(
+    () => {
+      expect (cli.read<Options>("intake").scenario() catch _ { return 2 }) == expected
+      0
+    },
+    autostart: false,
+    () => { expect run_command(options) == CommandResult {} },
+  )
+}
+
+test "every option reaches its own part of the scenario" with scenarios {
   words = """
     --nodes 7 --buckets-per-node 3 --turns 5 --batch-size 6 --turn-interval 8 --timeout 9
     --senders 10 --filings 11 --gap 12 --max-delay 13 --loss 14 --cut 0 15 16 --cut 2 17 18
@@ -59,7 +71,7 @@ test "every option reaches its own part of the scenario" {
     Outage { node: 2, from: 17, until: 18 },
   ]
 
-  expect cli.parse<Options>("intake", words).scenario() == Scenario {
+  expect_scenario(words.join(" "), Scenario {
     cluster: Cluster {
       nodes: 7,
       buckets_per_node: 3,
@@ -73,11 +85,20 @@ test "every option reaches its own part of the scenario" {
     faults: Map.of_pairs([(NodeId(1), Fault.steal), (NodeId(4), Fault.silent)]),
     seed: -19,
     max_ticks: 20,
-  }
+  })
 }
 
 // The other modules' tests start from the default Scenario.
-expect cli.parse<Options>("intake", []).scenario() == Scenario {}
+test "the options' defaults are the scenario's" with scenarios {
+  (options, expected) = each(
+    ("", Scenario {}),
+    ("--retry 21", Scenario {}),
+    ("--intake -", Scenario { intake: Intake { lines: [], retry: 200 } }),
+    ("--intake - --retry 21", Scenario { intake: Intake { lines: [], retry: 21 } }),
+  )
+
+  expect_scenario(options, expected)
+}
 
 test "a scenario that makes no sense is refused" with scenarios {
   (options, message) = each(
@@ -89,6 +110,13 @@ test "a scenario that makes no sense is refused" with scenarios {
     ("--cut 1 10 10", "--cut: UNTIL has to be after FROM"),
     ("--nodes 3", "--nodes"),
     ("--loss 100", "--loss"),
+    ("--intake - --filings 24", "--intake can't be used with"),
+    ("--intake - --senders 3", "--intake can't be used with"),
+    ("--intake - --gap 3", "--intake can't be used with"),
+    ("--intake - --retry 0", "--retry"),
+    ("--intake - --retry 1000001", "--retry"),
+    ("--intake missing.txt", "missing.txt"),
+    ("--intake .", "folder"),
   )
 
   with_tool(() => {
@@ -217,5 +245,93 @@ test "output that can't be written exits with 3, be it a report or the help" wit
     tool.close_output()
     expect tool.wait_for_exit(1m) == 3
     expect tool.stderr().starts_with("intake: output was lost: ")
+  })
+}
+
+test "a bad line exits with 2, and is named" with scenarios {
+  with_tool(() => {
+    input = "# Four nodes are 0 to 3.\n0 7/1 all Folding kettle\n5 7/2 0,4 Pocket loom\n"
+    expect run_command("--intake -", input) == CommandResult {
+      exit_code: 2,
+      stderr: "intake: line 3: NODES has a node that isn't in the cluster\n",
+    }
+
+    expect run_command("--intake - --nodes 5", input).exit_code == 0
+  })
+}
+
+test "the whole report for a forger with an empty intake" with scenarios {
+  with_tool(() => {
+    expect run_command("--intake - --fault 1=forge", "# Nothing came today.\n") == CommandResult {
+      stdout: """
+        4 nodes, of which 1 may be faulty. 8 buckets. Seed 1.
+        Node 1 gives false receipts.
+
+        Registered 0 of 0 filings in 0 ticks.
+        The network lost 0 of 0 messages.
+        The 3 honest nodes agree on the log, the leaders and the buckets.
+
+        """,
+    }
+  })
+}
+
+// Every message takes one tick, so node 0's first proposal, at tick 10, is registered at 13.
+test "the report goes by the title that stands, or else by a filing's earliest line"
+    with scenarios {
+  with_tool(() => {
+    write_file(
+      "post.txt",
+      """
+        # Node 0 has the bucket of 7/1, and never hears of the heated piano in time.
+        4 7/1 0 Silent piano
+        0 7/1 1,2,3 Heated piano
+        2 7/1 0 Silent piano
+        15 7/1 2,3 Silent piano
+        9 1/1 3 Late loom
+        7 1/1 3 Pocket loom
+        7 1/1 3 Folding loom
+        900 1/2 all Magnetic plough
+        """,
+    )
+
+    ran = run_command("--intake post.txt --max-delay 1 --max-ticks 20")
+    expect ran.exit_code == 1 and ran.stdout.contains("""
+      Register
+      no.  filing  title         bucket  period  position  leader  sent  wait
+        1  7/1     Silent piano       0       0         0       0     2    11
+
+      Still waiting
+      filing  title        sent  wait so far
+      1/1     Pocket loom     7           13
+
+      Receipts
+      line  filing  outcome     no.  wait
+         2  7/1     registered    1    10
+         3  7/1     taken         1    14
+         4  7/1     registered    1    12
+         5  7/1     registered    1     2
+         6  1/1     waiting       -     -
+         7  1/1     waiting       -     -
+         8  1/1     waiting       -     -
+         9  1/2     waiting       -     -
+
+      Registered 1 of 3 filings in 20 ticks.
+      The mean wait was 11.0 ticks, and the longest was 11.
+      """)
+  })
+}
+
+test "a run goes on until every line has its receipt, though every filing is in" with scenarios {
+  with_tool(() => {
+    // One node's answer isn't enough, so the second line has to wait for its retry.
+    input = "0 7/1 all Kettle\n100 7/1 2 Kettle\n"
+    ran = run_command("--intake - --max-delay 1 --retry 50", input)
+    expect ran.exit_code == 0 and ran.stdout.contains("registered    1    52\n")
+    expect ran.stdout.contains("Registered 1 of 1 filing in 153 ticks.")
+
+    stopped = run_command("--intake - --max-delay 1 --retry 50 --max-ticks 152", input)
+    expect stopped.exit_code == 1
+    expect stopped.stderr == "intake: gave up at tick 152, before every line had its receipt\n"
   })
 }

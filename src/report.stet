@@ -1,9 +1,12 @@
-// Describes a finished simulation: the periods, the merged register and each filing's wait.
+// Describes a finished simulation: the periods, the merged register, each filing's wait and each
+// line's receipt.
 import unicode
 import ./admission { Refusal }
 import ./cluster { NodeId, Position }
+import ./intake { Line }
 import ./ledger { Ledger }
 import ./plans { Plan }
+import ./senders { Receipt }
 import ./simulation { Outcome, Scenario }
 
 pub fn report(scenario: Scenario, outcome: Outcome) -> Text {
@@ -14,6 +17,7 @@ pub fn report(scenario: Scenario, outcome: Outcome) -> Text {
     section("Refused proposals", refusals(outcome)),
     section("Register", register(ledger, outcome)),
     section("Still waiting", unregistered(outcome)),
+    section("Receipts", receipts(scenario, outcome)),
     summary(outcome),
   ]
 
@@ -166,6 +170,27 @@ fn unregistered(outcome: Outcome) -> Text {
   }
 
   if rows.size == 1 { "" } else { unicode.format_table(rows, [:left, :left, :right, :right]) }
+}
+
+fn receipts(scenario: Scenario, outcome: Outcome) -> Text {
+  intake = scenario.intake else return ""
+  var rows: List<List<Text>> = [["line", "filing", "outcome", "no.", "wait"]]
+  for at, line in intake.lines {
+    (number, wait) = match outcome.receipts[at] {
+      some(receipt) => ("{receipt.answer.number}", "{receipt.at - line.sent}")
+      none => ("-", "-")
+    }
+
+    rows.push(["{line.number}", "{line.filing.id}", fate(line, outcome.receipts[at]), number, wait])
+  }
+
+  if rows.size == 1 { return "" }
+  unicode.format_table(rows, [:right, :left, :left, :right, :right])
+}
+
+fn fate(line: Line, receipt: Receipt?) -> Str {
+  title = receipt?.answer.title else return "waiting"
+  if title == line.filing.title { "registered" } else { "taken" }
 }
 
 fn summary(outcome: Outcome) -> Text {
