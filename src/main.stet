@@ -19,6 +19,7 @@ data Options {
   gap: Gap?,                        // time between them, 3 by default
   intake: cli.FileOrDash?,          // replay lines of TICK SENDER/NUMBER NODES TITLE instead
   retry: Interval = default_retry,  // time until a line with no receipt is given to every node
+  receipts: Bool,                   // print only each line's receipt, with tabs between the fields
   buckets_per_node: Share = 2,      // buckets for each node
   turns: Share = 2,                 // log positions for each leader in a period
   batch_size: Count = 4,            // most filings in one position
@@ -70,6 +71,7 @@ fn Options.workload(self) -> Workload {
 }
 
 fn Options.read_intake(self) -> Intake? {
+  if @receipts and @intake is none { fail invalid("--receipts needs --intake") }
   file = try @intake
   var parser = Parser(@nodes)
   io.reader_or_stdin(file.path()).each_line(line => parser.add(line))
@@ -137,7 +139,13 @@ fn main() -> u8 {
   }
 
   outcome = simulation.run(scenario)
-  io.write_stdout(report.report(scenario, outcome)) catch e { return report_lost_output(e) }
+  text = if options.receipts and scenario.intake is some(intake) {
+    report.receipt_list(intake.lines, outcome.receipts)
+  } else {
+    report.report(scenario, outcome)
+  }
+
+  io.write_stdout(text) catch e { return report_lost_output(e) }
   if not outcome.is_unanimous() { panic("honest nodes disagree") }
   if outcome.is_complete { 0 } else { report_giving_up(outcome) }
 }

@@ -115,6 +115,7 @@ test "a scenario that makes no sense is refused" with scenarios {
     ("--intake - --gap 3", "--intake can't be used with"),
     ("--intake - --retry 0", "--retry"),
     ("--intake - --retry 1000001", "--retry"),
+    ("--receipts", "--receipts needs --intake"),
     ("--intake missing.txt", "missing.txt"),
     ("--intake .", "folder"),
   )
@@ -251,7 +252,7 @@ test "output that can't be written exits with 3, be it a report or the help" wit
 test "a bad line exits with 2, and is named" with scenarios {
   with_tool(() => {
     input = "# Four nodes are 0 to 3.\n0 7/1 all Folding kettle\n5 7/2 0,4 Pocket loom\n"
-    expect run_command("--intake -", input) == CommandResult {
+    expect run_command(each("--intake -", "--intake - --receipts"), input) == CommandResult {
       exit_code: 2,
       stderr: "intake: line 3: NODES has a node that isn't in the cluster\n",
     }
@@ -334,4 +335,108 @@ test "a run goes on until every line has its receipt, though every filing is in"
     expect stopped.exit_code == 1
     expect stopped.stderr == "intake: gave up at tick 152, before every line had its receipt\n"
   })
+}
+
+test "receipts are listed in the file's order, with its line numbers" with scenarios {
+  with_tool(() => {
+    write_file(
+      "monday.txt",
+      """
+        # Monday's post
+        600 12/1 all Self-winding mousetrap
+
+        0\t7/1\tall\tFolding kettle  \r
+        300  1000000000/0  0,3  Théière à vapeur, model #2
+        """,
+    )
+
+    expect run_command("--intake monday.txt --receipts") == CommandResult {
+      stdout: """
+        2\t12/1\tregistered\t3\tSelf-winding mousetrap
+        4\t7/1\tregistered\t1\tFolding kettle
+        5\t1000000000/0\tregistered\t2\tThéière à vapeur, model #2
+
+        """,
+    }
+  })
+}
+
+fn expect_receipts(options: Str, lines: [Str], receipts: [Str], exit_code: u8 = 0) {
+  with_tool(() => {
+    ran = run_command("--intake - --receipts {options}", lines.join("\n") + "\n")
+    expect ran.exit_code == exit_code and ran.stdout == receipts.join("\n") + "\n"
+  })
+}
+
+test "a filing that's sent again keeps its number and its title, on a bad network" with scenarios {
+  expect_receipts(
+    "--loss 20 --cut 1 0 500 --fault 3=repeat",
+    [
+      "0 7/1 all Folding kettle",
+      "0 7/1 all Folding kettle",
+      "5000 7/1 2 Folding kettle",
+      "5000 7/1 all Pocket loom",
+      "5000 7/2 1 Pocket loom",
+    ],
+    [
+      "1\t7/1\tregistered\t1\tFolding kettle",
+      "2\t7/1\tregistered\t1\tFolding kettle",
+      "3\t7/1\tregistered\t1\tFolding kettle",
+      "4\t7/1\ttaken\t1\tFolding kettle",
+      "5\t7/2\tregistered\t2\tPocket loom",
+    ],
+  )
+}
+
+test "the first title to be registered stands, and not the first to be sent" with scenarios {
+  expect_receipts(
+    "--max-ticks 60",
+    ["0 7/1 1,2,3 Heated piano", "2 7/1 0 Silent piano"],
+    ["1\t7/1\ttaken\t1\tSilent piano", "2\t7/1\tregistered\t1\tSilent piano"],
+  )
+}
+
+test "a node doesn't relay a filing, but orders it once the bucket comes round" with scenarios {
+  expect_receipts(
+    "--retry 1000 --max-ticks 400",
+    [
+      "0 0/0 3 Pocket kettle",
+      "0 0/1 3 Pocket loom",
+      "0 0/2 3 Pocket plough",
+      "0 0/3 3 Pocket piano",
+    ],
+    [
+      "1\t0/0\tregistered\t4\tPocket kettle",
+      "2\t0/1\tregistered\t3\tPocket loom",
+      "3\t0/2\tregistered\t2\tPocket plough",
+      "4\t0/3\tregistered\t1\tPocket piano",
+    ],
+  )
+}
+
+test "f nodes that tell the same lie aren't believed" with scenarios {
+  expect_receipts(
+    "--nodes 7 --fault 1=forge --fault 4=forge --max-ticks 1000",
+    [
+      "0 5/1 1,4 Steam-driven loom",
+      "0 6/1 all Pocket telescope",
+      "400 8/1 all Magnetic bicycle",
+      "500 6/1 1,4 Heated telescope",
+    ],
+    [
+      "1\t5/1\tregistered\t2\tSteam-driven loom",
+      "2\t6/1\tregistered\t1\tPocket telescope",
+      "3\t8/1\tregistered\t3\tMagnetic bicycle",
+      "4\t6/1\ttaken\t1\tPocket telescope",
+    ],
+  )
+}
+
+test "a line with only a false answer, or whose tick hasn't come, is waiting" with scenarios {
+  expect_receipts(
+    "--fault 2=forge --retry 1000 --max-ticks 500",
+    ["0 1/1 2 Silent doorbell", "0 1/2 all Folding plough", "900 1/3 all Heated umbrella"],
+    ["1\t1/1\twaiting", "2\t1/2\tregistered\t1\tFolding plough", "3\t1/3\twaiting"],
+    exit_code: 1,
+  )
 }

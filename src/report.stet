@@ -188,6 +188,21 @@ fn receipts(scenario: Scenario, outcome: Outcome) -> Text {
   unicode.format_table(rows, [:right, :left, :left, :right, :right])
 }
 
+// The same for other programs to read, with tabs between the fields.
+pub fn receipt_list(lines: [Line], receipts: [Receipt?]) -> Text {
+  var text = ""
+  for at, line in lines {
+    text.add("{line.number}\t{line.filing.id}\t{fate(line, receipts[at])}")
+    if receipts[at] is some(receipt) {
+      text.add("\t{receipt.answer.number}\t{receipt.answer.title}")
+    }
+
+    text.add("\n")
+  }
+
+  text
+}
+
 fn fate(line: Line, receipt: Receipt?) -> Str {
   title = receipt?.answer.title else return "waiting"
   if title == line.filing.title { "registered" } else { "taken" }
