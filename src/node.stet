@@ -28,7 +28,7 @@ pub type Node {
   key: Key,
   pub readonly ledger: Ledger,
   pub readonly decisions: List<Tally> = [],  // the certificate for each position in the log
-  pool: Pool = Pool(),
+  pool: Pool,
   period_began: Tick = 0,
   slots: List<Slot>,  // for the current period's positions
   retired: ProofOnly<List<Slot>> = proof_only([]),  // for all earlier positions
@@ -151,7 +151,7 @@ pub fn Node.new(key: Key, cluster: Cluster) -> Node {
   require key.node < cluster.nodes
 
   ledger = Ledger(cluster)
-  Node { key, slots: open_slots(key, ledger.plan(), 0), ledger }
+  Node { key, pool: Pool(cluster), slots: open_slots(key, ledger.plan(), 0), ledger }
 }
 
 pub fn Node.id(self) -> NodeId { @key.node }
@@ -302,9 +302,11 @@ fn Node.is_turn_to_propose(self, now: Tick, position: Position) -> Bool {
 
 // A leader proposes even if it has no filings, so that it isn't taken for a failed one.
 fn Node.propose(edit self, now: Tick, position: Position) {
-  chosen = @pool.oldest(@ledger.cluster.batch_size, id => {
-    @ledger.plan().owner_of(id) == @id() and not @claimed.has(id)
-  })
+  chosen = @pool.oldest(
+    @ledger.cluster.batch_size,
+    bucket => @ledger.plan().owners[bucket] == @id(),
+    id => not @claimed.has(id),
+  )
 
   batch = Frozen.of(Proposal { filings: chosen, complaints: @complaints })
   @offers = proof_only(@offers + [Offer { from: @id(), position, entry: :batch(batch) }])
