@@ -111,8 +111,21 @@ fn Member.tamper(edit self, position: Position, batch: Batch) -> Batch {
   @tampered[position]
 }
 
-fn Member.filing_to_steal(self) -> Filing? {
-  @received.last_where(filing => not @owns(filing) and not @node.ledger.register.has(filing.id))
+// It forgets the registered filings that it passes, or it would search them again at every turn.
+fn Member.filing_to_steal(edit self) -> Filing? {
+  var own = List<Filing>()
+  while @received.last() is some(filing) {
+    if not @node.ledger.register.has(filing.id) {
+      if not @owns(filing) { break }
+      own.push(filing)
+    }
+
+    _ = @received.pop()
+  }
+
+  stolen = copy @received.last()
+  @received.append(own.reversed())
+  stolen
 }
 
 // It repeats from its own buckets: a filing that it has just proposed, or else a registered one.

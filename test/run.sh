@@ -60,3 +60,6 @@ check_intake '0, "0/" 8 * i, "all", "Kettle" i' --batch-size 50 --fault 1=forge
 
 # The most lines again, all for one filing, each with its own title for the forger to repeat.
 check_intake '(999999 - i) % 500, "7/1", 1, "Kettle" i' --fault 1=forge
+
+# A busy day and then a long quiet one, in which a thief has nothing to steal.
+check_intake '(i ? 0 : 100000), i "/0", "all", "Kettle"' --batch-size 1000 --fault 1=steal
