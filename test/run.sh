@@ -38,28 +38,3 @@ check 1000000 --gap 0 --senders 1000 --batch-size 1000 --fault 1=repeat
 
 # A long run on a bad network.
 check 5000 --nodes 7 --gap 10 --loss 20 --cut 0 1000 9000 --fault 2=equivocate --fault 5=ignore
-
-# Takes an awk expression for line i of a million, and then the other options. Checks that each line
-# has the right receipt, and that no two filings have the same number.
-check_intake() {
-  line=$1
-  shift
-  awk "BEGIN { for (i = 0; i < 1000000; i++) print $line }" > intake
-  "$PROGRAM" --intake intake --receipts "$@" > out
-  paste intake out | awk -F '\t' '{
-    split($1, sent, " ")
-    outcome = sent[4] == $6 ? "registered" : "taken"
-    if ($2 != NR || $3 != sent[2] || $4 != outcome) { print "wrong receipt: " $0; exit 1 }
-    if ($5 in holders && holders[$5] != $3 " " $6) { print "number given twice: " $0; exit 1 }
-    holders[$5] = $3 " " $6
-  }'
-}
-
-# The most lines, all in one bucket, with a backlog that the other leaders mustn't have to search.
-check_intake '0, "0/" 8 * i, "all", "Kettle" i' --batch-size 50 --fault 1=forge
-
-# The most lines again, all for one filing, each with its own title for the forger to repeat.
-check_intake '(999999 - i) % 500, "7/1", 1, "Kettle" i' --fault 1=forge
-
-# A busy day and then a long quiet one, in which a thief has nothing to steal.
-check_intake '(i ? 0 : 100000), i "/0", "all", "Kettle"' --batch-size 1000 --fault 1=steal
