@@ -31,6 +31,8 @@ pub fn Member.new(key: Key, cluster: Cluster, fault: Fault?) -> Member {
   Member { node: Node(key, cluster), fault, twin }
 }
 
+pub fn Member.into_node(take self) -> Node { @node }
+
 // Returns what the member answers at once.
 pub fn Member.submit(edit self, filing: Filing) -> List<Answer> {
   if @fault is some(:ignore) { return [] }

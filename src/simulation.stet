@@ -92,12 +92,18 @@ fn Simulation.new(scenario: Scenario) -> Simulation {
 }
 
 fn Simulation.outcome(take self) -> Outcome {
+  is_complete = @is_complete()
+  var honest = List<Node>()
+  for member in take @members {
+    if member.fault is none { honest.push(member.into_node()) }
+  }
+
   var outcome = Outcome {
-    is_complete: @is_complete(),
+    is_complete,
     ticks: @now,
     messages: @network.sent,
     lost_messages: @network.lost,
-    honest: @members.filter_map(member => if member.fault is none { member.node } else { none }),
+    honest,
     submissions: @drawn,
     registered_at: @registered_at,
     receipts: [],
