@@ -8,7 +8,7 @@ import ./ledger { Ledger, holds }
 import ./messages { Message, Progress, Step }
 import ./plans { Plan }
 import ./pool { Pool }
-import ./register { Answer, lists }
+import ./register { Answer, confirms, lists }
 import ./slot { Slot, has_accepted, has_backed }
 import ./voter { Cast, includes, is_lawful }
 import ./votes { Key, Phase, Tally }
@@ -40,6 +40,7 @@ pub type Node {
   report_progress_at: Tick = 0,
   outbox: List<Outgoing> = [],
   announced: Size = 0,  // how many of the register's filings it has told their senders of
+  pub readonly answers: ProofOnly<List<Answer>> = proof_only([]),  // all that it has given
 }
   claim are_slots_of(@slots, @ledger.plan())
   claim @retired.size == @ledger.plan().start and every position, slot in @retired {
@@ -67,6 +68,10 @@ pub type Node {
   }
 
   claim every early, step in @early { is_offered(@offers, early.from, early.position, step) }
+
+  // Whatever it has told a sender is in its register, and stays there.
+  claim every answer in @answers { confirms(@ledger.register.records, answer) }
+  claim every method except [slot] { (old @answers).is_prefix_of(@answers) }
 
   // `receive` and `tick` say which offers they add.
   claim every method except [slot, receive, tick, propose] { @offers == old @offers }
@@ -160,16 +165,27 @@ pub fn Node.take_outbox(edit self) -> List<Outgoing> { replace(edit @outbox, [])
 
 // Returns the answer for the sender, if the filing is already registered.
 pub fn Node.submit(edit self, filing: Filing) -> Answer? {
-  answer = @ledger.register.answer_for(filing.id)
-  if answer is none { @pool.add(filing) }
+  claim (result is not none) == lists(@ledger.register.records, filing.id)
+  claim if result is some(answer) { answer.id == filing.id and @answers.has(answer) }
+
+  answer = @ledger.register.answer_for(filing.id) else {
+    @pool.add(filing)
+    return none
+  }
+
+  @answers = proof_only(@answers + [answer])
   answer
 }
 
 // Returns an answer for the sender of each filing that it has registered since the last call.
 pub fn Node.take_announcements(edit self) -> List<Answer> {
+  claim @answers == old @answers + result
+
   register = @ledger.register
   first = replace(edit @announced, register.records.size)
-  List.filled_by(register.records.size - first, at => register.answer_at(first + at))
+  news = List.filled_by(register.records.size - first, at => register.answer_at(first + at))
+  @answers = proof_only(@answers + news)
+  news
 }
 
 pub fn Node.receive(edit self, now: Tick, from: NodeId, message: Message) {

@@ -11,6 +11,15 @@ pub type Register { pub readonly records: List<Record> = [], ids: Set<FilingId> 
   // No filing appears twice.
   claim @records.all_distinct(record => record.filing.id)
   claim every id: FilingId { @ids.has(id) == lists(@records, id) }
+  claim @ids.size == @records.size
+    and every at, record in @records { @ids.key_at(at) == record.filing.id }
+
+// Whether the records have that filing at that number, with that title.
+pub spec fn confirms(records: [Record], answer: Answer) -> Bool {
+  1 <= answer.number <= records.size
+    and records[answer.number - 1].filing.id == answer.id
+    and records[answer.number - 1].filing.title == answer.title
+}
 
 pub spec fn lists(records: [Record], id: FilingId) -> Bool {
   any record in records { record.filing.id == id }
@@ -29,10 +38,16 @@ pub fn Register.has(self, id: FilingId) -> Bool {
 }
 
 // Returns none unless the filing is registered. The set keeps its ids in the records' order.
-pub fn Register.answer_for(self, id: FilingId) -> Answer? { @answer_at(try @ids.position(id)) }
+pub fn Register.answer_for(self, id: FilingId) -> Answer? {
+  claim (result is not none) == lists(@records, id)
+  claim if result is some(answer) { answer.id == id and confirms(@records, answer) }
+
+  @answer_at(try @ids.position(id))
+}
 
 pub fn Register.answer_at(self, at: Size) -> Answer {
   require at < @records.size
+  claim result.number == at + 1 and confirms(@records, result)
 
   filing = @records[at].filing
   Answer { id: filing.id, number: at + 1, title: filing.title }

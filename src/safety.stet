@@ -6,6 +6,8 @@ import ./entries { Entry }
 import ./filings { FilingId }
 import ./ledger { has_no_repeat, holds, longer_log_extends_register, same_log_same_plan }
 import ./node { Node }
+import ./register { Answer, confirms }
+import ./senders { Senders, has_said }
 import ./slot { has_accepted }
 import ./voter { includes }
 import ./votes { Tally, Vote }
@@ -69,6 +71,58 @@ pub proof fn honest_nodes_agree(office: Office, behind: NodeId, ahead: NodeId) {
   } by {
     same_log_same_plan(a, b, period)
   }
+}
+
+// The senders know the cluster's settings, and the network says truly who sent an answer. The
+// faulty nodes' answers can be anything.
+pub spec fn Office.serves(self, senders: Senders) -> Bool {
+  senders.cluster == @cluster and every heard in senders.heard {
+    if @is_honest(heard.from) { @nodes[heard.from].answers.has(heard.answer) }
+  }
+}
+
+// A receipt is never false. Some honest node's register already has the line's filing at that
+// number with that title, and so has that of every honest node which has got that far. None has
+// the filing at another number.
+pub proof fn receipts_are_true(
+  office: Office,
+  senders: Senders,
+  line: Size,
+  answer: Answer,
+  node: NodeId,
+) {
+  require office.is_possible(), office.serves(senders), office.is_honest(node)
+  require line < senders.lines.size,
+    senders.receipts[line] is some(receipt) and receipt.answer == answer
+
+  spec records = office.nodes[node].ledger.register.records
+  claim answer.id == senders.lines[line].filing.id
+  claim any id, other in office.nodes {
+    office.is_honest(id) and confirms(other.ledger.register.records, answer)
+  }
+
+  claim records.size < answer.number or confirms(records, answer)
+  claim every at, record in records { record.filing.id != answer.id or at + 1 == answer.number }
+
+  spec backer = office.honest_backer(senders.backers[line])
+  prove has_said(senders.heard, backer, answer, senders.lines[line].sent)
+  prove confirms(office.nodes[backer].ledger.register.records, answer)
+  if office.nodes[node].ledger.log.size <= office.nodes[backer].ledger.log.size {
+    honest_nodes_agree(office, node, backer)
+  } else {
+    honest_nodes_agree(office, backer, node)
+  }
+}
+
+// Of more than f different nodes, one is honest.
+spec fn Office.honest_backer(self, backers: [NodeId]) -> NodeId {
+  opaque
+
+  require backers.size > @faulty.size, backers.all_distinct(node => node)
+  claim backers.has(result) and not @faulty.has(result)
+
+  if backers.all(node => @faulty.has(node)) { proof pigeonhole(backers, node => node, @faulty) }
+  backers.first_where(node => not @faulty.has(node)) else 0
 }
 
 // No leader gets a filing from another leader's bucket into an honest node's log, even at a
