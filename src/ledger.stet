@@ -242,7 +242,6 @@ pub proof fn a_starved_bucket_stops_forgiveness(
     // In its turn as the bucket's home, the node either sat out or failed.
     spec turn = first + (node - home(ledger.cluster, bucket, first)).floor_mod(ledger.cluster.nodes)
     prove home(ledger.cluster, bucket, turn) == node
-    prove ledger.has_served(node, turn)
     prove ledger.plans[turn].owners[bucket] == node
   }
 }
