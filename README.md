@@ -2,17 +2,20 @@
 
 A simulated intake cluster for a patent office. Several leaders order filings at once, each from its
 own buckets, and none of them is trusted. Of n nodes, up to f = (n - 1) / 3 may be dishonest. The
-command prints each period's leaders and buckets, the merged register, and each filing's wait.
+command prints each period's leaders and buckets, the merged register, and each filing's wait. It
+can draw the filings, or replay your own and give each sender a receipt.
 
 ## Running it
 
     stet build
     tmp/main --fault 1=ignore
     tmp/main --nodes 7 --fault 1=repeat --fault 4=equivocate --loss 20 --cut 0 50 200
+    tmp/main --intake monday.txt --receipts
     tmp/main --help
 
 A faulty node can `ignore` filings, `repeat` them, `steal` them from other leaders' buckets,
-`equivocate` or be `silent`. The same options and `--seed` give the same run. Here node 1 steals:
+`equivocate`, be `silent` or `forge` receipts. The same options and `--seed` give the same run. Here
+node 1 steals:
 
     $ tmp/main --filings 6 --gap 2 --turns 1 --fault 1=steal
     4 nodes, of which 1 may be faulty. 8 buckets. Seed 1.
@@ -48,8 +51,48 @@ A faulty node can `ignore` filings, `repeat` them, `steal` them from other leade
     The 3 honest nodes agree on the log, the leaders and the buckets.
 
 Filing 0/4 is sender 0's fourth. Its wait is the ticks from when it's sent until the first honest
-node registers it. The exit code is 0 if every honest node registered every filing, 1 if
-`--max-ticks` came first, 2 for a bad option, and 3 if the output couldn't be written.
+node registers it. The exit code is 0 if every honest node registered every filing and every
+line has its receipt, 1 if `--max-ticks` came first, 2 for a bad option, a bad line or a file that
+can't be read, and 3 if the output couldn't be written.
+
+## Your own filings
+
+`--intake FILE` replays up to a million lines in place of the drawn filings, so it can't be used
+with `--filings`, `--senders` or `--gap`. `-` means standard input.
+
+    # TICK SENDER/NUMBER NODES TITLE
+    0 7/1 all Folding kettle
+    40 7/1 0,3 Pocket loom
+    40 7/2 1 Pocket loom
+
+Spaces or tabs separate the fields. The numbers are 0 to 1000000000, and the ticks can come in any
+order. NODES is `all`, or node numbers joined by commas. The title is the rest, trimmed, and can't
+be empty or have control characters. Blank lines and those that begin with `#` are skipped.
+
+At its tick, a line's filing is given to those nodes only. A node answers with the register number
+and the registered title when it registers a filing, and whenever it's given one that it has already
+registered. A line has its receipt once more than f different nodes have given the same answer since
+its tick. If it has none after `--retry` ticks, 200 by default, it's given to every node.
+
+Lines with the same sender and number are one filing, and the first title to be registered stands. A
+line with that title is `registered`, one with another is `taken`, and one with no receipt is
+`waiting`. A node that forges ignores every filing, and at once answers three times that it's no. 1.
+With `--fault 1=forge`, the report on the file above has:
+
+    Receipts
+    line  filing  outcome     no.  wait
+       2  7/1     registered    1    21
+       3  7/1     taken         1     6
+       4  7/2     registered    2   256
+
+Here the wait is the ticks until the receipt. In the Register, `sent` is the earliest tick of a line
+with the registered title, and Still waiting shows a filing's earliest line. The summary counts each
+filing once, and only the messages between nodes. `--receipts` prints no report, but for each line
+its number, filing, outcome, register number and registered title, with tabs between. A `waiting`
+line has only the first three.
+
+The nodes go on filling their log while no filings come. On 4 nodes, each million ticks take about 3
+seconds and 180 MB, so raising `--max-ticks` won't reach a line that's near the largest tick.
 
 ## How it works
 
@@ -70,6 +113,8 @@ node registers it. The exit code is 0 if every honest node registered every fili
   without a failure takes one off its count, which the Periods table notes as `one failure
   forgiven`. New bans and the timeout go by the counts as they stand, so both come down again after
   an outage (src/plans.stet).
+- **Receipts.** Of more than f nodes that give the same answer, one is honest, and an honest node
+  only answers from its register (src/senders.stet).
 
 src/node.stet puts these together, and has no clock or network of its own. src/simulation.stet runs
 the nodes, and src/members.stet has the faulty ones.
@@ -119,11 +164,16 @@ settings, and that signatures can't be forged.
   period.
 - A decided batch was first prepared by an honest node in the leader's own round
   (src/agreement.stet).
+- A receipt is never false, whatever f nodes tell the sender. Some honest node's register has the
+  line's filing at that number with that title. So has that of every honest node that has got as
+  far, and none has the filing at another number. That the others get as far is only tested.
 
 Of one node, however many of the others are faulty:
 
 - Its register is exactly its log's filings, by position and then in the order of the batch. Each is
   there once, with the first position that has it. The log and the register only grow at the end.
+- Each answer that it gives is what its register says, then and ever after. When it's given a
+  filing, it answers at once just if that's registered.
 - Each entry in its log has a quorum's commits for that very position. It has one voter for each
   position, which follows the voting rules and remembers every vote that the node sends.
 - It accepts a leader's proposal only if it comes from that position's leader, and each filing is in
@@ -152,12 +202,13 @@ Of the plans, which follow from the settings and the log alone:
 
 The proofs say what can't happen, and a cluster that never decided anything would keep them. They're
 about the calls that return, so they don't rule out a panic. They stop at a node's log, register and
-outgoing messages, and don't cover the simulator or the report.
+outgoing messages, and at a sender's receipts. They don't cover reading the intake, the simulator or
+the report.
 
 Signatures are modeled by types that only their signer's code can create (package.stet), and not by
-cryptography. The network is trusted to say who sent a message. Nodes keep everything in memory and
-don't restart, so a long run's memory grows with its log. A million filings on 4 nodes take about
-1.5 GB.
+cryptography. The network is trusted to say who sent a message or an answer. Nodes keep everything
+in memory and don't restart, so a long run's memory grows with its log. A million filings on 4 nodes
+take about 1.5 GB.
 
 ## What's only tested
 
@@ -168,6 +219,12 @@ node's log. In some, the faulty nodes also send whatever they can forge from the
 they overhear: hostile settlements, stale and misplaced certificates, and hostile questions and
 answers in catching up (src/vandals.tests). A script runs 100 nodes with 33 of them faulty, and a
 million filings on 4 nodes.
+
+That every line gets its receipt, when it does, and that no sender can make an honest leader fail by
+resending or changing a title, are only tested. The tests replay drawn lines that mostly repeat or
+reword a filing, under the same mix of faults, and with faulty nodes that all tell the same lies.
+They also compare the senders with a slow model of the rule. A script replays a million lines in one
+bucket, and a million titles for one filing.
 
 The 500 ticks are only tested too. On 4 to 25 nodes, the tests draw up to f nodes that are a block,
 every second, every third or scattered, and silence them or cut them off. The script silences 33 of
