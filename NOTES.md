@@ -1,9 +1,13 @@
 # Notes
 
 ## Open questions
-- **Does an answer count from when a node sends it, or from when it arrives?** A line needs answers
-  "given since its tick". A sender only sees them arrive, so today that's what counts. An answer to
-  an earlier line that's still on its way counts for a later one, which can then wait 0 ticks.
+- **What should happen when too many nodes are due to rest at once?** The ticket sets no limit, but
+  rules 5 and 7 need 2f + 1 nodes on the rota. It takes f + 1 honest leaders to complain of a stall,
+  or to fail so that the timeout grows, and f more may be faulty. So today at most n - (2f + 1)
+  nodes rest in a period, which is 1 of 4, 2 of 5, 3 of 6 or 2 of 7. The rests that were given first
+  win, and the other nodes stay on the rota. Should the command refuse such rests instead?
+- **Is a resting node one of the f that may sit out?** Today it isn't, so that a leader which stalls
+  during another's rest still sits out (rule 7). That can leave just f + 1 leaders.
 
 ## Rules that must always hold
 1. No filing appears twice in the register.
@@ -27,6 +31,7 @@
 11. Every line of `--intake` gets its receipt once messages get through, even one that's given only
     to faulty nodes.
 12. No sender can make an honest leader fail by resending a filing or changing its title.
+13. Resting is never held against a node: it adds no failure and no ban.
 
 ## Other rules
 - Two filings with the same sender and sequence number are the same filing, whatever their titles.
@@ -44,6 +49,8 @@
 - Every node answers when it registers a filing, whether or not it was given it. Of the faulty ones,
   a `silent` node never answers, and an `ignore` node only then. `repeat`, `steal` and `equivocate`
   answer truly.
+- An answer counts from when it arrives. So one to an earlier line that's still on its way counts
+  for a later line, which can then wait 0 ticks.
 - A node that gives several different answers counts once toward each.
 - Still waiting is in the order of sending, and leaves out a filing whose first tick hasn't come.
   Receipts has such a line as `waiting`, and the summary counts its filing.
@@ -52,31 +59,40 @@
 - One bad filing spoils a whole batch. The others wait for their buckets' next owners.
 - A leader with nothing to order proposes a batch with no filings, which isn't a failure.
 - A leader that only ignores filings isn't benched. Rotation takes its buckets away.
-- At most f of the n nodes sit out at once, where f = (n - 1) / 3. They're the ones whose bans end
-  last, and the lowest numbers on a tie. The others lead in spite of a ban, which runs on meanwhile.
+- A resting node has no positions and no buckets, and stand-ins take its buckets. It leads again in
+  period UNTIL, unless it's then banned. The nodes that aren't resting are the rota.
+- At most f of the nodes on the rota sit out at once, where f = (n - 1) / 3. They're the ones whose
+  bans end last, and the lowest numbers on a tie. The others lead in spite of a ban, which runs on
+  meanwhile. It also runs on during a rest.
+- A node whose rest can't be granted is like any other on the rota: it can fail, and sit out. While
+  it leads, its row has the note `leads in spite of its rest`.
 - A leader that's slow but never late goes on leading.
 - A leader has one failure for each period in which it stalled. Nobody complains of a period in
   which one of its positions was closed, since that's already counted.
 - Each time that a node has led a full term without a failure, its count falls by one, never below
   0. That takes effect as the term's last period ends, and the counting starts again. So it does
-  after a period in which the node sits out, or in which the log gives it a failure. A period that
-  it leads in spite of a ban counts like any other.
+  after a period in which the node sits out or rests, or in which the log gives it a failure. A
+  period that it leads in spite of a ban counts like any other.
 - A stall that only complaints show is a failure of the period that has the complaints. So a leader
   that stalls in its term's last period is forgiven one failure, and gets the new one in the next.
 - The timeout and the length of a new ban go by the counts as they then stand.
 - When a count falls, the node's row of that period has the note `one failure forgiven`. A period
   that isn't complete has no such note.
-- A ban that's earned while the node sits out, or together with another, follows the other one.
+- A ban that's earned while a banned node sits out or rests, or together with another, follows the
+  other one. Any other starts with the next period. So a stall just before a rest earns its whole
+  ban, though the complaints come during the rest.
 - A node complains only in the period after a stall, so complaints that miss that period's log
   lapse.
-- A node that sits out still votes.
+- A node that sits out or rests still votes, registers filings and answers senders.
 - The nodes after a position's leader take turns to coordinate its later rounds, and round r lasts r
-  times `--timeout`. That includes nodes that sit out. A node that has no settlement from the
-  coordinator halfway through a round votes on what it knows itself.
+  times `--timeout`. That includes nodes that sit out or rest. A node that has no settlement from
+  the coordinator halfway through a round votes on what it knows itself.
 - With the default options, a run finishes within 500 ticks whichever f nodes are silent. The others
   get past f nodes that are cut off just as fast.
 - Stand-ins share each absent node's buckets, but much the same ones stand in for all the absent
   nodes. So for a period, a few leaders can have many more buckets than the rest.
+- On 4 to 6 nodes, rests and a ban can leave two leaders. They then swap all their buckets every
+  period (rule 5), so a node can get a bucket one period before its turn, in place of that turn.
 - A leader's timeout starts when its proposal is due. It's `--timeout` times k + 1, where k is the
   most failures that more than f nodes each have. So it grows on a slow network, and dishonest
   leaders can't, just by failing, make k larger than some honest node's failures. It shrinks as
