@@ -11,6 +11,12 @@ pub type Interval = Int where 1 <= it <= 1_000_000
 
 pub type Tick = Size      // A time on a node's own clock.
 pub type Position = Size  // A place in the log, counted from 0 across all periods.
+pub type Period = Size
+
+// The node is due to rest from leading in the periods `from..until`.
+pub data Rest { node: NodeId, from: Period, until: Period }
+
+pub fn Rest.covers(self, period: Period) -> Bool { @from <= period < @until }
 
 pub data Cluster {
   nodes: NodeCount = 4,
@@ -19,6 +25,9 @@ pub data Cluster {
   batch_size: Count = 4,         // The most filings that one position can hold.
   turn_interval: Interval = 10,  // The ticks for which a leader collects filings before each turn.
   timeout: Interval = 60,        // The ticks after which a position counts as stalled.
+
+  // Every plan and every voter has these settings, so they share one list.
+  rests: Frozen<List<Rest>> = Frozen.of([]),
 }
 
 // The most nodes that may be dishonest or dead, which is usually called f.
@@ -34,6 +43,21 @@ pub fn Cluster.quorum(self) -> Size {
   claim result <= @nodes - @max_faulty()
 
   (@nodes + @max_faulty()) / 2 + 1
+}
+
+// The most nodes that can rest at once. It takes more than f leaders to complain of a stall, or to
+// make the timeout grow, so that many honest ones have to stay on the rota, whichever f are faulty.
+pub fn Cluster.max_resting(self) -> Size {
+  claim @nodes - result - @max_faulty() == @max_faulty() + 1
+
+  @nodes - (2 * @max_faulty() + 1)
+}
+
+pub fn Cluster.is_due_to_rest(self, node: Int, period: Period) -> Bool {
+  claim result
+    == any rest in @rests.value { rest.node == node and rest.from <= period < rest.until }
+
+  @rests.value.any(rest => rest.node == node and rest.covers(period))
 }
 
 pub fn Cluster.bucket_count(self) -> Size { @nodes * @buckets_per_node }

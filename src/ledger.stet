@@ -1,8 +1,8 @@
 // A node's committed log, with all that follows from it: the register, and each period's plan.
-import ./cluster { Cluster, NodeId, Position }
+import ./cluster { Cluster, NodeId, Period, Position }
 import ./entries { Entry }
 import ./filings { Bucket, FilingId }
-import ./plans { Period, Plan, home, term }
+import ./plans { Plan, home, term }
 import ./register { Record, Register, lists, with_batch }
 
 pub type Ledger {
@@ -31,12 +31,15 @@ pub type Ledger {
     before.end() <= @log.size and @plans[period] == before.next(@log[before.start..before.end()])
   }
 
-  // The same goes for forgiveness. This says so without calling `next`, which a proof can't assume
-  // to return.
+  // The same goes for forgiveness and for the buckets. This says so without calling `next`, which a
+  // proof can't assume to return.
   claim every period in 1..@plans.size {
     spec before = @plans[period - 1]
     before.credits_service(@log[before.start..before.end()], @plans[period])
   }
+
+  claim @plans[0].sends_buckets_home()
+  claim every period in 1..@plans.size { @plans[period - 1].hands_over_to(@plans[period]) }
 
   claim @register.records == records_of(@log)
   claim every id: FilingId {
@@ -234,14 +237,20 @@ pub proof fn a_starved_bucket_stops_forgiveness(
     not ledger.has_served(ledger.plans[period].owners[bucket], period)
   }
 
+  // Of just two leaders, one can get the bucket a period before its turn.
+  require if first > 0 and ledger.plans[first - 1].leaders.size == 2 {
+    not ledger.has_served(ledger.plans[first - 1].owners[bucket], first - 1)
+  }
+
   claim ledger.failures(node, last + 1) >= ledger.failures(node, last)
 
   if ledger.failures(node, last + 1) < ledger.failures(node, last) {
     forgiveness_is_earned(ledger, node, last)
 
-    // In its turn as the bucket's home, the node either sat out or failed.
+    // In its turn as the bucket's home, or just before, the node either didn't lead or failed.
     spec turn = first + (node - home(ledger.cluster, bucket, first)).floor_mod(ledger.cluster.nodes)
     prove home(ledger.cluster, bucket, turn) == node
     prove ledger.plans[turn].owners[bucket] == node
+      or (turn > 0 and ledger.plans[turn - 1].owners[bucket] == node)
   }
 }

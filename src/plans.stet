@@ -1,10 +1,8 @@
 // The plan of a period: who leads, and which positions and buckets each leader has. The first plan
 // follows from the cluster's settings, and each later one from the entries of the period before.
-import ./cluster { Cluster, NodeId, Position }
+import ./cluster { Cluster, NodeId, Period, Position }
 import ./entries { Entry }
 import ./filings { Bucket, FilingId }
-
-pub type Period = Size
 
 // A node is forgiven one failure each time that it has led this many periods in a row without one.
 // That's long enough for every bucket to come round to it, so that a network which picks on one
@@ -28,28 +26,47 @@ pub type Plan {
   pub readonly period: Period,
   pub readonly start: Position,
   pub readonly standings: List<Standing>,  // by node
+  pub readonly resting: List<NodeId>,      // The other nodes are the rota.
   pub readonly leaders: List<NodeId>,
   pub readonly owners: List<NodeId>,  // by bucket
 }
   claim @standings.size == @cluster.nodes and @owners.size == @cluster.bucket_count()
-  claim are_leaders(@leaders, @cluster)
-  claim follows_bans(@leaders, @cluster, @standings, @period)
+  claim follows_rests(@resting, @cluster, @period)
+  claim are_leaders(@leaders, @cluster, @resting)
+  claim follows_bans(@leaders, @cluster, @resting, @standings, @period)
   claim every standing in @standings { standing.streak < term(@cluster) }
 
-  // Every bucket has a leader, which is its home node whenever that node leads.
+  // Every bucket has a leader. That isn't its next home, unless there are only two to choose from.
   claim every bucket, owner in @owners {
-    @leaders.has(owner)
-      and owner != home(@cluster, bucket, @period + 1)
-      and if @leaders.has(home(@cluster, bucket, @period)) {
-        owner == home(@cluster, bucket, @period)
-      }
+    @leaders.has(owner) and (owner != home(@cluster, bucket, @period + 1) or @leaders.size == 2)
   }
 
-// Leaders are different nodes, and at most f nodes sit out, so most leaders are honest.
-pub spec fn are_leaders(leaders: [NodeId], cluster: Cluster) -> Bool {
-  cluster.nodes - cluster.max_faulty() <= leaders.size <= cluster.nodes
+// A node rests just when it's due to, unless as many others do as the cluster can spare.
+pub spec fn follows_rests(resting: [NodeId], cluster: Cluster, period: Period) -> Bool {
+  resting.size <= cluster.max_resting()
+    and resting.all_distinct(node => node)
+    and (every node in resting {
+      node < cluster.nodes and cluster.is_due_to_rest(node, period)
+    })
+    and every node in 0..cluster.nodes {
+      if cluster.is_due_to_rest(node, period) {
+        resting.has(node) or resting.size == cluster.max_resting()
+      }
+    }
+}
+
+// Leaders are different nodes of the rota, and at most f of the rota sit out. So some leader is
+// honest, and while nobody rests, most are.
+pub spec fn are_leaders(leaders: [NodeId], cluster: Cluster, resting: [NodeId]) -> Bool {
+  0 <= sitting_out(leaders, cluster, resting) <= cluster.max_faulty()
+    and leaders.size > cluster.max_faulty()
     and leaders.all_distinct(leader => leader)
-    and every leader in leaders { leader < cluster.nodes }
+    and every leader in leaders { leader < cluster.nodes and not resting.has(leader) }
+}
+
+// How many nodes neither lead nor rest.
+pub spec fn sitting_out(leaders: [NodeId], cluster: Cluster, resting: [NodeId]) -> Int {
+  cluster.nodes - leaders.size - resting.size
 }
 
 // Only a banned node sits out. One leads in spite of its ban only if f others sit out whose bans
@@ -57,14 +74,17 @@ pub spec fn are_leaders(leaders: [NodeId], cluster: Cluster) -> Bool {
 pub spec fn follows_bans(
   leaders: [NodeId],
   cluster: Cluster,
+  resting: [NodeId],
   standings: [Standing],
   period: Period,
 ) -> Bool {
   every node, standing in standings {
     if leaders.has(node) {
-      standing.banned_until <= period or leaders.size == cluster.nodes - cluster.max_faulty()
+      standing.banned_until <= period
+        or sitting_out(leaders, cluster, resting) == cluster.max_faulty()
     } else {
-      standing.banned_until > period and is_banned_longest(node, leaders, standings)
+      resting.has(node)
+        or (standing.banned_until > period and is_banned_longest(node, leaders, standings))
     }
   }
 }
@@ -86,24 +106,69 @@ pub fn home(cluster: Cluster, bucket: Bucket, period: Int) -> NodeId {
   (bucket + period).floor_mod(cluster.nodes)
 }
 
+// Whether each bucket whose home leads goes to it.
+pub spec fn Plan.sends_buckets_home(self) -> Bool {
+  every bucket, owner in @owners {
+    if @leaders.has(home(@cluster, bucket, @period)) { owner == home(@cluster, bucket, @period) }
+  }
+}
+
+// No leader holds a bucket for two periods in a row. A bucket goes to its home whenever that node
+// leads, unless it has just had the bucket, as one of only two leaders.
+pub spec fn Plan.hands_over_to(self, next: Plan) -> Bool {
+  next.owners.size == @owners.size and every bucket, owner in next.owners {
+    spec due = home(@cluster, bucket, next.period)
+    owner != @owners[bucket]
+      and if next.leaders.has(due) {
+        owner == due or (@owners[bucket] == due and @leaders.size == 2)
+      }
+  }
+}
+
 pub fn Plan.first(cluster: Cluster) -> Plan {
   claim result.cluster == cluster and result.period == 0 and result.start == 0
-  claim result.leaders.size == cluster.nodes
+  claim result.leaders.size + result.resting.size == cluster.nodes and result.sends_buckets_home()
 
   // Nobody starts with a failure, so the first timeout is the one in the settings.
   claim every standing in result.standings { standing.failures == 0 and standing.streak == 0 }
   claim result.patience() == cluster.timeout
 
-  leaders = all_nodes(cluster)
-  owners = List.filled_by(cluster.bucket_count(), bucket => home(cluster, bucket, 0))
+  resting = choose_resting(cluster, 0)
+  leaders = rota(cluster, resting)
+  owners = List.filled_by(cluster.bucket_count(), bucket => {
+    choose_owner(cluster, leaders, bucket, 0, none)
+  })
+
   standings = List.filled(cluster.nodes, Standing {})
-  Plan { cluster, period: 0, start: 0, standings, leaders, owners }
+  Plan { cluster, period: 0, start: 0, standings, resting, leaders, owners }
 }
 
-fn all_nodes(cluster: Cluster) -> List<NodeId> {
-  claim result.size == cluster.nodes and every at, node in result { node == at }
+// If more nodes are due to rest than the cluster can spare, the rests that were given first win.
+fn choose_resting(cluster: Cluster, period: Period) -> List<NodeId> {
+  claim follows_rests(result, cluster, period)
 
-  List.filled_by(cluster.nodes, node => NodeId(node))
+  var resting = List<NodeId>()
+  for rest in cluster.rests.value {
+    if resting.size == cluster.max_resting() { break }
+    if rest.covers(period) and rest.node < cluster.nodes { resting.push_unique(rest.node) }
+  }
+
+  resting
+}
+
+fn rota(cluster: Cluster, resting: [NodeId]) -> List<NodeId> {
+  proved require resting.all_distinct(node => node), every node in resting { node < cluster.nodes }
+  claim result.size == cluster.nodes - resting.size and result.all_distinct(node => node)
+  claim every node: NodeId {
+    result.has(node) == (node < cluster.nodes and not resting.has(node))
+  }
+
+  var nodes = List.filled_by(cluster.nodes, node => NodeId(node))
+  for node in resting {
+    _ = nodes.remove(nodes.find(node) else panic("it's in the cluster"))
+  }
+
+  nodes
 }
 
 // The number of positions in the period.
@@ -225,20 +290,19 @@ pub fn Plan.next(self, entries: [Entry]) -> Plan {
   require entries.size == @size()
   claim result.cluster == @cluster and result.period == @period + 1 and result.start == @end()
 
-  // No leader holds a bucket for two periods in a row.
-  claim every bucket, owner in result.owners { owner != @owners[bucket] }
+  claim @hands_over_to(result)
 
-  // A leader that failed sits out, unless f others do.
+  // A leader that failed sits out or rests, unless f others sit out.
   claim every node in @leaders {
     if @has_failed(node, entries) and result.leaders.has(node) {
-      result.leaders.size == @cluster.nodes - @cluster.max_faulty()
+      sitting_out(result.leaders, @cluster, result.resting) == @cluster.max_faulty()
     }
   }
 
-  // A node that didn't fail leads, unless it's still banned for an earlier failure.
+  // A node that didn't fail leads, unless it's still banned for an earlier failure, or rests.
   claim every node in 0..@cluster.nodes {
     if not @has_failed(node, entries) and @standings[node].banned_until <= result.period {
-      result.leaders.has(node)
+      result.leaders.has(node) or result.resting.has(node)
     }
   }
 
@@ -249,12 +313,17 @@ pub fn Plan.next(self, entries: [Entry]) -> Plan {
   }
 
   // A failure that brings a node's count to k bans it for 2k periods. They start with the next
-  // period, or if the node is sitting out, when its last ban ends.
+  // period, or if the node is sitting out or resting, once its last ban is over.
   claim every node, after in result.standings {
     spec before = @standings[node]
     spec added = Int(@was_late(node, entries)) + Int(@was_closed(node, entries))
     spec length = range_list(before.failures + 1, after.failures + 1).sum(k => 2 * k)
-    spec starts = if @leaders.has(node) { result.period } else { before.banned_until }
+    spec starts = if @leaders.has(node) {
+      result.period
+    } else {
+      max(result.period, before.banned_until)
+    }
+
     if added > 0 {
       after.failures == before.failures + added
         and after.banned_until == max(before.banned_until, starts + length)
@@ -267,20 +336,23 @@ pub fn Plan.next(self, entries: [Entry]) -> Plan {
   period = @period + 1
   standings = List.filled_by(@cluster.nodes, node => @standing_after(node, entries))
 
-  leaders = choose_leaders(@cluster, standings, period)
+  resting = choose_resting(@cluster, period)
+  leaders = choose_leaders(@cluster, resting, standings, period)
   owners = List.filled_by(@owners.size, bucket => {
     choose_owner(@cluster, leaders, bucket, period, @owners[bucket])
   })
 
-  Plan { cluster: @cluster, period, start: @end(), standings, leaders, owners }
+  Plan { cluster: @cluster, period, start: @end(), standings, resting, leaders, owners }
 }
 
 // The first failure costs two periods, the second four, and so on. Complaints come a period late,
 // when the node may already be sitting out, or have failed again. Then one ban follows the other,
-// or stalling would cost a leader less than crashing. Forgiveness leaves a ban as it is.
+// or stalling would cost a leader less than crashing. A resting node may have no ban to follow.
+// Forgiveness leaves a ban as it is.
 fn Plan.standing_after(self, node: NodeId, entries: [Entry]) -> Standing {
   var standing = @standings[node]
-  var ban_starts = if @leaders.has(node) { @period + 1 } else { standing.banned_until }
+  var ban_starts = @period + 1
+  if not @leaders.has(node) { ban_starts = max(ban_starts, standing.banned_until) }
   for has_failed in [@was_late(node, entries), @was_closed(node, entries)] {
     if has_failed {
       standing.failures += 1
@@ -301,19 +373,28 @@ fn Plan.standing_after(self, node: NodeId, entries: [Entry]) -> Standing {
   standing
 }
 
-// Benches up to f banned nodes, starting with those whose bans end last.
-fn choose_leaders(cluster: Cluster, standings: [Standing], period: Period) -> List<NodeId> {
+// Benches up to f banned nodes of the rota, starting with those whose bans end last.
+fn choose_leaders(
+  cluster: Cluster,
+  resting: [NodeId],
+  standings: [Standing],
+  period: Period,
+) -> List<NodeId> {
   require standings.size == cluster.nodes
-  claim are_leaders(result, cluster)
-  claim follows_bans(result, cluster, standings, period)
-  claim every node in 0..cluster.nodes { result.has(node) or standings[node].banned_until > period }
-  claim result.size == cluster.nodes - cluster.max_faulty()
+  proved require follows_rests(resting, cluster, period)
+  claim are_leaders(result, cluster, resting)
+  claim follows_bans(result, cluster, resting, standings, period)
+  claim every node in 0..cluster.nodes {
+    result.has(node) or resting.has(node) or standings[node].banned_until > period
+  }
+
+  claim sitting_out(result, cluster, resting) == cluster.max_faulty()
     or every leader in result { standings[leader].banned_until <= period }
 
-  var leaders = all_nodes(cluster)
+  var leaders = rota(cluster, resting)
   for _ in 0..cluster.max_faulty() {
     worst = leaders.find_max_by(node => (standings[node].banned_until, -node))
-      else panic("most nodes lead")
+      else panic("more than f nodes lead")
     if standings[leaders[worst]].banned_until <= period { break }
     leaders.remove(worst)
   }
@@ -321,23 +402,29 @@ fn choose_leaders(cluster: Cluster, standings: [Standing], period: Period) -> Li
   leaders
 }
 
-// If a bucket's home sits out, another leader stands in. That's neither the bucket's last owner nor
-// its next home, so the bucket still changes hands every period.
+// If a bucket's home sits out or rests, another leader stands in. That's neither the bucket's last
+// owner nor its next home, so the bucket still changes hands every period. Two leaders can only
+// swap their buckets, which may give one to its next home. That node then misses its own turn.
 fn choose_owner(
   cluster: Cluster,
   leaders: [NodeId],
   bucket: Bucket,
   period: Period,
-  last_owner: NodeId,
+  last_owner: NodeId?,
 ) -> NodeId {
-  proved require last_owner != home(cluster, bucket, period)
-  claim leaders.has(result) and result != last_owner and result != home(cluster, bucket, period + 1)
-  claim if leaders.has(home(cluster, bucket, period)) { result == home(cluster, bucket, period) }
+  proved require leaders.size >= 2, leaders.all_distinct(leader => leader)
+  claim leaders.has(result) and result != last_owner
+  claim result != home(cluster, bucket, period + 1) or leaders.size == 2
+  claim if leaders.has(home(cluster, bucket, period)) {
+    result == home(cluster, bucket, period) or last_owner == home(cluster, bucket, period)
+  }
 
-  if leaders.has(home(cluster, bucket, period)) { return home(cluster, bucket, period) }
+  own_home = home(cluster, bucket, period)
+  if leaders.has(own_home) and own_home != last_owner { return own_home }
 
   next_home = home(cluster, bucket, period + 1)
   stand_ins = leaders.filter(leader => leader != last_owner and leader != next_home)
+  if stand_ins.is_empty() { return next_home }
   stand_ins[(bucket / cluster.nodes + period) % stand_ins.size]
 }
 

@@ -1,5 +1,5 @@
 import ./cluster { NodeCount }
-import ./samples { complaints_about, entry_of }
+import ./samples { complaints_about, entry_of, with_rests }
 
 // Returns the next plan, after a period in which these nodes' positions were closed as empty.
 fn Plan.after(self, failed: [Int]) -> Plan {
@@ -208,5 +208,111 @@ test "a count is the failures so far, less one for each 20 periods of service in
       expect next.patience() == 60 * (1 + counts.sorted().reversed()[(nodes - 1) / 3])
       plan = next
     }
+  }
+}
+
+fn first_with(rests: [(Int, Int, Int)], nodes: NodeCount = 4) -> Plan {
+  Plan.first(with_rests(Cluster { nodes }, rests))
+}
+
+// The periods in which the node leads, from this one to the tenth, if nobody fails.
+fn Plan.periods_led(self, node: NodeId) -> List<Int> {
+  var plan = self, led_in = List<Int>()
+  while plan.period < 10 {
+    if plan.leaders.has(node) { led_in.push(plan.period) }
+    plan = plan.after([])
+  }
+
+  led_in
+}
+
+test "a node rests from FROM up to UNTIL, however its rests overlap or are ordered" {
+  expect first_with([(1, 2, 5)]).periods_led(1) == [0, 1, 5, 6, 7, 8, 9]
+  expect first_with([(1, 7, 9), (1, 0, 3), (1, 1, 2), (1, 2, 4)]).periods_led(1) == [4, 5, 6, 9]
+}
+
+test "stand-ins take a resting node's buckets, as for one that sits out, even in period 0" {
+  expect first_with([(2, 1, 3)]).after([]).owners == Plan.first(Cluster {}).after([2]).owners
+  expect first_with([(1, 0, 1)]).owners == [0, 0, 2, 3, 0, 3, 2, 3]
+}
+
+test "a ban runs on during a rest, and can outlast it" {
+  expect first_with([(2, 1, 5)]).after([2]).periods_led(2) == [5, 6, 7, 8, 9]
+  expect first_with([(2, 1, 2)]).after([2]).periods_led(2) == [3, 4, 5, 6, 7, 8, 9]
+}
+
+test "a stall just before a rest earns its whole ban, which follows any other" {
+  resting = first_with([(2, 5, 6)]).after_quiet(5)
+  expect resting.after_complaints(2, [0, 1]).periods_led(2) == [8, 9]
+
+  banned = first_with([(2, 5, 6)]).after_quiet(4).after_complaints(2, [0, 1])
+  expect banned.after_complaints(2, [0, 1]).standings[2]
+    == Standing { failures: 2, banned_until: 5 + 2 + 4 }
+}
+
+test "a rest starts the count toward forgiveness again" {
+  last = first_with([(2, 20, 21)]).after([2]).after_quiet(39)
+  expect last.period == 40 and last.standings[2].failures == 1
+  expect last.after([]).standings[2].failures == 0
+}
+
+test "a leader that fails while another rests sits out, even if that one's ban is longer" {
+  plan = first_with([(0, 1, 9)]).after([0, 2])
+  expect plan.resting == [0] and plan.leaders == [1, 3]
+}
+
+test "2f + 1 nodes stay on the rota, and the rests that were given first win" {
+  (nodes, leaders) = each((NodeCount(4), [0, 1, 2]), (5, [1, 2, 4]), (6, [1, 4, 5]))
+
+  plan = first_with([(3, 0, 1), (3, 0, 1), (0, 0, 2), (2, 0, 2), (1, 0, 2)], nodes)
+  expect plan.leaders.map(leader => Int(leader)) == leaders
+  expect plan.after([]).resting == [NodeId(0), 2, 1].first_items(nodes - 3)
+}
+
+type Soon = Int where 0 <= it <= 12
+
+test "whoever rests or fails, the rota is kept to, and no bucket stays put or skips a leader" (
+  nodes: SmallCluster,
+  drawn: [(u8, Soon, Soon); 8],
+  story: [Mishap; 30],
+) {
+  rests = drawn.map(((node, from, length)) => (Int(node) % nodes, Int(from), from + 2 * length))
+  f = (nodes - 1) / 3
+  var plan = first_with(rests, nodes), waited = Map<(Int, Int), Int>()
+  for mishap in story {
+    var due = List<NodeId>()
+    for (node, from, until) in rests {
+      if from <= plan.period < until { due.push_unique(node) }
+    }
+
+    expect plan.resting == due.first_items(nodes - 2 * f - 1)
+
+    var banned = 0
+    for node, standing in plan.standings {
+      if plan.resting.has(node) { expect not plan.leaders.has(node) }
+      if not plan.resting.has(node) and standing.banned_until > plan.period { banned += 1 }
+
+      // A node that goes on leading gets every bucket, at worst a period after its turn is due.
+      for bucket, owner in plan.owners {
+        waited.increment((node, bucket))
+        if owner == node or not plan.leaders.has(node) { waited[(node, bucket)] = 0 }
+        expect waited[(node, bucket)] <= nodes
+      }
+    }
+
+    expect plan.leaders.size == nodes - plan.resting.size - min(banned, f)
+
+    (failed, next) = plan.suffer(mishap)
+    for bucket, owner in next.owners {
+      expect next.leaders.has(owner) and owner != plan.owners[bucket]
+    }
+
+    for node in plan.resting {
+      if not failed.has(node) {
+        expect next.standings[node] == Standing { ..plan.standings[node], streak: 0 }
+      }
+    }
+
+    plan = next
   }
 }

@@ -1,5 +1,5 @@
 // Values that the tests share.
-import ./cluster { NodeId }
+import ./cluster { Cluster, NodeId, Rest }
 import ./entries { Batch, Entry, Proposal }
 import ./filings { Filing, FilingId }
 import ./votes { Tally, Vote }
@@ -23,4 +23,12 @@ pub fn tally_of(vote: Vote, signers: [Int]) -> Tally {
   var tally = Tally.of(votes.issue_key(signers[0]).sign(vote))
   for signer in signers { tally.add(votes.issue_key(signer).sign(vote)) }
   tally
+}
+
+// Each rest is a node, FROM and UNTIL.
+pub fn with_rests(cluster: Cluster, rests: [(Int, Int, Int)]) -> Cluster {
+  Cluster {
+    ..cluster,
+    rests: Frozen.of(rests.map(((node, from, until)) => Rest { node, from, until })),
+  }
 }
