@@ -1,13 +1,16 @@
 // Reads a scenario from the command line, simulates it, and prints the report.
 import cli
 import io
-import ./cluster { Cluster, Count, Interval, NodeCount, NodeId, Share, Tick }
+import ./cluster { Cluster, Count, Interval, NodeCount, NodeId, Rest, Share, Tick }
 import ./intake { BadLine, Intake, Parser, default_retry }
 import ./members { Fault }
 import ./network { Conditions, LossPercent, Outage }
 import ./report
 import ./simulation { Outcome, Scenario }
 import ./workload { FilingCount, Gap, Workload }
+
+type RestEnd = Int where 0 <= it <= 1_000_000_000  // the period at either end of a rest
+type RestOption = (NodeId, RestEnd, RestEnd)
 
 // Simulates a patent office's intake cluster, in which several leaders order filings at once, and
 // prints the merged register with each filing's wait. Times are in ticks.
@@ -28,12 +31,13 @@ data Options {
   max_delay: Interval = 5,          // longest time that a message takes
   loss: LossPercent = 0,            // percentage of messages that are lost
   cut: List<(NodeId, Tick, Tick)>,  // cut a node off from the network for a while
+  rest: List<RestOption>,           // rest a node from leading, between two periods
   seed: Int = 1,                    // the same seed gives the same run
   max_ticks: Tick = 1_000_000,      // time at which to give up
 }
 
 Options is cli.Cli {
-  fault as "--fault NODE=FAULT", cut as "--cut NODE FROM UNTIL"
+  fault as "--fault NODE=FAULT", cut as "--cut NODE FROM UNTIL", rest as "--rest NODE FROM UNTIL"
 }
 
 fn Options.scenario(self) -> Scenario {
@@ -44,6 +48,7 @@ fn Options.scenario(self) -> Scenario {
     batch_size: @batch_size,
     turn_interval: @turn_interval,
     timeout: @timeout,
+    rests: Frozen.of(@rests()),
   }
 
   Scenario {
@@ -100,6 +105,14 @@ fn Options.outages(self) -> List<Outage> {
     if node >= @nodes { fail invalid("--cut: the nodes are 0 to {@nodes - 1}") }
     if until <= from { fail invalid("--cut: UNTIL has to be after FROM") }
     Outage { node, from, until }
+  })
+}
+
+fn Options.rests(self) -> List<Rest> {
+  @rest.map(((node, from, until)) => {
+    if node >= @nodes { fail invalid("--rest: the nodes are 0 to {@nodes - 1}") }
+    if until <= from { fail invalid("--rest: UNTIL has to be after FROM") }
+    Rest { node, from, until }
   })
 }
 

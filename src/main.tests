@@ -62,7 +62,7 @@ test "every option reaches its own part of the scenario" with scenarios {
   words = """
     --nodes 7 --buckets-per-node 3 --turns 5 --batch-size 6 --turn-interval 8 --timeout 9
     --senders 10 --filings 11 --gap 12 --max-delay 13 --loss 14 --cut 0 15 16 --cut 2 17 18
-    --fault 1=steal --fault 4=silent --seed -19 --max-ticks 20
+    --fault 1=steal --fault 4=silent --seed -19 --max-ticks 20 --rest 3 21 22 --rest 5 0 23
     """.words()
     .list()
 
@@ -79,6 +79,10 @@ test "every option reaches its own part of the scenario" with scenarios {
       batch_size: 6,
       turn_interval: 8,
       timeout: 9,
+      rests: Frozen.of([
+        Rest { node: 3, from: 21, until: 22 },
+        Rest { node: 5, from: 0, until: 23 },
+      ]),
     },
     workload: Workload { senders: 10, filings: 11, gap: 12 },
     conditions: Conditions { max_delay: 13, loss: 14, outages },
@@ -108,6 +112,13 @@ test "a scenario that makes no sense is refused" with scenarios {
     ("--fault 1=sulk", "--fault has to be one of"),
     ("--cut 4 0 10", "--cut: the nodes are 0 to 3"),
     ("--cut 1 10 10", "--cut: UNTIL has to be after FROM"),
+    ("--rest 4 0 10", "--rest: the nodes are 0 to 3"),
+    ("--rest 1 5 5", "--rest: UNTIL has to be after FROM"),
+    ("--rest 1 5 4", "--rest: UNTIL has to be after FROM"),
+    ("--rest 100 0 10", "--rest"),
+    ("--rest 1 -1 10", "--rest"),
+    ("--rest 1 0 1000000001", "--rest"),
+    ("--rest 1 0", "--rest"),
     ("--nodes 3", "--nodes"),
     ("--loss 100", "--loss"),
     ("--intake - --filings 24", "--intake can't be used with"),
@@ -437,6 +448,73 @@ test "a line with only a false answer, or whose tick hasn't come, is waiting" wi
     "--fault 2=forge --retry 1000 --max-ticks 500",
     ["0 1/1 2 Silent doorbell", "0 1/2 all Folding plough", "900 1/3 all Heated umbrella"],
     ["1\t1/1\twaiting", "2\t1/2\tregistered\t1\tFolding plough", "3\t1/3\twaiting"],
+    exit_code: 1,
+  )
+}
+
+test "the report lists the rests after the outages, in the order given" with scenarios {
+  with_tool(() => {
+    rests = "--rest 3 7 1000000000 --rest 1 2 5"
+    expect run_command("--nodes 7 --filings 0 {rests} --cut 1 60 120 --fault 2=ignore")
+      == CommandResult {
+        stdout: """
+          7 nodes, of which 2 may be faulty. 14 buckets. Seed 1.
+          Node 2 ignores every filing.
+          Node 1 is cut off from tick 60 to 120.
+          Node 3 rests from period 7 to 1000000000.
+          Node 1 rests from period 2 to 5.
+
+          Registered 0 of 0 filings in 0 ticks.
+          The network lost 0 of 0 messages.
+          The 6 honest nodes agree on the log, the leaders and the buckets.
+
+          """,
+      }
+  })
+}
+
+test "a silent node that rests holds nothing up" with scenarios {
+  expect_receipts(
+    "--fault 1=silent --rest 1 0 1000 --max-ticks 60",
+    ["0 0/3 all Pocket piano", "0 0/2 all Pocket plough", "0 0/0 all Pocket kettle"],
+    [
+      "1\t0/3\tregistered\t3\tPocket piano",
+      "2\t0/2\tregistered\t2\tPocket plough",
+      "3\t0/0\tregistered\t1\tPocket kettle",
+    ],
+  )
+}
+
+test "a node orders what it was given only in the periods in which it doesn't rest" with scenarios {
+  (rests, numbers) =
+    each(("--rest 1 0 2 --rest 1 1 2", [4, 3, 2, 1]), ("--rest 1 3 4 --rest 1 1 2", [3, 1, 4, 2]))
+
+  expect_receipts(
+    "{rests} --retry 1000 --max-ticks 600",
+    [
+      "0 0/0 1 Pocket kettle",
+      "0 0/1 1 Pocket loom",
+      "0 0/2 1 Pocket plough",
+      "0 0/3 1 Pocket piano",
+    ],
+    [
+      "1\t0/0\tregistered\t{numbers[0]}\tPocket kettle",
+      "2\t0/1\tregistered\t{numbers[1]}\tPocket loom",
+      "3\t0/2\tregistered\t{numbers[2]}\tPocket plough",
+      "4\t0/3\tregistered\t{numbers[3]}\tPocket piano",
+    ],
+  )
+}
+
+test "a resting node orders nothing, but still registers filings and answers" with scenarios {
+  expect_receipts(
+    "--rest 1 0 1000 --retry 1000 --max-ticks 500",
+    ["0 0/1 1 Pocket loom", "0 0/5 all Heated umbrella", "300 0/5 0,1 Silent doorbell"],
+    [
+      "1\t0/1\twaiting",
+      "2\t0/5\tregistered\t1\tHeated umbrella",
+      "3\t0/5\ttaken\t1\tHeated umbrella",
+    ],
     exit_code: 1,
   )
 }

@@ -39,6 +39,10 @@ fn introduction(scenario: Scenario) -> Text {
     text.add("Node {outage.node} is cut off from tick {outage.from} to {outage.until}.\n")
   }
 
+  for rest in cluster.rests.value {
+    text.add("Node {rest.node} rests from period {rest.from} to {rest.until}.\n")
+  }
+
   text
 }
 
@@ -59,6 +63,7 @@ fn periods(ledger: Ledger) -> Text {
 // What a node had in a period, and what it did with it.
 fn leader_cells(ledger: Ledger, plan: Plan, node: NodeId) -> List<Text> {
   late = lateness(ledger, plan, node)
+  if plan.resting.has(node) { return ["-", "-", notes(["rests", late])] }
   if not plan.leaders.has(node) { return ["-", "-", notes(["sits out", late])] }
 
   var buckets = List<Int>(), closed = List<Int>(), ordered = 0
@@ -80,7 +85,9 @@ fn leader_cells(ledger: Ledger, plan: Plan, node: NodeId) -> List<Text> {
     else => "positions {spaced(closed)} closed as empty"
   }
 
-  [spaced(buckets), "{ordered}", notes([closures, late, forgiveness(ledger, plan, node)])]
+  is_needed = plan.cluster.is_due_to_rest(node, plan.period)
+  unrested = if is_needed { "leads in spite of its rest" } else { "" }
+  [spaced(buckets), "{ordered}", notes([unrested, closures, late, forgiveness(ledger, plan, node)])]
 }
 
 fn notes(parts: [Text]) -> Text { parts.filter(part => not part.is_empty()).join("; ") }

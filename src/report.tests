@@ -1,7 +1,7 @@
 import ./cluster { Cluster }
 import ./members { Fault }
 import ./network { Conditions }
-import ./samples { complaints_about, entry_of }
+import ./samples { complaints_about, entry_of, with_rests }
 import ./workload { Workload }
 
 test "the notes give every failure, and no complaint that didn't count" {
@@ -52,6 +52,19 @@ test "a forgiven failure is noted once its period is complete, and only if the c
 
   while ledger.plan().period < 50 { ledger.append(entry_of([])) }
   expect periods(ledger).count("forgiven") == 1
+}
+
+test "a row says that a node rests, even if it's banned, or that it can't be spared" {
+  var ledger = Ledger(with_rests(Cluster { turns: 1 }, [(1, 1, 2), (3, 1, 2)]))
+  for entry in [entry_of([]), :empty, :empty, entry_of([])] { ledger.append(entry) }
+  for _ in 0..2 { ledger.append(complaints_about([1])) }
+
+  expect rows_of(periods(ledger))[4..] == [
+    "1 0 1 3 5 7 0",
+    "1 - - rests; stalled in period 0, according to nodes 0 3",
+    "2 - - sits out",
+    "3 0 2 4 6 0 leads in spite of its rest",
+  ]
 }
 
 // The period and the leader of each position, counted out without the plans' own arithmetic.
