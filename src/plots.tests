@@ -7,7 +7,7 @@ import ./members { Fault, Member }
 import ./messages { Message, Stall, Step }
 import ./network { Conditions, Network }
 import ./plans { Plan }
-import ./samples { filing }
+import ./samples { filing, with_rests }
 import ./vandals { Vandals }
 import ./votes { Vote }
 
@@ -37,7 +37,7 @@ data Plot {
 } where plotters.size <= cluster.max_faulty(), 12 * max_delay <= cluster.timeout
 
 // An honest node's plans, and the tick at which it committed each position.
-data Diary { plans: List<Plan> = [], committed_at: List<Tick> = [] }
+data Diary { node: NodeId, plans: List<Plan> = [], committed_at: List<Tick> = [] }
 
 fn Plot.includes(self, node: NodeId) -> Bool { @plotters.has(node) }
 
@@ -122,7 +122,7 @@ fn Plot.run(self) -> List<Diary> {
   var wire = Wire(self), vandals = Vandals(@plotters, @seed)
   var diaries = Map<NodeId, Diary>(), now = 0
   var nodes = List.filled_by(@cluster.nodes, id => {
-    if not @includes(id) { diaries[id] = Diary {} }
+    if not @includes(id) { diaries[id] = Diary { node: id } }
     fault: Fault? = if @includes(id) and @conduct.is_two_faced { :equivocate } else { none }
     Member(votes.issue_key(id), @cluster, fault)
   })
@@ -189,11 +189,16 @@ fn Plot.expect_only_stallers_sit_out(self) {
   for node in 0..@cluster.nodes {
     // A plotter's longer ban could hide an honest leader's, so this looks at the failures too.
     if not @includes(node) {
-      expect plans.all(plan => plan.leaders.has(node) and plan.standings[node].failures == 0)
+      expect plans.all(plan => plan.leaders.has(node) or plan.resting.has(node))
+      expect plans.all(plan => plan.standings[node].failures == 0)
     }
 
     for period in 0..@periods - 1 {
-      kept_waiting = diaries.count(diary => diary.held_up_by(period) == node)
+      // A node that rests in the next period has no batch to complain in.
+      kept_waiting = diaries.count(diary => {
+        diary.held_up_by(period) == node and not plans[period + 1].resting.has(diary.node)
+      })
+
       if kept_waiting > @cluster.max_faulty() { expect not plans[period + 2].leaders.has(node) }
     }
   }
@@ -235,6 +240,44 @@ test "the same goes for plotters that also send whatever they can forge" (
     are_vandals: true,
     seed,
   }.expect_only_stallers_sit_out()
+}
+
+test "the same goes while nodes rest, however many are due to" (
+  nodes: FewNodes,
+  turns: FewTurns,
+  pace: Pace,
+  conduct: Conduct,
+  drawn: [(u8, u8, u8); 6],
+  seed: u32,
+) {
+  set_time_limit(120s)
+  rests = drawn.map(((node, from, length)) => {
+    (Int(node) % nodes, Int(from) % 8, Int(from) % 8 + 1 + Int(length) % 10)
+  })
+
+  cluster = with_rests(Cluster { nodes, turns }, rests)
+  plotters = any_f_nodes(Cluster { nodes }, seed)
+  Plot { cluster, plotters, conduct, max_delay: 5, pace, seed }.expect_only_stallers_sit_out()
+}
+
+// Only leaders can complain, and one complaint could be a lie.
+test "a leader can keep f leaders and a resting node waiting, and go on leading" {
+  var as_leader = straight
+  as_leader.propose[0] = :late(46)
+  as_leader.propose[1] = :late(50)
+  plot = Plot {
+    cluster: with_rests(Cluster { turns: 1 }, [(0, 0, 2)]),
+    plotters: [2],
+    conduct: Conduct { as_leader, as_voter: straight },
+    max_delay: 5,
+    pace: :uneven,
+    seed: 14,
+  }
+
+  diaries = plot.run()
+  expect diaries.filter(diary => diary.held_up_by(0) == 2).map(diary => diary.node) == [0, 1]
+  expect diaries[0].plans[2].leaders.has(2)
+  plot.expect_only_stallers_sit_out()
 }
 
 fn any_f_nodes(cluster: Cluster, seed: Int) -> List<NodeId> {

@@ -1,6 +1,7 @@
 import ./filings
 import ./intake { Line, Recipients }
 import ./network { Outage }
+import ./samples { with_rests }
 import ./vandals { Vandals }
 
 // Checks the rules against each honest node's log, without the help of the code under test.
@@ -407,4 +408,59 @@ test "a line that's given only to a faulty node gets its receipt after the retry
   outcome = run(Scenario { intake, faults })
   expect_true_receipts(intake, outcome)
   expect outcome.registered_at[filing.id] > 9 + 200
+}
+
+test "a node that's serviced during its rest never fails, and the waits stay short" {
+  outcome = run(Scenario {
+    cluster: with_rests(Cluster {}, [(1, 14, 90)]),
+    workload: Workload { filings: 1000 },
+    conditions: Conditions { outages: [Outage { node: 1, from: 500, until: 2500 }] },
+    seed: each(0..5),
+  })
+
+  expect_rules_hold(outcome)
+  ledger = outcome.longest_ledger()
+  expect ledger.plans.all(plan => plan.standings.all(standing => standing.failures == 0))
+  expect ledger.plan().leaders == [0, 1, 2, 3]
+
+  // The mean is 20 ticks with no outage, and 38 with no rest.
+  expect outcome.waits().sum() <= 24 * 1000
+}
+
+test "the rules hold under any mix of faults, whoever rests" (
+  trial: Trial,
+  drawn: [(u8, u8, u8); 6],
+  post: Post,
+  are_vandals: Bool,
+) {
+  set_time_limit(120s)
+  rests = drawn.map(((node, from, length)) => {
+    (Int(node) % trial.nodes, Int(from) % 4, Int(from) % 4 + 1 + Int(length) % 16)
+  })
+
+  intake = post.intake(trial.nodes)
+  usual = trial.scenario()
+  scenario = Scenario { ..usual, cluster: with_rests(usual.cluster, rests), intake }
+  outcome = if are_vandals { run_with_vandals(scenario) } else { run(scenario) }
+  expect_true_receipts(intake, outcome)
+}
+
+// The faulty nodes are among those that have to stay on the rota.
+test "every filing is registered though all are due to rest for good, even on a slow network" (
+  nodes: Nodes,
+  fault: Fault,
+  is_slow: Bool,
+  seed: u32,
+) {
+  set_time_limit(120s)
+  cluster = Cluster { nodes, timeout: if is_slow { 8 } else { 60 } }
+  expect_rules_hold(run(Scenario {
+    cluster: with_rests(cluster, List.filled_by(nodes, node => (node, 0, 1_000_000_000))),
+    conditions: Conditions { max_delay: if is_slow { 40 } else { 5 } },
+    faults: Map.of_pairs(
+      List.filled_by(cluster.max_faulty(), at => (NodeId(nodes - 1 - at), fault))
+    ),
+    seed,
+    max_ticks: 20_000,
+  }))
 }
