@@ -28,7 +28,7 @@ pub data Cluster {
 
   // Every plan and every voter has these settings, so they share one list.
   rests: Frozen<List<Rest>> = Frozen.of([]),
-}
+} where rests.value.all(rest => rest.node < nodes)
 
 // The most nodes that may be dishonest or dead, which is usually called f.
 pub fn Cluster.max_faulty(self) -> Size {

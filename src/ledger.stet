@@ -38,6 +38,7 @@ pub type Ledger {
     before.credits_service(@log[before.start..before.end()], @plans[period])
   }
 
+  claim every standing in @plans[0].standings { standing.streak == 0 }
   claim @plans[0].sends_buckets_home()
   claim every period in 1..@plans.size { @plans[period - 1].hands_over_to(@plans[period]) }
 

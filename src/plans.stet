@@ -38,7 +38,8 @@ pub type Plan {
 
   // Every bucket has a leader. That isn't its next home, unless there are only two to choose from.
   claim every bucket, owner in @owners {
-    @leaders.has(owner) and (owner != home(@cluster, bucket, @period + 1) or @leaders.size == 2)
+    @leaders.has(owner)
+      and (owner != home_node(@cluster, bucket, @period + 1) or @leaders.size == 2)
   }
 
 // A node rests just when it's due to, unless as many others do as the cluster can spare.
@@ -103,13 +104,21 @@ spec fn is_banned_longest(node: Int, leaders: [NodeId], standings: [Standing]) -
 // A bucket's home moves on by one node each period, whoever leads, so failing on purpose can't
 // change where it goes next.
 pub fn home(cluster: Cluster, bucket: Bucket, period: Int) -> NodeId {
+  claim result == home_node(cluster, bucket, period)
+
+  (bucket + period).floor_mod(cluster.nodes)
+}
+
+// The same, for claims.
+spec fn home_node(cluster: Cluster, bucket: Int, period: Int) -> Int {
   (bucket + period).floor_mod(cluster.nodes)
 }
 
 // Whether each bucket whose home leads goes to it.
 pub spec fn Plan.sends_buckets_home(self) -> Bool {
   every bucket, owner in @owners {
-    if @leaders.has(home(@cluster, bucket, @period)) { owner == home(@cluster, bucket, @period) }
+    spec due = home_node(@cluster, bucket, @period)
+    if @leaders.has(due) { owner == due }
   }
 }
 
@@ -117,7 +126,7 @@ pub spec fn Plan.sends_buckets_home(self) -> Bool {
 // leads, unless it has just had the bucket, as one of only two leaders.
 pub spec fn Plan.hands_over_to(self, next: Plan) -> Bool {
   next.owners.size == @owners.size and every bucket, owner in next.owners {
-    spec due = home(@cluster, bucket, next.period)
+    spec due = home_node(@cluster, bucket, next.period)
     owner != @owners[bucket]
       and if next.leaders.has(due) {
         owner == due or (@owners[bucket] == due and @leaders.size == 2)
@@ -150,14 +159,13 @@ fn choose_resting(cluster: Cluster, period: Period) -> List<NodeId> {
   var resting = List<NodeId>()
   for rest in cluster.rests.value {
     if resting.size == cluster.max_resting() { break }
-    if rest.covers(period) and rest.node < cluster.nodes { resting.push_unique(rest.node) }
+    if rest.covers(period) { resting.push_unique(rest.node) }
   }
 
   resting
 }
 
 fn rota(cluster: Cluster, resting: [NodeId]) -> List<NodeId> {
-  proved require resting.all_distinct(node => node), every node in resting { node < cluster.nodes }
   claim result.size == cluster.nodes - resting.size and result.all_distinct(node => node)
   claim every node: NodeId {
     result.has(node) == (node < cluster.nodes and not resting.has(node))
@@ -165,7 +173,7 @@ fn rota(cluster: Cluster, resting: [NodeId]) -> List<NodeId> {
 
   var nodes = List.filled_by(cluster.nodes, node => NodeId(node))
   for node in resting {
-    _ = nodes.remove(nodes.find(node) else panic("it's in the cluster"))
+    _ = nodes.remove(nodes.find(node) else panic("resting nodes are different, and in the cluster"))
   }
 
   nodes
@@ -380,8 +388,7 @@ fn choose_leaders(
   standings: [Standing],
   period: Period,
 ) -> List<NodeId> {
-  require standings.size == cluster.nodes
-  proved require follows_rests(resting, cluster, period)
+  require standings.size == cluster.nodes, resting.size <= cluster.max_resting()
   claim are_leaders(result, cluster, resting)
   claim follows_bans(result, cluster, resting, standings, period)
   claim every node in 0..cluster.nodes {
@@ -412,11 +419,12 @@ fn choose_owner(
   period: Period,
   last_owner: NodeId?,
 ) -> NodeId {
-  proved require leaders.size >= 2, leaders.all_distinct(leader => leader)
-  claim leaders.has(result) and result != last_owner
-  claim result != home(cluster, bucket, period + 1) or leaders.size == 2
-  claim if leaders.has(home(cluster, bucket, period)) {
-    result == home(cluster, bucket, period) or last_owner == home(cluster, bucket, period)
+  spec due = home_node(cluster, bucket, period)
+  claim if leaders.has(due) { result == due or (last_owner is some(last) and last == due) }
+  claim if leaders.size >= 2 and leaders.all_distinct(leader => leader) {
+    leaders.has(result)
+      and result != last_owner
+      and (result != home_node(cluster, bucket, period + 1) or leaders.size == 2)
   }
 
   own_home = home(cluster, bucket, period)
@@ -509,6 +517,28 @@ pub proof fn liars_are_ignored(plan: Plan, entries: [Entry], node: NodeId, liars
   claim not plan.was_late(node, entries)
 
   pigeonhole(plan.complainers(node, entries), leader => leader, liars)
+}
+
+// A resting node has no position to lose and no bucket. Whatever f dishonest nodes say of it, it
+// gets no failure and no ban. Only its count toward forgiveness starts again.
+pub proof fn resting_is_not_held_against(
+  plan: Plan,
+  entries: [Entry],
+  next: Plan,
+  node: NodeId,
+  liars: [NodeId],
+) {
+  require entries.size == plan.size(), next == plan.next(entries), plan.resting.has(node)
+  require liars.size <= plan.cluster.max_faulty()
+  require every leader: NodeId {
+    if plan.has_complained(leader, node, entries) { liars.has(leader) }
+  }
+
+  claim every position in plan.start..plan.end() { plan.leader_at(position) != node }
+  claim not plan.owners.has(node)
+  claim next.standings[node] == Standing { ..plan.standings[node], streak: 0 }
+
+  liars_are_ignored(plan, entries, node, liars)
 }
 
 // Complaints from any f + 1 leaders are enough, whatever the others say.
