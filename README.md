@@ -11,6 +11,7 @@ can draw the filings, or replay your own and give each sender a receipt.
     tmp/main --fault 1=ignore
     tmp/main --nodes 7 --fault 1=repeat --fault 4=equivocate --loss 20 --cut 0 50 200
     tmp/main --intake monday.txt --receipts
+    tmp/main --filings 1000 --cut 1 500 2500 --rest 1 14 80
     tmp/main --help
 
 A faulty node can `ignore` filings, `repeat` them, `steal` them from other leaders' buckets,
@@ -94,11 +95,32 @@ line has only the first three.
 The nodes go on filling their log while no filings come. On 4 nodes, each million ticks take about 3
 seconds and 180 MB, so raising `--max-ticks` won't reach a line that's near the largest tick.
 
+## Planned maintenance
+
+`--rest NODE FROM UNTIL` takes a node off the rota from period FROM up to, but not including, period
+UNTIL. Both are 0 to 1000000000. The option can be repeated, and rests may overlap. Every node knows
+them from the start.
+
+A resting node has no positions and no buckets, and its rows in the Periods table say `rests`. It
+still votes, registers filings and answers senders. A ban runs on during a rest, a stall just before
+one earns its whole ban, and the count toward forgiveness starts again. With `--filings 1000 --cut 1
+500 2500`, node 1 fails six times, and the mean wait is 38.2 ticks. Add `--rest 1 14 80`, and it
+never fails, and the mean is 22.0.
+
+**2f + 1 nodes always stay on the rota,** so only 1 of 4 nodes can rest at once, 2 of 5, 3 of 6 or 2
+of 7. With fewer, there might not be enough honest leaders to bench one that stalls, or to make the
+timeout grow. If more are due to rest, the rests that were given first win. The other nodes stay on
+the rota until there's room, and are noted with `leads in spite of its rest`.
+
+A rest doesn't make a quorum smaller. A node that's switched off during its rest casts no votes, so
+the cluster can then bear one faulty node fewer.
+
 ## How it works
 
 - **Buckets.** A filing's bucket is (sender + sequence number) mod the number of buckets. In period
-  p, bucket b belongs to node (b + p) mod n, or to a stand-in if that node sits out. The leaders
-  take the period's log positions in turn (src/plans.stet).
+  p, bucket b belongs to node (b + p) mod n, or to a stand-in if that node sits out or rests. The
+  leaders take the period's log positions in turn (src/plans.stet). On 4 to 6 nodes, rests and a ban
+  can leave just two leaders, who then swap all their buckets every period.
 - **Ordering.** A leader proposes a batch for each of its positions, and each node checks it
   (src/admission.stet). A quorum prepares it, and then a quorum commits it (src/voter.stet).
 - **Stalls.** If a position times out, the nodes move to a new round. They finish a batch that may
@@ -130,9 +152,11 @@ nodes 0 1 3`. The rule has these limits:
   arrives within a twelfth of `--timeout`, as it does by default, none sits out, whatever f nodes
   do.
 - A leader can use nearly all of the timeout in every period and go on leading. It can even keep f
-  leaders waiting past it, and any nodes that sit out, since f complaints could all be lies. They
-  then get the decision from the others, whom they ask every quarter of a timeout. The timeout is
-  the office's own statement of what it will put up with.
+  leaders waiting past it, and any nodes that sit out or rest, since f complaints could all be lies.
+  They then get the decision from the others, whom they ask every quarter of a timeout. The timeout
+  is the office's own statement of what it will put up with.
+- While nodes rest and an honest one sits out, too few honest leaders may be left to complain. A
+  leader that stalls can then go on leading until that ban ends, unless a position is closed.
 - Complaints reach the log a period late, so a leader can stall two periods in a row before it sits
   out. It then serves a ban for each.
 - A leader can space out its stalls to keep its bans short. If it stalls once in a term and three
@@ -185,17 +209,24 @@ Of one node, however many of the others are faulty:
 Of the plans, which follow from the settings and the log alone:
 
 - No leader holds a bucket for two periods in a row. Each bucket comes round to every node within n
-  periods, and goes to that node unless it's sitting out.
+  periods, and goes to that node unless it's sitting out or resting, or had the bucket in the period
+  before, as one of only two leaders.
+- A node rests just when it's due to, unless that would leave fewer than 2f + 1 on the rota. Which
+  rests win then is only tested. There are always more than f leaders.
+- A resting node has no positions and no buckets. It gets no failure and no ban, unless more than f
+  leaders complain of it. That honest ones only do so for a stall before the rest is only tested.
 - Every node starts with no failures. A leader has one if a period's log has an empty position of
   its own, and another if it has complaints of it from more than f leaders. Complaints from f
   leaders or fewer count for nothing.
 - A node's count of failures falls only at the end of a term that it led without one, and no period
   counts toward two falls. Any such term takes exactly one off a count above 0.
 - Once the owners of one bucket have failed n periods in a row, nobody is forgiven for as long as
-  that goes on. So on a network that picks on one bucket, the failures add up.
+  that goes on. It takes n + 1 if the first has only two leaders. So on a network that picks on one
+  bucket, the failures add up.
 - A failure that brings a node's count to k bans it for 2k periods, from the next period, or if it's
-  sitting out, from the end of its last ban. No ban is cut short. The banned nodes sit out and no
-  others do, except that if more than f are banned, only the f whose bans end last sit out.
+  sitting out or resting, once its last ban is over. No ban is cut short. The banned nodes on the
+  rota sit out and no others do, except that if there are more than f, only the f whose bans end
+  last sit out.
 - A period's timeout is `--timeout` times k + 1, where k is the highest count that more than f nodes
   each have or exceed. It shrinks only when a failure is forgiven, by `--timeout` at most, and never
   below `--timeout`. However often f nodes fail, k is at most the count of one of the others.
@@ -225,6 +256,10 @@ resending or changing a title, are only tested. The tests replay drawn lines tha
 reword a filing, under the same mix of faults, and with faulty nodes that all tell the same lies.
 They also compare the senders with a slow model of the rule. A script replays a million lines in one
 bucket, and a million titles for one filing.
+
+That the cluster keeps working while nodes rest is only tested. The tests draw rests under the same
+mix of faults, and in the plots below on 4 to 7 nodes. They also have every node due to rest for
+good, with f faulty ones among those that stay. A script does that on 100 nodes.
 
 The 500 ticks are only tested too. On 4 to 25 nodes, the tests draw up to f nodes that are a block,
 every second, every third or scattered, and silence them or cut them off. The script silences 33 of
