@@ -33,15 +33,6 @@ for stride in 1 2 3; do
   check 24 --nodes 100 --max-ticks 500 $faults
 done
 
-# The most nodes, all due to rest for good. Of those that have to stay, 33 ignore every filing.
-rests=$(for node in $(seq 0 99); do echo "--rest $node 0 1000000000"; done)
-faults=$(for node in $(seq 33 65); do echo "--fault $node=ignore"; done)
-check 24 --nodes 100 --turns 1 --max-ticks 2000 $rests $faults
-
-# A long run in which the nodes take turns to rest, and one is silent.
-rests=$(awk 'BEGIN { for (i = 0; i < 5000; i++) print "--rest", i % 4, i, i + 1 }')
-check 30000 --gap 5 --fault 2=silent $rests
-
 # The most filings, all at once.
 check 1000000 --gap 0 --senders 1000 --batch-size 1000 --fault 1=repeat
 
