@@ -186,55 +186,59 @@ settings, and that signatures can't be forged.
 - No filing is in an honest node's log twice.
 - Each filing in an honest node's log is from a bucket that its position's leader had in that
   period.
-- A decided batch was first prepared by an honest node in the leader's own round
-  (src/agreement.stet).
-- A receipt is never false, whatever f nodes tell the sender. Some honest node's register has the
-  line's filing at that number with that title. So has that of every honest node that has got as
-  far, and none has the filing at another number. That the others get as far is only tested.
+- A batch is only decided if an honest node voted for it in the leader's own round. A later round
+  can't bring in a new one (src/agreement.stet).
+- A receipt's number and title are never false, whatever f nodes tell the sender. At least one
+  honest node has registered the line's filing at that number with that title. So has every honest
+  node whose register is that long, and none has the filing at another number. That the others catch
+  up, and that the line is rightly called `registered` or `taken`, is only tested.
 
 Of one node, however many of the others are faulty:
 
 - Its register is exactly its log's filings, by position and then in the order of the batch. Each is
   there once, with the first position that has it. The log and the register only grow at the end.
-- Each answer that it gives is what its register says, then and ever after. When it's given a
-  filing, it answers at once just if that's registered.
-- Each entry in its log has a quorum's commits for that very position. It has one voter for each
-  position, which follows the voting rules and remembers every vote that the node sends.
-- It accepts a leader's proposal only if it comes from that position's leader, and each filing is in
-  one of that leader's buckets and isn't registered yet. That includes a proposal that it kept until
-  its period began. (It can still follow a quorum that has accepted one.) Its check refuses just the
-  batches that break those rules, are too large, or repeat a filing of their own or of another batch
-  that it accepted in the period.
+- Each answer that it gives is what its register says, then and ever after. Given a filing, it
+  answers at once if that filing is registered, and not otherwise.
+- A quorum voted to commit each entry in its log, at that very position. Its own votes follow the
+  voting rules, and it forgets none of them.
+- It accepts a proposal only from that position's leader, even one that arrives early. Each filing
+  has to be in one of that leader's buckets, and not yet registered. (It can still follow a quorum
+  that has accepted a proposal.)
+- Its check also refuses a batch that's too large, has a filing twice, or repeats one from a batch
+  that it accepted in the same period. The check refuses nothing else.
 
-Of the plans, which follow from the settings and the log alone:
+Of each period's leaders, buckets and timeout, which follow from the settings and the log alone:
 
-- No leader holds a bucket for two periods in a row. Each bucket comes round to every node within n
-  periods, and goes to that node unless it's sitting out or resting, or had the bucket in the period
-  before, as one of only two leaders.
-- A node rests just when it's due to, unless that would leave fewer than 2f + 1 on the rota. Which
-  rests win then is only tested. There are always more than f leaders.
+- No leader holds a bucket for two periods in a row.
+- Each node's turn for a bucket comes once in every n periods. It then gets the bucket if it's
+  leading, unless it had it in the period before, as one of only two leaders.
+- A node rests only when it's due to. It always does then, unless that would leave fewer than 2f + 1
+  on the rota. Which rests win is only tested, and a node whose rest loses can fail like any other.
+- There are always more than f leaders. That doesn't promise a quorum: if 2 of 5 nodes rest and are
+  switched off, nothing is registered until one is back.
 - A resting node has no positions and no buckets. It gets no failure and no ban, unless more than f
   leaders complain of it. That honest ones only do so for a stall before the rest is only tested.
-- Every node starts with no failures. A leader has one if a period's log has an empty position of
-  its own, and another if it has complaints of it from more than f leaders. Complaints from f
-  leaders or fewer count for nothing.
+- Every node starts with no failures. In a period, it gets one if any of its positions is closed as
+  empty, and one if more than f leaders complain of it. Fewer complaints count for nothing.
 - A node's count of failures falls only at the end of a term that it led without one, and no period
   counts toward two falls. Any such term takes exactly one off a count above 0.
-- Once the owners of one bucket have failed n periods in a row, nobody is forgiven for as long as
-  that goes on. It takes n + 1 if the first has only two leaders. So on a network that picks on one
-  bucket, the failures add up.
-- A failure that brings a node's count to k bans it for 2k periods, from the next period, or if it's
-  sitting out or resting, once its last ban is over. No ban is cut short. The banned nodes on the
-  rota sit out and no others do, except that if there are more than f, only the f whose bans end
-  last sit out.
-- A period's timeout is `--timeout` times k + 1, where k is the highest count that more than f nodes
-  each have or exceed. It shrinks only when a failure is forgiven, by `--timeout` at most, and never
-  below `--timeout`. However often f nodes fail, k is at most the count of one of the others.
+- Once the owners of one bucket have failed n + 1 periods in a row, nobody is forgiven for as long
+  as that goes on. So their failures add up.
+- A failure that brings a node's count to k bans it for 2k periods, and no ban is cut short. If the
+  node is leading, the ban starts with the next period, and can overlap an earlier one. If it's
+  sitting out or resting, the ban waits for any earlier one to end. So a rest can keep a node out
+  for longer than it would have been (REVIEWS.md).
+- The banned nodes on the rota sit out, and no others do. If more than f are banned, only the f
+  whose bans end last sit out.
+- A period's timeout is `--timeout` times k + 1, where k is the most failures that more than f nodes
+  each have. So however often f nodes fail, k is at most the count of one of the others.
+- The timeout shrinks only when a failure is forgiven, by at most `--timeout` in a period, and never
+  below `--timeout`.
 
-The proofs say what can't happen, and a cluster that never decided anything would keep them. They're
-about the calls that return, so they don't rule out a panic. They stop at a node's log, register and
-outgoing messages, and at a sender's receipts. They don't cover reading the intake, the simulator or
-the report.
+The proofs say what can't happen, and a cluster that never decided anything would keep them. They
+don't rule out a panic. They stop at a node's log, register and outgoing messages, and at a sender's
+receipts. They don't cover reading the options or the intake, the simulator, or anything that's
+printed, which includes `--receipts`.
 
 Signatures are modeled by types that only their signer's code can create (package.stet), and not by
 cryptography. The network is trusted to say who sent a message or an answer. Nodes keep everything
