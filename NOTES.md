@@ -1,13 +1,7 @@
 # Notes
 
 ## Open questions
-- **What should happen when too many nodes are due to rest at once?** The ticket sets no limit, but
-  rules 5 and 7 need 2f + 1 nodes on the rota. It takes f + 1 honest leaders to complain of a stall,
-  or to fail so that the timeout grows, and f more may be faulty. So today at most n - (2f + 1)
-  nodes rest in a period, which is 1 of 4, 2 of 5, 3 of 6 or 2 of 7. The rests that were given first
-  win, and the other nodes stay on the rota. Should the command refuse such rests instead?
-- **Is a resting node one of the f that may sit out?** Today it isn't, so that a leader which stalls
-  during another's rest still sits out (rule 7). That can leave just f + 1 leaders.
+None.
 
 ## Rules that must always hold
 1. No filing appears twice in the register.
@@ -31,7 +25,7 @@
 11. Every line of `--intake` gets its receipt once messages get through, even one that's given only
     to faulty nodes.
 12. No sender can make an honest leader fail by resending a filing or changing its title.
-13. Resting is never held against a node: it adds no failure and no ban.
+13. Every rest that's accepted is kept, and adds no failure and no ban.
 
 ## Other rules
 - Two filings with the same sender and sequence number are the same filing, whatever their titles.
@@ -63,9 +57,9 @@
   period UNTIL, unless it's then banned. The nodes that aren't resting are the rota.
 - At most f of the nodes on the rota sit out at once, where f = (n - 1) / 3. They're the ones whose
   bans end last, and the lowest numbers on a tie. The others lead in spite of a ban, which runs on
-  meanwhile. It also runs on during a rest.
-- A node whose rest can't be granted is like any other on the rota: it can fail, and sit out. While
-  it leads, its row has the note `leads in spite of its rest`.
+  meanwhile. It also runs on during a rest, but a resting node isn't one of the f.
+- The command refuses rests if more than f different nodes would rest in any period, even one that
+  the run wouldn't reach. The error names the first such period.
 - A leader that's slow but never late goes on leading.
 - A leader has one failure for each period in which it stalled. Nobody complains of a period in
   which one of its positions was closed, since that's already counted.
@@ -88,10 +82,10 @@
   times `--timeout`. That includes nodes that sit out or rest. A node that has no settlement from
   the coordinator halfway through a round votes on what it knows itself.
 - With the default options, a run finishes within 500 ticks whichever f nodes are silent. The others
-  get past f nodes that are cut off just as fast.
+  get past f nodes that are cut off together just as fast. Nodes that go down in turn can cost more.
 - Stand-ins share each absent node's buckets, but much the same ones stand in for all the absent
   nodes. So for a period, a few leaders can have many more buckets than the rest.
-- On 4 to 6 nodes, rests and a ban can leave two leaders. They then swap all their buckets every
+- On 4 nodes, a rest and a ban can leave two leaders. They then swap all their buckets every
   period (rule 5), so a node can get a bucket one period before its turn, in place of that turn.
 - A leader's timeout starts when its proposal is due. It's `--timeout` times k + 1, where k is the
   most failures that more than f nodes each have. So it grows on a slow network, and dishonest

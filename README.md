@@ -166,8 +166,11 @@ nodes 0 1 3`. The rule has these limits:
 ## What losing nodes costs
 
 With the default options, a run finishes within 500 ticks whichever f nodes are silent, and the
-others get past f nodes that are cut off just as fast. Their numbers hardly matter: 31 nodes take
-196 ticks with nodes 0 to 9 silent, and 151 with every third.
+others get past f nodes that are cut off together just as fast. Their numbers hardly matter: 31
+nodes take 196 ticks with nodes 0 to 9 silent, and 151 with every third.
+
+The 500 ticks are only for nodes that go down together. Nodes that go down in turn can cost more. If
+nodes 1 to 10 of 31 are cut off for 110 ticks each, in that order, a filing waits 1,115 ticks.
 
 Neighbors that lie can still cost far more. The nodes after a position's leader coordinate its later
 rounds in turn, and round r lasts r times `--timeout`. A dishonest leader can get a batch prepared
@@ -266,8 +269,8 @@ mix of faults, and in the plots below on 4 to 7 nodes. They also have every node
 good, with f faulty ones among those that stay. A script does that on 100 nodes.
 
 The 500 ticks are only tested too. On 4 to 25 nodes, the tests draw up to f nodes that are a block,
-every second, every third or scattered, and silence them or cut them off. The script silences 33 of
-100 in the first three ways.
+every second, every third or scattered, and silence them or cut them off together. The script
+silences 33 of 100 in the first three ways.
 
 That honest nodes complain of the leaders that stalled, and of no others, is only tested. So is what
 follows from it: that a leader which keeps the others waiting sits out, and that an honest one
