@@ -107,10 +107,9 @@ one earns its whole ban, and the count toward forgiveness starts again. With `--
 500 2500`, node 1 fails six times, and the mean wait is 38.2 ticks. Add `--rest 1 14 80`, and it
 never fails, and the mean is 22.0.
 
-**2f + 1 nodes always stay on the rota,** so only 1 of 4 nodes can rest at once, 2 of 5, 3 of 6 or 2
-of 7. With fewer, there might not be enough honest leaders to bench one that stalls, or to make the
-timeout grow. If more are due to rest, the rests that were given first win. The other nodes stay on
-the rota until there's room, and are noted with `leads in spite of its rest`.
+**At most f nodes can rest at once,** which is 1 of 4 to 6, or 2 of 7 to 9. So the others are still
+a quorum. If more are due to rest in any period, even one that the run wouldn't reach, the command
+exits with 2 and names the first such period. Every other rest is granted in full.
 
 A rest doesn't make a quorum smaller. A node that's switched off during its rest casts no votes, so
 the cluster can then bear one faulty node fewer.
@@ -119,7 +118,7 @@ the cluster can then bear one faulty node fewer.
 
 - **Buckets.** A filing's bucket is (sender + sequence number) mod the number of buckets. In period
   p, bucket b belongs to node (b + p) mod n, or to a stand-in if that node sits out or rests. The
-  leaders take the period's log positions in turn (src/plans.stet). On 4 to 6 nodes, rests and a ban
+  leaders take the period's log positions in turn (src/plans.stet). On 4 nodes, a rest and a ban
   can leave just two leaders, who then swap all their buckets every period.
 - **Ordering.** A leader proposes a batch for each of its positions, and each node checks it
   (src/admission.stet). A quorum prepares it, and then a quorum commits it (src/voter.stet).
@@ -215,10 +214,7 @@ Of each period's leaders, buckets and timeout, which follow from the settings an
 - No leader holds a bucket for two periods in a row.
 - Each node's turn for a bucket comes once in every n periods. It then gets the bucket if it's
   leading, unless it had it in the period before, as one of only two leaders.
-- A node rests only when it's due to. It always does then, unless that would leave fewer than 2f + 1
-  on the rota. Which rests win is only tested, and a node whose rest loses can fail like any other.
-- There are always more than f leaders. That doesn't promise a quorum: if 2 of 5 nodes rest and are
-  switched off, nothing is registered until one is back.
+- A node rests exactly when it's due to, and there are always more than f leaders.
 - A resting node has no positions and no buckets. It gets no failure and no ban, unless more than f
   leaders complain of it. That honest ones only do so for a stall before the rest is only tested.
 - Every node starts with no failures. In a period, it gets one if any of its positions is closed as
@@ -265,8 +261,9 @@ They also compare the senders with a slow model of the rule. A script replays a 
 bucket, and a million titles for one filing.
 
 That the cluster keeps working while nodes rest is only tested. The tests draw rests under the same
-mix of faults, and in the plots below on 4 to 7 nodes. They also have every node due to rest for
-good, with f faulty ones among those that stay. A script does that on 100 nodes.
+mix of faults, and in the plots below on 4 to 7 nodes. They also have f nodes rest for good, either
+switched off or with f faulty ones among those that stay. A script does the latter on 100 nodes. That
+the command refuses just the rests that are too many is tested against a slow model.
 
 The 500 ticks are only tested too. On 4 to 25 nodes, the tests draw up to f nodes that are a block,
 every second, every third or scattered, and silence them or cut them off together. The script
@@ -284,3 +281,4 @@ little to spare.
 ## What's checked as it runs
 
 Each run ends by checking that the honest nodes agree, and panics if they don't.
+Each period's plan checks that at most f nodes rest, which leaves a quorum.

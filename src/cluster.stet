@@ -18,6 +18,18 @@ pub data Rest { node: NodeId, from: Period, until: Period }
 
 pub fn Rest.covers(self, period: Period) -> Bool { @from <= period < @until }
 
+// The first period in which more than `most` different nodes are due to rest.
+pub fn first_crowded_period(rests: [Rest], most: Int) -> Period? {
+  var back_in = Map<NodeId, Period>()  // for the nodes that are resting as each rest begins
+  for rest in rests.sorted_by(rest => rest.from) {
+    back_in[rest.node] = max(back_in.get(rest.node) else 0, rest.until)
+    back_in.retain((_, until) => until > rest.from)
+    if back_in.size > most { return rest.from }
+  }
+
+  none
+}
+
 pub data Cluster {
   nodes: NodeCount = 4,
   buckets_per_node: Share = 2,
@@ -28,7 +40,13 @@ pub data Cluster {
 
   // Every plan and every voter has these settings, so they share one list.
   rests: Frozen<List<Rest>> = Frozen.of([]),
-} where rests.value.all(rest => rest.node < nodes)
+}
+  where rests.value.all(rest => rest.node < nodes),
+    first_crowded_period(rests.value, max_resting(nodes)) is none
+
+// As many nodes can rest at once as may be faulty, so the others are a quorum even if those are
+// switched off.
+pub fn max_resting(nodes: NodeCount) -> Size { (nodes - 1) / 3 }
 
 // The most nodes that may be dishonest or dead, which is usually called f.
 pub fn Cluster.max_faulty(self) -> Size {
@@ -45,19 +63,8 @@ pub fn Cluster.quorum(self) -> Size {
   (@nodes + @max_faulty()) / 2 + 1
 }
 
-// The most nodes that can rest at once. It takes more than f leaders to complain of a stall, or to
-// make the timeout grow, so that many honest ones have to stay on the rota, whichever f are faulty.
-pub fn Cluster.max_resting(self) -> Size {
-  claim @nodes - result - @max_faulty() == @max_faulty() + 1
-
-  @nodes - (2 * @max_faulty() + 1)
-}
-
-pub fn Cluster.is_due_to_rest(self, node: Int, period: Period) -> Bool {
-  claim result
-    == any rest in @rests.value { rest.node == node and rest.from <= period < rest.until }
-
-  @rests.value.any(rest => rest.node == node and rest.covers(period))
+pub spec fn Cluster.is_due_to_rest(self, node: Int, period: Int) -> Bool {
+  any rest in @rests.value { rest.node == node and rest.from <= period < rest.until }
 }
 
 pub fn Cluster.bucket_count(self) -> Size { @nodes * @buckets_per_node }

@@ -1,7 +1,9 @@
 // Reads a scenario from the command line, simulates it, and prints the report.
 import cli
 import io
-import ./cluster { Cluster, Count, Interval, NodeCount, NodeId, Rest, Share, Tick }
+import ./cluster {
+  Cluster, Count, Interval, NodeCount, NodeId, Rest, Share, Tick, first_crowded_period, max_resting,
+}
 import ./intake { BadLine, Intake, Parser, default_retry }
 import ./members { Fault }
 import ./network { Conditions, LossPercent, Outage }
@@ -109,11 +111,20 @@ fn Options.outages(self) -> List<Outage> {
 }
 
 fn Options.rests(self) -> List<Rest> {
-  @rest.map(((node, from, until)) => {
+  rests = @rest.map(((node, from, until)) => {
     if node >= @nodes { fail invalid("--rest: the nodes are 0 to {@nodes - 1}") }
     if until <= from { fail invalid("--rest: UNTIL has to be after FROM") }
     Rest { node, from, until }
   })
+
+  most = max_resting(@nodes)
+  if first_crowded_period(rests, most) is some(period) {
+    fail invalid(
+      "--rest: only {most} of {@nodes} nodes can rest at once, and more would in period {period}"
+    )
+  }
+
+  rests
 }
 
 fn invalid(message: LogLine) -> cli.Error { cli.invalid("intake", message) }

@@ -518,3 +518,43 @@ test "a resting node orders nothing, but still registers filings and answers" wi
     exit_code: 1,
   )
 }
+
+test "too many rests at once are refused, even in a period that the run wouldn't reach"
+    with scenarios {
+  (options, limit, period) = each(
+    ("--filings 1000 --cut 1 500 2500 --rest 2 40 45 --rest 1 14 80", "1 of 4", 40),
+    ("--nodes 5 --rest 3 70 90 --rest 1 10 80 --rest 2 25 30", "1 of 5", 25),
+    (
+      "--nodes 7 --filings 0 --rest 0 999999999 1000000000 --rest 1 0 1000000000 --rest 2 5 1000000000",
+      "2 of 7",
+      999_999_999,
+    ),
+  )
+
+  with_tool(() => {
+    expect run_command(options) == CommandResult {
+      exit_code: 2,
+      stderr: "intake: --rest: only {limit} nodes can rest at once, and more would in period {period} (see --help)\n",
+    }
+  })
+}
+
+test "a node's own rests count once, and one rest can begin as another ends" with scenarios {
+  with_tool(() => {
+    rests = "--rest 0 0 10 --rest 1 0 3 --rest 2 3 10 --rest 0 2 4"
+    expect run_command("--nodes 7 --filings 0 {rests}") == CommandResult {
+      stdout: """
+        7 nodes, of which 2 may be faulty. 14 buckets. Seed 1.
+        Node 0 rests from period 0 to 10.
+        Node 1 rests from period 0 to 3.
+        Node 2 rests from period 3 to 10.
+        Node 0 rests from period 2 to 4.
+
+        Registered 0 of 0 filings in 0 ticks.
+        The network lost 0 of 0 messages.
+        The 7 honest nodes agree on the log, the leaders and the buckets.
+
+        """,
+    }
+  })
+}

@@ -42,17 +42,16 @@ pub type Plan {
       and (owner != home_node(@cluster, bucket, @period + 1) or @leaders.size == 2)
   }
 
-// A node rests just when it's due to, unless as many others do as the cluster can spare.
+// A node rests just when it's due to, and the others are enough for a quorum.
 pub spec fn follows_rests(resting: [NodeId], cluster: Cluster, period: Period) -> Bool {
-  resting.size <= cluster.max_resting()
+  resting.size <= cluster.max_faulty()
+    and cluster.nodes - resting.size >= cluster.quorum()
     and resting.all_distinct(node => node)
     and (every node in resting {
       node < cluster.nodes and cluster.is_due_to_rest(node, period)
     })
     and every node in 0..cluster.nodes {
-      if cluster.is_due_to_rest(node, period) {
-        resting.has(node) or resting.size == cluster.max_resting()
-      }
+      if cluster.is_due_to_rest(node, period) { resting.has(node) }
     }
 }
 
@@ -152,16 +151,15 @@ pub fn Plan.first(cluster: Cluster) -> Plan {
   Plan { cluster, period: 0, start: 0, standings, resting, leaders, owners }
 }
 
-// If more nodes are due to rest than the cluster can spare, the rests that were given first win.
 fn choose_resting(cluster: Cluster, period: Period) -> List<NodeId> {
   claim follows_rests(result, cluster, period)
 
   var resting = List<NodeId>()
   for rest in cluster.rests.value {
-    if resting.size == cluster.max_resting() { break }
     if rest.covers(period) { resting.push_unique(rest.node) }
   }
 
+  if resting.size > cluster.max_faulty() { panic("a cluster has no crowded period") }
   resting
 }
 
@@ -388,7 +386,7 @@ fn choose_leaders(
   standings: [Standing],
   period: Period,
 ) -> List<NodeId> {
-  require standings.size == cluster.nodes, resting.size <= cluster.max_resting()
+  require standings.size == cluster.nodes, resting.size <= cluster.max_faulty()
   claim are_leaders(result, cluster, resting)
   claim follows_bans(result, cluster, resting, standings, period)
   claim every node in 0..cluster.nodes {

@@ -1,5 +1,5 @@
 import ./cluster { NodeCount }
-import ./samples { complaints_about, entry_of, with_rests }
+import ./samples { allowed_rests, complaints_about, entry_of, nodes_due, with_rests }
 
 // Returns the next plan, after a period in which these nodes' positions were closed as empty.
 fn Plan.after(self, failed: [Int]) -> Plan {
@@ -261,14 +261,6 @@ test "a leader that fails while another rests sits out, even if that one's ban i
   expect plan.resting == [0] and plan.leaders == [1, 3]
 }
 
-test "2f + 1 nodes stay on the rota, and the rests that were given first win" {
-  (nodes, leaders) = each((NodeCount(4), [0, 1, 2]), (5, [1, 2, 4]), (6, [1, 4, 5]))
-
-  plan = first_with([(3, 0, 1), (3, 0, 1), (0, 0, 2), (2, 0, 2), (1, 0, 2)], nodes)
-  expect plan.leaders.map(leader => Int(leader)) == leaders
-  expect plan.after([]).resting == [NodeId(0), 2, 1].first_items(nodes - 3)
-}
-
 type Soon = Int where 0 <= it <= 12
 
 test "whoever rests or fails, the rota is kept to, and no bucket stays put or skips a leader" (
@@ -276,16 +268,12 @@ test "whoever rests or fails, the rota is kept to, and no bucket stays put or sk
   drawn: [(u8, Soon, Soon); 8],
   story: [Mishap; 30],
 ) {
-  rests = drawn.map(((node, from, length)) => (Int(node) % nodes, Int(from), from + 2 * length))
+  wanted = drawn.map(((node, from, length)) => (Int(node) % nodes, Int(from), from + 2 * length))
+  rests = allowed_rests(nodes, wanted)
   f = (nodes - 1) / 3
   var plan = first_with(rests, nodes), waited = Map<(Int, Int), Int>()
   for mishap in story {
-    var due = List<NodeId>()
-    for (node, from, until) in rests {
-      if from <= plan.period < until { due.push_unique(node) }
-    }
-
-    expect plan.resting == due.first_items(nodes - 2 * f - 1)
+    expect plan.resting == nodes_due(rests, plan.period)
 
     var banned = 0
     for node, standing in plan.standings {

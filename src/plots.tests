@@ -7,7 +7,7 @@ import ./members { Fault, Member }
 import ./messages { Message, Stall, Step }
 import ./network { Conditions, Network }
 import ./plans { Plan }
-import ./samples { filing, with_rests }
+import ./samples { allowed_rests, filing, with_rests }
 import ./vandals { Vandals }
 import ./votes { Vote }
 
@@ -242,7 +242,7 @@ test "the same goes for plotters that also send whatever they can forge" (
   }.expect_only_stallers_sit_out()
 }
 
-test "the same goes while nodes rest, however many are due to" (
+test "the same goes while up to f nodes rest" (
   nodes: FewNodes,
   turns: FewTurns,
   pace: Pace,
@@ -255,7 +255,7 @@ test "the same goes while nodes rest, however many are due to" (
     (Int(node) % nodes, Int(from) % 8, Int(from) % 8 + 1 + Int(length) % 10)
   })
 
-  cluster = with_rests(Cluster { nodes, turns }, rests)
+  cluster = with_rests(Cluster { nodes, turns }, allowed_rests(nodes, rests))
   plotters = any_f_nodes(Cluster { nodes }, seed)
   Plot { cluster, plotters, conduct, max_delay: 5, pace, seed }.expect_only_stallers_sit_out()
 }

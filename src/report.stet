@@ -85,9 +85,7 @@ fn leader_cells(ledger: Ledger, plan: Plan, node: NodeId) -> List<Text> {
     else => "positions {spaced(closed)} closed as empty"
   }
 
-  is_needed = plan.cluster.is_due_to_rest(node, plan.period)
-  unrested = if is_needed { "leads in spite of its rest" } else { "" }
-  [spaced(buckets), "{ordered}", notes([unrested, closures, late, forgiveness(ledger, plan, node)])]
+  [spaced(buckets), "{ordered}", notes([closures, late, forgiveness(ledger, plan, node)])]
 }
 
 fn notes(parts: [Text]) -> Text { parts.filter(part => not part.is_empty()).join("; ") }

@@ -54,8 +54,8 @@ test "a forgiven failure is noted once its period is complete, and only if the c
   expect periods(ledger).count("forgiven") == 1
 }
 
-test "a row says that a node rests, even if it's banned, or that it can't be spared" {
-  var ledger = Ledger(with_rests(Cluster { turns: 1 }, [(1, 1, 2), (3, 1, 2)]))
+test "a row says that a node rests, even if it's banned" {
+  var ledger = Ledger(with_rests(Cluster { turns: 1 }, [(1, 1, 2)]))
   for entry in [entry_of([]), :empty, :empty, entry_of([])] { ledger.append(entry) }
   for _ in 0..2 { ledger.append(complaints_about([1])) }
 
@@ -63,7 +63,7 @@ test "a row says that a node rests, even if it's banned, or that it can't be spa
     "1 0 1 3 5 7 0",
     "1 - - rests; stalled in period 0, according to nodes 0 3",
     "2 - - sits out",
-    "3 0 2 4 6 0 leads in spite of its rest",
+    "3 0 2 4 6 0",
   ]
 }
 

@@ -32,3 +32,24 @@ pub fn with_rests(cluster: Cluster, rests: [(Int, Int, Int)]) -> Cluster {
     rests: Frozen.of(rests.map(((node, from, until)) => Rest { node, from, until })),
   }
 }
+
+// The rests that the command would accept, taking each in turn and leaving out any that would have
+// more than f nodes resting in some period.
+pub fn allowed_rests(nodes: Int, rests: [(Int, Int, Int)]) -> List<(Int, Int, Int)> {
+  var kept = List<(Int, Int, Int)>()
+  for rest in rests {
+    kept.push(rest)
+    if kept.any(((_, from, _)) => nodes_due(kept, from).size > (nodes - 1) / 3) { _ = kept.pop() }
+  }
+
+  kept
+}
+
+pub fn nodes_due(rests: [(Int, Int, Int)], period: Int) -> List<NodeId> {
+  var due = List<NodeId>()
+  for (node, from, until) in rests {
+    if from <= period < until { due.push_unique(node) }
+  }
+
+  due
+}

@@ -1,7 +1,8 @@
+import ./cluster { max_resting }
 import ./filings
 import ./intake { Line, Recipients }
 import ./network { Outage }
-import ./samples { with_rests }
+import ./samples { allowed_rests, with_rests }
 import ./vandals { Vandals }
 
 // Checks the rules against each honest node's log, without the help of the code under test.
@@ -440,13 +441,14 @@ test "the rules hold under any mix of faults, whoever rests" (
 
   intake = post.intake(trial.nodes)
   usual = trial.scenario()
-  scenario = Scenario { ..usual, cluster: with_rests(usual.cluster, rests), intake }
+  cluster = with_rests(usual.cluster, allowed_rests(trial.nodes, rests))
+  scenario = Scenario { ..usual, cluster, intake }
   outcome = if are_vandals { run_with_vandals(scenario) } else { run(scenario) }
   expect_true_receipts(intake, outcome)
 }
 
-// The faulty nodes are among those that have to stay on the rota.
-test "every filing is registered though all are due to rest for good, even on a slow network" (
+// The faulty nodes are among those that stay on the rota.
+test "every filing is registered though f nodes rest for good, even on a slow network" (
   nodes: Nodes,
   fault: Fault,
   is_slow: Bool,
@@ -455,7 +457,10 @@ test "every filing is registered though all are due to rest for good, even on a 
   set_time_limit(120s)
   cluster = Cluster { nodes, timeout: if is_slow { 8 } else { 60 } }
   expect_rules_hold(run(Scenario {
-    cluster: with_rests(cluster, List.filled_by(nodes, node => (node, 0, 1_000_000_000))),
+    cluster: with_rests(
+      cluster,
+      List.filled_by(cluster.max_faulty(), node => (node, 0, 1_000_000_000)),
+    ),
     conditions: Conditions { max_delay: if is_slow { 40 } else { 5 } },
     faults: Map.of_pairs(
       List.filled_by(cluster.max_faulty(), at => (NodeId(nodes - 1 - at), fault))
@@ -463,4 +468,19 @@ test "every filing is registered though all are due to rest for good, even on a 
     seed,
     max_ticks: 20_000,
   }))
+}
+
+test "every filing is registered though f nodes rest for good and are switched off" (
+  nodes: Nodes,
+  seed: u32,
+) {
+  off = List.filled_by(max_resting(nodes), at => (Int(seed) + at) % nodes)
+  outcome = run(Scenario {
+    cluster: with_rests(Cluster { nodes }, off.map(node => (node, 0, 1_000_000_000))),
+    faults: Map.of(off, node => (NodeId(node), Fault.silent)),
+    seed,
+  })
+
+  expect_rules_hold(outcome)
+  expect not outcome.longest_ledger().log.has(:empty)
 }

@@ -14,11 +14,20 @@ check() {
   [ "$(sed -n '/^Periods$/,/^     1 /p' out | sed '$d' | grep -c ' rests$')" -eq "$resting" ]
 }
 
-# The most nodes, all due to rest for good. Of those that have to stay, 33 ignore every filing.
-rests=$(for node in $(seq 0 99); do echo "--rest $node 0 1000000000"; done)
+# The most nodes, with 33 that rest for good. Of those that stay, 33 ignore every filing.
+rests=$(for node in $(seq 0 32); do echo "--rest $node 0 1000000000"; done)
 faults=$(for node in $(seq 33 65); do echo "--fault $node=ignore"; done)
 check 24 33 --nodes 100 --turns 1 --max-ticks 2000 $rests $faults
 
 # A long run in which the nodes take turns to rest, and one is silent.
 rests=$(awk 'BEGIN { for (i = 0; i < 5000; i++) print "--rest", i % 4, i, i + 1 }')
 check 30000 1 --gap 5 --fault 2=silent $rests
+
+# Thousands of rests that keep 33 of 100 nodes resting, given last first, and then one too many.
+rests=$(awk 'BEGIN { for (i = 20000; i >= 0; i--) print "--rest", i % 100, i, i + 33 }')
+"$PROGRAM" --nodes 100 --filings 0 $rests > out
+status=0
+"$PROGRAM" --nodes 100 --filings 0 $rests --rest 50 19999 20000 > out 2> error || status=$?
+[ "$status" -eq 2 ]
+[ ! -s out ]
+grep -q 'period 19999 ' error
