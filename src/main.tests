@@ -558,3 +558,17 @@ test "a node's own rests count once, and one rest can begin as another ends" wit
     }
   })
 }
+
+test "a second --intake is refused, even for the same file" with scenarios {
+  options = each(
+    "--intake monday.txt --intake tuesday.txt",
+    "--intake monday.txt --receipts --intake monday.txt",
+  )
+
+  with_tool(() => {
+    write_file("monday.txt", "0 1/1 all Folding kettle\n")
+    write_file("tuesday.txt", "0 2/1 all Pocket loom\n")
+    ran = run_command(options)
+    expect ran.exit_code == 2 and ran.stdout == "" and ran.stderr.contains("--intake")
+  })
+}
