@@ -572,3 +572,33 @@ test "a second --intake is refused, even for the same file" with scenarios {
     expect ran.exit_code == 2 and ran.stdout == "" and ran.stderr.contains("--intake")
   })
 }
+
+type Source = monday | tuesday | standard_input
+
+// One use of --intake, as `--intake FILE` or `--intake=FILE`, perhaps after another option.
+data IntakeOption { source: Source, is_joined: Bool, follows_seed: Bool }
+
+test "a run registers every intake that it's given, or else is refused" (
+  first: IntakeOption,
+  others: List<IntakeOption>,
+) with scenarios {
+  given = [first] + others.first_items(3)
+  options = given.map(option => {
+    file = if option.source is :standard_input { "-" } else { option.source.name }
+    seed = if option.follows_seed { "--seed 7 " } else { "" }
+    "{seed}--intake{if option.is_joined { "=" } else { " " }}{file}"
+  })
+
+  with_tool(() => {
+    write_file("monday", "0 1/1 all From monday\n")
+    write_file("tuesday", "0 2/1 all From tuesday\n")
+    ran = run_command(options.join(" "), "0 3/1 all From standard_input\n")
+    if ran.exit_code == 0 {
+      for option in given { expect ran.stdout.contains("From {option.source.name}") }
+    } else {
+      expect ran.exit_code == 2 and ran.stdout == "" and ran.stderr.contains("--intake")
+    }
+
+    expect (ran.exit_code == 0) == (given.size == 1)
+  })
+}
