@@ -30,6 +30,8 @@ None.
 ## Other rules
 - Two filings with the same sender and sequence number are the same filing, whatever their titles.
   A node keeps the first title that it's given, and the first to be registered stands.
+- `--fault`, `--cut` and `--rest` add up, and a second `--intake` is refused. Any other option that's
+  given twice keeps its last value.
 - A drawn filing is given to every node, and nobody answers it. So without `--intake`, `forge` is
   the same as `ignore`, and `--retry` is accepted and does nothing.
 - A sender keeps trying until the node has its filing, and a node until the sender has its answer.

@@ -59,7 +59,7 @@ can't be read, and 3 if the output couldn't be written.
 ## Your own filings
 
 `--intake FILE` replays up to a million lines in place of the drawn filings, so it can't be used
-with `--filings`, `--senders` or `--gap`. `-` means standard input.
+with `--filings`, `--senders` or `--gap`. `-` means standard input. A second `--intake` is refused.
 
     # TICK SENDER/NUMBER NODES TITLE
     0 7/1 all Folding kettle

@@ -79,11 +79,16 @@ fn Options.workload(self) -> Workload {
 
 fn Options.read_intake(self) -> Intake? {
   if @receipts and @intake is none { fail invalid("--receipts needs --intake") }
+  if uses_of("--intake") > 1 { fail invalid("--intake can only be given once") }
   file = try @intake
   var parser = Parser(@nodes)
   io.reader_or_stdin(file.path()).each_line(line => parser.add(line))
   Intake { lines: parser.finish(), retry: @retry }
 }
+
+// cli keeps only the last use of an option, unless it's a List, which the help says can be
+// repeated.
+fn uses_of(option: Str) -> Size { Env.args().count(arg => arg.cut('=').0 == option) }
 
 fn Options.faults(self, cluster: Cluster) -> Map<NodeId, Fault> {
   var faults = Map<NodeId, Fault>()
