@@ -602,3 +602,11 @@ test "a run registers every intake that it's given, or else is refused" (
     expect (ran.exit_code == 0) == (given.size == 1)
   })
 }
+
+test "a leader with no buckets has none in its cell" with scenarios {
+  with_tool(() => {
+    options = "--seed 3911 --filings 40 --gap 20 --buckets-per-node 1 --turns 1 --batch-size 20"
+    ran = run_command("{options} --fault 1=silent --rest 3 1 6")
+    expect ran.exit_code == 0 and ran.stdout.contains("\n     3     0  none           0\n")
+  })
+}
