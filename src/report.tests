@@ -1,7 +1,7 @@
 import ./cluster { Cluster }
 import ./members { Fault }
 import ./network { Conditions }
-import ./samples { complaints_about, entry_of, with_rests }
+import ./samples { allowed_rests, complaints_about, entry_of, with_rests }
 import ./workload { Workload }
 
 test "the notes give every failure, and no complaint that didn't count" {
@@ -126,5 +126,44 @@ test "the tables say what the log does, whoever leads" (
   // Only node 1 is ever refused.
   if outcome.honest.any(node => not node.refusals.is_empty()) {
     for row in rows_of(refusals(outcome)) { expect row.words().get(1) == "1" }
+  }
+}
+
+type Soon = Int where 0 <= it <= 8
+
+// A script sees only the words of a row, so it can't tell where a cell was left blank.
+test "every row of Periods has its node, its buckets and its filings, whoever rests or fails" (
+  nodes: Nodes,
+  buckets_per_node: Few,
+  drawn: [(u8, Soon, Soon); 4],
+  failing: [u8; 16],
+) {
+  rests = drawn.map(((node, from, length)) => (Int(node) % nodes, Int(from), from + 1 + length))
+  cluster = Cluster { nodes, buckets_per_node, turns: 1 }
+  var ledger = Ledger(with_rests(cluster, allowed_rests(nodes, rests)))
+  for failed in failing {
+    for leader in copy ledger.plan().leaders {
+      ledger.append(if leader == Int(failed) % (2 * nodes) { :empty } else { entry_of([]) })
+    }
+  }
+
+  rows = rows_of(periods(ledger))
+  expect rows.size == failing.size * nodes
+  for at, row in rows {
+    plan = ledger.plans[at / nodes]
+    node = at % nodes
+    var fields: List<Text> = if node == 0 { ["{plan.period}", "0"] } else { ["{node}"] }
+    if plan.leaders.has(node) {
+      for bucket, owner in plan.owners {
+        if owner == node { fields.push("{bucket}") }
+      }
+
+      if not plan.owners.has(node) { fields.push("none") }
+      fields.push("0")
+    } else {
+      fields.extend(["-", "-"])
+    }
+
+    expect row.words().list().first_items(fields.size).join(" ") == fields.join(" ")
   }
 }
