@@ -89,6 +89,8 @@ None.
   nodes. So for a period, a few leaders can have many more buckets than the rest.
 - On 4 nodes, a rest and a ban can leave two leaders. They then swap all their buckets every
   period (rule 5), so a node can get a bucket one period before its turn, in place of that turn.
+- Just after such a period, a leader can have no buckets. Its cell in Periods then says `none`. A
+  node that doesn't lead has `-`.
 - A leader's timeout starts when its proposal is due. It's `--timeout` times k + 1, where k is the
   most failures that more than f nodes each have. So it grows on a slow network, and dishonest
   leaders can't, just by failing, make k larger than some honest node's failures. It shrinks as

@@ -85,7 +85,8 @@ fn leader_cells(ledger: Ledger, plan: Plan, node: NodeId) -> List<Text> {
     else => "positions {spaced(closed)} closed as empty"
   }
 
-  [spaced(buckets), "{ordered}", notes([closures, late, forgiveness(ledger, plan, node)])]
+  owned = if buckets.is_empty() { "none" } else { spaced(buckets) }
+  [owned, "{ordered}", notes([closures, late, forgiveness(ledger, plan, node)])]
 }
 
 fn notes(parts: [Text]) -> Text { parts.filter(part => not part.is_empty()).join("; ") }
