@@ -484,3 +484,23 @@ test "every filing is registered though f nodes rest for good and are switched o
   expect_rules_hold(outcome)
   expect not outcome.longest_ledger().log.has(:empty)
 }
+
+// In period 17, node 2 is banned, but would lead because node 3's ban ends later.
+test "a ban that's earned during a rest ends when it would have without the rest" {
+  rests: List<(Int, Int, Int)> = each([], [(2, 17, 18)])
+  outages: List<Outage> = [
+    Outage { node: 2, from: 600, until: 1100 },
+    Outage { node: 3, from: 200, until: 700 },
+  ]
+
+  outcome = run(Scenario {
+    cluster: with_rests(Cluster {}, rests),
+    workload: Workload { filings: 1000 },
+    conditions: Conditions { outages },
+  })
+
+  expect_rules_hold(outcome)
+  plans = outcome.longest_ledger().plans
+  expect plans[18].standings[2].failures == 3
+  expect plans[18..].first_where(plan => plan.leaders.has(2))?.period == 24
+}
