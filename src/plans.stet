@@ -539,6 +539,29 @@ pub proof fn resting_is_not_held_against(
   liars_are_ignored(plan, entries, node, liars)
 }
 
+// A node that's late earns the same ban during a rest as it would have on the rota. `on_rota` is
+// the plan that the period would have had without that node's rest.
+pub proof fn resting_adds_nothing_to_a_ban(
+  plan: Plan,
+  entries: [Entry],
+  on_rota: Plan,
+  its_entries: [Entry],
+  node: NodeId,
+) {
+  require entries.size == plan.size(), its_entries.size == on_rota.size()
+  require on_rota.period == plan.period, on_rota.standings == plan.standings
+  require plan.resting.has(node),
+    every other: NodeId {
+      on_rota.resting.has(other) == (plan.resting.has(other) and other != node)
+    }
+
+  require plan.was_late(node, entries), on_rota.was_late(node, its_entries)
+  require not on_rota.was_closed(node, its_entries)
+
+  claim plan.next(entries).standings[node].banned_until
+    == on_rota.next(its_entries).standings[node].banned_until
+}
+
 // Complaints from any f + 1 leaders are enough, whatever the others say.
 pub proof fn witnesses_are_heard(plan: Plan, entries: [Entry], node: NodeId, witnesses: [NodeId]) {
   require witnesses.size > plan.cluster.max_faulty(), witnesses.all_distinct(leader => leader)
