@@ -1,7 +1,10 @@
 # Notes
 
 ## Open questions
-None.
+- **Should a rest pause the count toward forgiveness, in place of starting it again?** Rule 9 wants a
+  term in a row, so today a rest starts the count again. A node that rests can therefore be forgiven
+  later, and if it fails meanwhile, its count is higher and its new ban longer. Rule 13 is taken not
+  to cover that.
 
 ## Rules that must always hold
 1. No filing appears twice in the register.
@@ -25,7 +28,7 @@ None.
 11. Every line of `--intake` gets its receipt once messages get through, even one that's given only
     to faulty nodes.
 12. No sender can make an honest leader fail by resending a filing or changing its title.
-13. Every rest that's accepted is kept, and adds no failure and no ban.
+13. Every rest that's accepted is kept, and adds no failure, no ban and no length to that node's ban.
 
 ## Other rules
 - Two filings with the same sender and sequence number are the same filing, whatever their titles.
@@ -74,9 +77,10 @@ None.
 - The timeout and the length of a new ban go by the counts as they then stand.
 - When a count falls, the node's row of that period has the note `one failure forgiven`. A period
   that isn't complete has no such note.
-- A ban that's earned while a banned node sits out or rests, or together with another, follows the
-  other one. Any other starts with the next period. So a stall just before a rest earns its whole
-  ban, though the complaints come during the rest.
+- A ban that's earned while a node sits out, or together with another, follows the other one. Any
+  other starts with the next period. One that's earned during a rest begins when it would have, had
+  that node been on the rota in that period. So a stall just before a rest earns its whole ban,
+  though the complaints come during the rest.
 - A node complains only in the period after a stall, so complaints that miss that period's log
   lapse.
 - A node that sits out or rests still votes, registers filings and answers senders.

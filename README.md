@@ -225,8 +225,9 @@ Of each period's leaders, buckets and timeout, which follow from the settings an
   as that goes on. So their failures add up.
 - A failure that brings a node's count to k bans it for 2k periods, and no ban is cut short. If the
   node is leading, the ban starts with the next period, and can overlap an earlier one. If it's
-  sitting out or resting, the ban waits for any earlier one to end. So a rest can keep a node out
-  for longer than it would have been (REVIEWS.md).
+  sitting out, the ban waits for the earlier one to end.
+- A ban that's earned during a rest ends just when it would have, had that node been on the rota in
+  that period.
 - The banned nodes on the rota sit out, and no others do. If more than f are banned, only the f
   whose bans end last sit out.
 - A period's timeout is `--timeout` times k + 1, where k is the most failures that more than f nodes

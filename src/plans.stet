@@ -319,12 +319,12 @@ pub fn Plan.next(self, entries: [Entry]) -> Plan {
   }
 
   // A failure that brings a node's count to k bans it for 2k periods. They start with the next
-  // period, or if the node is sitting out or resting, once its last ban is over.
+  // period, or if the node is sitting out or would be but for a rest, once its last ban is over.
   claim every node, after in result.standings {
     spec before = @standings[node]
     spec added = Int(@was_late(node, entries)) + Int(@was_closed(node, entries))
     spec length = range_list(before.failures + 1, after.failures + 1).sum(k => 2 * k)
-    spec starts = if @leaders.has(node) {
+    spec starts = if @leaders.has(node) or (@resting.has(node) and not @is_benched(node)) {
       result.period
     } else {
       max(result.period, before.banned_until)
@@ -353,12 +353,11 @@ pub fn Plan.next(self, entries: [Entry]) -> Plan {
 
 // The first failure costs two periods, the second four, and so on. Complaints come a period late,
 // when the node may already be sitting out, or have failed again. Then one ban follows the other,
-// or stalling would cost a leader less than crashing. A resting node may have no ban to follow.
-// Forgiveness leaves a ban as it is.
+// or stalling would cost a leader less than crashing. Forgiveness leaves a ban as it is.
 fn Plan.standing_after(self, node: NodeId, entries: [Entry]) -> Standing {
   var standing = @standings[node]
   var ban_starts = @period + 1
-  if not @leaders.has(node) { ban_starts = max(ban_starts, standing.banned_until) }
+  if @is_benched(node) { ban_starts = standing.banned_until }
   for has_failed in [@was_late(node, entries), @was_closed(node, entries)] {
     if has_failed {
       standing.failures += 1
@@ -377,6 +376,35 @@ fn Plan.standing_after(self, node: NodeId, entries: [Entry]) -> Standing {
   }
 
   standing
+}
+
+// Whether the node sits out, or would if it weren't resting.
+fn Plan.is_benched(self, node: NodeId) -> Bool {
+  require node < @cluster.nodes
+  claim if not @resting.has(node) { result == not @leaders.has(node) }
+
+  if @standings[node].banned_until <= @period { return false }
+  ahead = @banned_longer(node)
+
+  // A banned node on the rota leads just when f of those fill the bench.
+  spec listed = @leaders + @resting + ahead
+  if @leaders.has(node) {
+    proof pigeonhole(range_list(0, @cluster.nodes), other => NodeId(other), listed)
+  } else if not @resting.has(node) {
+    proof pigeonhole_in_range(listed + [node], other => other, 0, @cluster.nodes)
+  }
+
+  ahead.size < @cluster.max_faulty()
+}
+
+// The nodes on the rota that would be benched before this one.
+fn Plan.banned_longer(self, node: NodeId) -> List<NodeId> {
+  require node < @cluster.nodes
+
+  ends = @standings[node].banned_until
+  List.filled_by(@cluster.nodes, other => NodeId(other)).filter(other => {
+    not @resting.has(other) and (@standings[other].banned_until, -other) > (ends, -node)
+  })
 }
 
 // Benches up to f banned nodes of the rota, starting with those whose bans end last.
@@ -544,11 +572,14 @@ pub proof fn resting_is_not_held_against(
 pub proof fn resting_adds_nothing_to_a_ban(
   plan: Plan,
   entries: [Entry],
+  next: Plan,
   on_rota: Plan,
   its_entries: [Entry],
+  its_next: Plan,
   node: NodeId,
 ) {
-  require entries.size == plan.size(), its_entries.size == on_rota.size()
+  require entries.size == plan.size(), next == plan.next(entries)
+  require its_entries.size == on_rota.size(), its_next == on_rota.next(its_entries)
   require on_rota.period == plan.period, on_rota.standings == plan.standings
   require plan.resting.has(node),
     every other: NodeId {
@@ -558,8 +589,12 @@ pub proof fn resting_adds_nothing_to_a_ban(
   require plan.was_late(node, entries), on_rota.was_late(node, its_entries)
   require not on_rota.was_closed(node, its_entries)
 
-  claim plan.next(entries).standings[node].banned_until
-    == on_rota.next(its_entries).standings[node].banned_until
+  claim next.standings[node].banned_until == its_next.standings[node].banned_until
+
+  pigeonhole(plan.banned_longer(node), other => other, on_rota.banned_longer(node))
+  pigeonhole(on_rota.banned_longer(node), other => other, plan.banned_longer(node))
+  prove plan.is_benched(node) == on_rota.is_benched(node)
+  prove not plan.was_closed(node, entries)
 }
 
 // Complaints from any f + 1 leaders are enough, whatever the others say.
