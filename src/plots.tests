@@ -31,6 +31,7 @@ data Plot {
   conduct: Conduct,
   max_delay: Interval,
   pace: Pace = :random,
+  remote: List<NodeId> = [],  // If there are any, the links between the other nodes take one tick.
   are_vandals: Bool = false,  // whether they also send whatever they can forge
   periods: Size = 10,
   seed: u32 = 0,
@@ -73,26 +74,28 @@ fn Plot.with_false_complaints(self, batch: Batch) -> Batch {
 }
 
 // The plot's network. It loses nothing, and takes no longer than `max_delay`.
-type Wire { network: Network, rng: random.Rng, pace: Pace, hold: Size }
+type Wire { network: Network, rng: random.Rng, pace: Pace, hold: Size, remote: List<NodeId> }
 
 fn Wire.new(plot: Plot) -> Wire {
-  (max_delay, hold) = match plot.pace {
-    :random => (plot.max_delay, 0)
-    :uneven | :racing => (1, plot.max_delay - 1)
-  }
-
+  is_plain = plot.pace is :random and plot.remote.is_empty()
+  (max_delay, hold) = if is_plain { (plot.max_delay, 0) } else { (1, plot.max_delay - 1) }
   network = Network(Conditions { max_delay }, random.new(plot.seed))
-  Wire { network, rng: random.stream(plot.seed, 1), pace: plot.pace, hold }
+  Wire { network, rng: random.stream(plot.seed, 1), pace: plot.pace, hold, remote: plot.remote }
 }
 
 fn Wire.send(edit self, now: Tick, from: NodeId, to: NodeId, message: Message) {
-  is_slow = match message {
-    :step(_, :vote(signed)) if @pace is :racing => to == 1 and signed.vote.phase is :prepare
-    else => @rng.below(4) > 0
+  held = match message {
+    _ if @pace is :random => @rng.below(@hold + 1)
+    :step(_, :vote(signed)) if @pace is :racing => if to == 1 and signed.vote.phase is :prepare {
+      @hold
+    } else {
+      0
+    }
+    else => if @rng.below(4) > 0 { @hold } else { 0 }
   }
 
-  held = if is_slow and from != to { @hold } else { 0 }
-  @network.send(now + held, from, to, Frozen.of(message))
+  is_slow = from != to and (@remote.is_empty() or @remote.has(from) or @remote.has(to))
+  @network.send(if is_slow { now + held } else { now }, from, to, Frozen.of(message))
 }
 
 fn Plot.send(self, edit wire: Wire, now: Tick, plotter: Member, to: NodeId, message: Message) {
@@ -386,4 +389,19 @@ test "a plotter can't bench an honest leader by making it start late as well" (s
   }
 
   plot.expect_only_stallers_sit_out()
+}
+
+const obedient = Conduct { as_leader: straight, as_voter: straight }
+
+// While it leads, the others keep to its pace. While it rests, they don't.
+test "an honest node with slow links doesn't fail on its return from a long rest" {
+  plot = Plot {
+    cluster: with_rests(Cluster { timeout: 12_000 }, [(1, 2, each(300, 1000))]),
+    plotters: [],
+    conduct: obedient,
+    max_delay: 1000,
+    remote: [1],
+  }
+
+  Plot { ..plot, periods: plot.cluster.rests.value[0].until + 20 }.expect_only_stallers_sit_out()
 }
