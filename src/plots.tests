@@ -1,7 +1,7 @@
 // Dishonest nodes plot to stall a cluster whose network is good. These tests go by the clock, and
 // not by what the nodes say, to tell who kept the others waiting.
 import random
-import ./cluster { Cluster, Interval, NodeId, Share, Tick }
+import ./cluster { Cluster, Interval, NodeId, Period, Share, Tick }
 import ./entries { Batch, Proposal }
 import ./members { Fault, Member }
 import ./messages { Message, Stall, Step }
@@ -29,6 +29,7 @@ data Plot {
   cluster: Cluster,
   plotters: List<NodeId>,
   conduct: Conduct,
+  begins_in: Period = 0,  // Before this period, the plotters lie but hold nothing back.
   max_delay: Interval,
   pace: Pace = :random,
   remote: List<NodeId> = [],  // If there are any, the links between the other nodes take one tick.
@@ -113,7 +114,8 @@ fn Plot.send(self, edit wire: Wire, now: Tick, plotter: Member, to: NodeId, mess
     }
   }
 
-  match if @includes(to) { Timing.prompt } else { @timing(is_leader, to, message) } {
+  is_helping = @includes(to) or plotter.node.ledger.plan().period < @begins_in
+  match if is_helping { Timing.prompt } else { @timing(is_leader, to, message) } {
     :prompt => wire.send(now, from, to, told)
     :late(lag) => wire.send(now + lag * @cluster.timeout / 60, from, to, told)
     :withheld => {}
@@ -404,4 +406,37 @@ test "an honest node with slow links doesn't fail on its return from a long rest
   }
 
   Plot { ..plot, periods: plot.cluster.rests.value[0].until + 20 }.expect_only_stallers_sit_out()
+}
+
+type LongDelay = Int where 100 <= it <= 400
+type LongRest = Int where 200 <= it <= 400
+
+// The plotters can help the near nodes to leave the others behind, and then leave them to depend on
+// those nodes' votes. So a node has to keep up all through its rest, and not just by the end.
+test "the same goes however far the others could get ahead of the nodes that rest" (
+  nodes: FewNodes,
+  turns: FewTurns,
+  turn_interval: ShortDelay,
+  max_delay: LongDelay,
+  pace: Pace,
+  length: LongRest,
+  lead: Remainder,
+  conduct: Conduct,
+  seed: u32,
+) {
+  set_time_limit(120s)
+  cluster = Cluster { nodes, turns, turn_interval, timeout: 12 * max_delay }
+  remote = List.filled_by(cluster.max_faulty(), at => NodeId(1 + at))
+  until = 2 + length
+  Plot {
+    cluster: with_rests(cluster, remote.map(node => (Int(node), 2, until))),
+    plotters: any_f_nodes(cluster, seed),
+    conduct,
+    begins_in: max(until - lead, 0),
+    max_delay,
+    pace,
+    remote,
+    periods: until + 4,
+    seed,
+  }.expect_only_stallers_sit_out()
 }
