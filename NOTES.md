@@ -65,6 +65,8 @@
   meanwhile. It also runs on during a rest, but a resting node isn't one of the f.
 - The command refuses rests if more than f different nodes would rest in any period, even one that
   the run wouldn't reach. The error names the first such period.
+- The others don't wait for a node that isn't leading. One answer gives it up to as many periods as
+  can pass in a timeout, or 8 if that's more. That's all that it can have missed on a good network.
 - A leader that's slow but never late goes on leading.
 - A leader has one failure for each period in which it stalled. Nobody complains of a period in
   which one of its positions was closed, since that's already counted.

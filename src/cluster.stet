@@ -83,6 +83,10 @@ pub fn Cluster.resend_interval(self) -> Size {
   @timeout.ceil_div(4)
 }
 
+// How many periods a node may fall behind on a good network. The others don't wait for one that
+// isn't leading, so this covers as many as they can finish in a timeout.
+pub fn Cluster.max_lag(self) -> Size { max(8, @timeout / (@turns * @turn_interval)) }
+
 expect Cluster { nodes: 4 }.quorum() == 3
 expect Cluster { nodes: 6 }.quorum() == 4
 expect Cluster { nodes: 7 }.quorum() == 5

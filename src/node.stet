@@ -274,13 +274,13 @@ fn Node.progress(self) -> Progress {
   Progress { log_size: @ledger.log.size, undecided }
 }
 
-// An answer has a few periods at most, so that one question can't cost the whole log.
+// On a good network, one answer brings a node up to date. It has no more periods than that takes,
+// so that one question can't cost the whole log.
 fn Node.help_catch_up(edit self, to: NodeId, progress: Progress) {
   var missing = List<Tally>()
   if progress.log_size < @decisions.size {
-    missing.extend(
-      @decisions[progress.log_size..].first_items(8 * @ledger.cluster.longest_period())
-    )
+    most = @ledger.cluster.max_lag() * @ledger.cluster.longest_period()
+    missing.extend(@decisions[progress.log_size..].first_items(most))
   }
 
   // A node stops voting on a position once it has decided it. If it kept the decision to itself

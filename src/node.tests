@@ -230,3 +230,9 @@ test "no question gets more than eight periods and the open decisions, and a str
   expect node.answer_size(3, Progress { log_size: 1 << 56, undecided }) == 1
   expect node.answer_size(4, Progress { log_size: 0, undecided }) == 0
 }
+
+test "with a long timeout, an answer has as many periods as could pass in it, and no more" {
+  var node = Node(votes.issue_key(0), Cluster { timeout: 400 })
+  for position in 0..200 { node.hear_commits(position, entry_of([])) }
+  expect node.answer_size(3, Progress { log_size: 0, undecided: [] }) == 20 * 8
+}
