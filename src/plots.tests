@@ -1,7 +1,7 @@
 // Dishonest nodes plot to stall a cluster whose network is good. These tests go by the clock, and
 // not by what the nodes say, to tell who kept the others waiting.
 import random
-import ./cluster { Cluster, Interval, NodeId, Period, Share, Tick }
+import ./cluster { Cluster, Interval, NodeId, Share, Tick }
 import ./entries { Batch, Proposal }
 import ./members { Fault, Member }
 import ./messages { Message, Stall, Step }
@@ -29,7 +29,7 @@ data Plot {
   cluster: Cluster,
   plotters: List<NodeId>,
   conduct: Conduct,
-  begins_in: Period = 0,  // Before this period, the plotters lie but hold nothing back.
+  lull: Size = 0,  // the periods before each attack, in which they only hold back from remote nodes
   max_delay: Interval,
   pace: Pace = :random,
   remote: List<NodeId> = [],  // If there are any, the links between the other nodes take one tick.
@@ -101,10 +101,12 @@ fn Wire.send(edit self, now: Tick, from: NodeId, to: NodeId, message: Message) {
 
 fn Plot.send(self, edit wire: Wire, now: Tick, plotter: Member, to: NodeId, message: Message) {
   from = plotter.node.id()
-  var is_leader = false, told = message
+  var is_leader = false, is_in_lull = false, told = message
   if message is :step(position, step) and position < plotter.node.ledger.plan().end() {
-    leader = plotter.node.ledger.plan_at(position).leader_at(position)
+    plan = plotter.node.ledger.plan_at(position)
+    leader = plan.leader_at(position)
     is_leader = leader == from
+    is_in_lull = plan.period % (@lull + 1) < @lull
     if is_leader { told = :step(position, @slander(step)) }
 
     // It says that every honest leader's position has stalled.
@@ -114,8 +116,15 @@ fn Plot.send(self, edit wire: Wire, now: Tick, plotter: Member, to: NodeId, mess
     }
   }
 
-  is_helping = @includes(to) or plotter.node.ledger.plan().period < @begins_in
-  match if is_helping { Timing.prompt } else { @timing(is_leader, to, message) } {
+  timing: Timing = if @includes(to) {
+    :prompt
+  } else if is_in_lull {
+    if @remote.has(to) { :withheld } else { :prompt }
+  } else {
+    @timing(is_leader, to, message)
+  }
+
+  match timing {
     :prompt => wire.send(now, from, to, told)
     :late(lag) => wire.send(now + lag * @cluster.timeout / 60, from, to, told)
     :withheld => {}
@@ -432,7 +441,7 @@ test "the same goes however far the others could get ahead of the nodes that res
     cluster: with_rests(cluster, remote.map(node => (Int(node), 2, until))),
     plotters: any_f_nodes(cluster, seed),
     conduct,
-    begins_in: max(until - lead, 0),
+    lull: until - lead,
     max_delay,
     pace,
     remote,
@@ -440,3 +449,34 @@ test "the same goes however far the others could get ahead of the nodes that res
     seed,
   }.expect_only_stallers_sit_out()
 }
+
+// Node 3 hurries the others a few periods ahead of node 1, which so hears a proposal long before it
+// can use it. Then it lets only node 1 decide, and without having voted.
+fn ambush(seed: u32) -> Plot {
+  var rng = random.new(seed)
+  var tactic = Tactic { ..straight, commit: [:withheld; 7], other: [:withheld; 7] }
+  tactic.prepare[0] = :late(20 + rng.below(10))
+  tactic.prepare[2] = tactic.prepare[0]
+  tactic.prepare[1] = :withheld
+  tactic.commit[1] = :late(35 + rng.below(10))
+  Plot {
+    cluster: with_rests(Cluster { turns: 1, turn_interval: 1 + rng.below(5), timeout: 600 }, [
+      (1, 0, 100),
+    ]),
+    plotters: [3],
+    conduct: Conduct { as_leader: tactic, as_voter: tactic },
+    lull: 3,
+    max_delay: 50,
+    pace: :racing,
+    remote: [1],
+    periods: 60,
+    seed,
+  }
+}
+
+test "a plotter can't bench an honest leader by leaving a resting node behind" (seed: u32) {
+  set_time_limit(120s)
+  ambush(seed).expect_only_stallers_sit_out()
+}
+
+test "nor with timings that are known to be bad" { ambush(36).expect_only_stallers_sit_out() }
