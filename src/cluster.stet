@@ -63,8 +63,11 @@ pub fn Cluster.quorum(self) -> Size {
   (@nodes + @max_faulty()) / 2 + 1
 }
 
-pub spec fn Cluster.is_due_to_rest(self, node: Int, period: Int) -> Bool {
-  any rest in @rests.value { rest.node == node and rest.from <= period < rest.until }
+pub fn Cluster.is_due_to_rest(self, node: Int, period: Period) -> Bool {
+  claim result
+    == any rest in @rests.value { rest.node == node and rest.from <= period < rest.until }
+
+  @rests.value.any(rest => rest.node == node and rest.covers(period))
 }
 
 pub fn Cluster.bucket_count(self) -> Size { @nodes * @buckets_per_node }

@@ -18,8 +18,11 @@ pub data Outgoing { to: NodeId? = none, message: Message }
 
 pub fn Outgoing.is_for(self, node: NodeId) -> Bool { @to is none or @to == node }
 
-// Which of round 0's messages this is. The proposal has no phase.
-data EarlyStep { from: NodeId, position: Position, phase: Phase? }
+// Which of round 0's messages this is. The proposal has no phase. Each of a period's positions has
+// its own place, which those of later periods use again.
+data EarlyKey { from: NodeId, place: Size, phase: Phase? }
+
+data EarlyStep { position: Position, step: Step }
 
 // A batch that `from` proposed for a position, whether or not that's its own.
 data Offer { from: NodeId, position: Position, entry: Entry }
@@ -35,7 +38,7 @@ pub type Node {
   claimed: Set<FilingId> = Set(),  // in the batches that it has voted for in this period
   complaints: Complaints = [],  // about the period before
   pub readonly refusals: Map<Position, Refusal> = Map(),  // of leaders' proposals
-  early: Map<EarlyStep, Step> = Map(),  // from nodes that are already in the next period
+  early: Map<EarlyKey, EarlyStep> = Map(),  // from nodes that are already in a later period
   offers: ProofOnly<List<Offer>> = proof_only([]),  // all that it has received or made
   report_progress_at: Tick = 0,
   outbox: List<Outgoing> = [],
@@ -58,7 +61,7 @@ pub type Node {
 
   claim every plan in @ledger.plans { were_admissible(plan, @ledger.log, @retired, @slots) }
 
-  // Nobody can propose in a leader's name, not even while the node is a period behind.
+  // Nobody can propose in a leader's name, not even while the node is behind.
   claim every slot in @slots {
     every entry: Entry {
       if has_backed(slot.voter.history, entry) {
@@ -67,7 +70,7 @@ pub type Node {
     }
   }
 
-  claim every early, step in @early { is_offered(@offers, early.from, early.position, step) }
+  claim every key, early in @early { is_offered(@offers, key.from, early.position, early.step) }
 
   // Whatever it has told a sender is in its register, and stays there.
   claim every answer in @answers { confirms(@ledger.register.records, answer) }
@@ -241,7 +244,7 @@ fn Node.handle(edit self, now: Tick, from: NodeId, position: Position, step: Ste
   proved require is_offered(@offers, from, position, step)
 
   if position < @ledger.plan().start { return }
-  if position >= @ledger.plan().end() { return @keep_for_next_period(from, position, step) }
+  if position >= @ledger.plan().end() { return @keep_for_later(from, position, step) }
   match step {
     :propose(batch) => @consider(now, from, position, batch)
     :vote(signed) => @slot(position).count_vote(now, signed)
@@ -252,17 +255,28 @@ fn Node.handle(edit self, now: Tick, from: NodeId, position: Position, step: Ste
   @collect(position)
 }
 
-// Keeps at most three messages from each node for each position, so that nobody can flood it. What
-// it drops will be sent again, or made up for by a decision.
-fn Node.keep_for_next_period(edit self, from: NodeId, position: Position, step: Step) {
+// Keeps a period's worth of messages from each node, so that it can vote as soon as it has caught
+// up, but nobody can flood it. What it drops will be sent again, or made up for by a decision.
+fn Node.keep_for_later(edit self, from: NodeId, position: Position, step: Step) {
   proved require is_offered(@offers, from, position, step)
 
-  if position >= @ledger.plan().end() + @ledger.cluster.longest_period() { return }
-  match step {
-    :propose(_) => @early[EarlyStep { from, position, phase: none }] = step
-    :vote(signed) => @early[EarlyStep { from, position, phase: signed.vote.phase }] = step
-    :stalled(_) | :settle(_) => {}
+  places = @ledger.cluster.longest_period()
+  if position >= @ledger.plan().end() + places and not @may_be_left_behind() { return }
+  phase: Phase? = match step {
+    :propose(_) => none
+    :vote(signed) => signed.vote.phase
+    :stalled(_) | :settle(_) => return
   }
+
+  key = EarlyKey { from, place: position % places, phase }
+  if @early.get(key) is some(kept) and kept.position > position { return }
+  @early[key] = EarlyStep { position, step }
+}
+
+// The others wait for a leader in each period, but can get many periods ahead of any other node.
+fn Node.may_be_left_behind(self) -> Bool {
+  plan = @ledger.plan()
+  not plan.leaders.has(@id()) or plan.cluster.is_due_to_rest(@id(), plan.period + 1)
 }
 
 fn Node.progress(self) -> Progress {
@@ -396,7 +410,9 @@ fn Node.commit_next(edit self, now: Tick) {
 }
 
 fn Node.handle_early_steps(edit self, now: Tick) {
-  for early, step in replace(edit @early, Map()) { @handle(now, early.from, early.position, step) }
+  for key, early in replace(edit @early, Map()) {
+    @handle(now, key.from, early.position, early.step)
+  }
 }
 
 // The leaders whose positions stalled in a period that has ended. One with an empty position is

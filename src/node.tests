@@ -1,6 +1,6 @@
 import ./entries { Entry }
 import ./filings
-import ./samples { batch_of, entry_of, filing, tally_of }
+import ./samples { batch_of, entry_of, filing, tally_of, with_rests }
 import ./votes { Vote }
 
 fn new_node(id: NodeId) -> Node { Node(votes.issue_key(id), Cluster {}) }
@@ -157,6 +157,35 @@ test "messages for the next period are kept until it begins, and later ones aren
 
   for position in 0..8 { node.hear_commits(position, entry_of([])) }
   expect node.ledger.log.size == 16
+}
+
+fn Node.hear_decisions(edit self, until: Position) {
+  @receive(1, 0, :decisions(List.filled_by(until, position => {
+    tally_of(Vote { position, round: 0, phase: :commit, entry: entry_of([]) }, [0, 1, 2])
+  })))
+}
+
+test "a node that's due to rest keeps the newest period's worth of messages, and no more" {
+  var node = Node(votes.issue_key(3), with_rests(Cluster {}, [(3, 1, 1000)]))
+  var positions = List.filled_by(992, at => 8 + at)
+  if each(false, true) { positions.reverse() }
+  for position in positions { node.hear_commits(position, entry_of([])) }
+  expect node.early.size == 3 * 8
+
+  node.hear_decisions(992)
+  expect node.ledger.log.size == 1000
+}
+
+test "so does a node that sits out" {
+  var node = new_node(3)
+  for position in 0..8 {
+    node.hear_commits(position, if position == 3 { :empty } else { entry_of([]) })
+  }
+
+  // These are period 3's positions, and the node is in period 1.
+  for position in 20..28 { node.hear_commits(position, entry_of([])) }
+  node.hear_decisions(20)
+  expect node.ledger.log.size == 28
 }
 
 test "an early proposal gets its vote as the period begins, and an impostor's doesn't" {
