@@ -1,7 +1,7 @@
 // Dishonest nodes plot to stall a cluster whose network is good. These tests go by the clock, and
 // not by what the nodes say, to tell who kept the others waiting.
 import random
-import ./cluster { Cluster, Interval, NodeId, Share, Tick }
+import ./cluster { Cluster, Interval, NodeId, Period, Share, Tick }
 import ./entries { Batch, Proposal }
 import ./members { Fault, Member }
 import ./messages { Message, Stall, Step }
@@ -30,6 +30,8 @@ data Plot {
   plotters: List<NodeId>,
   conduct: Conduct,
   lull: Size = 0,  // the periods before each attack, in which they only hold back from remote nodes
+  begins_in: Period = 0,  // Until then the plotters hold nothing back,
+  unlucky: List<NodeId> = [],  // and these honest nodes' proposals are lost.
   max_delay: Interval,
   pace: Pace = :random,
   remote: List<NodeId> = [],  // If there are any, the links between the other nodes take one tick.
@@ -42,6 +44,12 @@ data Plot {
 data Diary { node: NodeId, plans: List<Plan> = [], committed_at: List<Tick> = [] }
 
 fn Plot.includes(self, node: NodeId) -> Bool { @plotters.has(node) }
+
+fn Plot.has_begun(self, member: Member) -> Bool { member.node.ledger.plan().period >= @begins_in }
+
+fn Plot.loses(self, from: Member, message: Message) -> Bool {
+  message is :step(_, :propose(_)) and @unlucky.has(from.node.id()) and not @has_begun(from)
+}
 
 fn Plot.timing(self, is_leader: Bool, to: NodeId, message: Message) -> Timing {
   tactic = if is_leader { @conduct.as_leader } else { @conduct.as_voter }
@@ -116,7 +124,7 @@ fn Plot.send(self, edit wire: Wire, now: Tick, plotter: Member, to: NodeId, mess
     }
   }
 
-  timing: Timing = if @includes(to) {
+  timing: Timing = if @includes(to) or not @has_begun(plotter) {
     :prompt
   } else if is_in_lull {
     if @remote.has(to) { :withheld } else { :prompt }
@@ -158,7 +166,7 @@ fn Plot.run(self) -> List<Diary> {
           if not outgoing.is_for(to) { continue }
           if @includes(id) {
             @send(edit wire, now, member, to, outgoing.message)
-          } else {
+          } else if not @loses(member, outgoing.message) {
             wire.send(now, id, to, outgoing.message)
           }
         }
@@ -187,7 +195,7 @@ fn Diary.held_up_by(self, period: Int) -> NodeId? {
   began = if period == 0 { 0 } else { @committed_at[plan.start - 1] }
   for at in 0..plan.size() {
     due = began + (at / plan.leaders.size + 1) * plan.cluster.turn_interval
-    if @committed_at[plan.start + at] > due + plan.cluster.timeout {
+    if @committed_at[plan.start + at] > due + plan.patience() {
       return plan.leaders[at % plan.leaders.size]
     }
   }
@@ -480,3 +488,31 @@ test "a plotter can't bench an honest leader by leaving a resting node behind" (
 }
 
 test "nor with timings that are known to be bad" { ambush(36).expect_only_stallers_sit_out() }
+
+// Node 6 is unlucky four times, and so sits out periods 16 to 23. That leaves only two honest
+// leaders.
+test "leaders that keep everyone waiting sit out, though two nodes rest and an honest one sits out" {
+  var tactic = Tactic { ..straight, commit: [:withheld; 7], other: [:withheld; 7] }
+  for to in [0, 1] {
+    tactic.propose[to] = :withheld
+    tactic.prepare[to] = :withheld
+  }
+
+  diaries = Plot {
+    cluster: with_rests(Cluster { nodes: 7 }, [(0, 16, 30), (1, 16, 30)]),
+    plotters: [2, 3],
+    conduct: Conduct { as_leader: tactic, as_voter: tactic },
+    begins_in: 16,
+    unlucky: [6],
+    max_delay: 5,
+    periods: 20,
+  }.run()
+
+  plans = diaries[0].plans
+  expect plans[16].leaders == [2, 3, 4, 5] and plans[17].leaders == [2, 3, 4, 5]
+  expect diaries.all(diary => diary.held_up_by(16) == 2)
+  expect plans[18].standings[2].failures == 1 and plans[18].standings[3].failures == 1
+
+  // With node 6, that makes f that sit out.
+  expect plans[18].leaders == [3, 4, 5]
+}
