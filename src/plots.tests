@@ -210,25 +210,60 @@ fn Plot.expect_only_stallers_sit_out(self) {
 
   for node in 0..@cluster.nodes {
     // A plotter's longer ban could hide an honest leader's, so this looks at the failures too.
-    if not @includes(node) {
+    if @unlucky.has(node) {
+      for period in @begins_in..@periods { expect not fails_in(plans, period, node) }
+    } else if not @includes(node) {
       expect plans.all(plan => plan.leaders.has(node) or plan.resting.has(node))
       expect plans.all(plan => plan.standings[node].failures == 0)
     }
 
     for period in 0..@periods - 1 {
-      // A node that rests in the next period has no batch to complain in.
-      kept_waiting = diaries.count(diary => {
-        diary.held_up_by(period) == node and not plans[period + 1].resting.has(diary.node)
+      waiting = diaries.filter_map(diary => if diary.held_up_by(period) == node {
+        diary.node
+      } else {
+        none
       })
 
-      if kept_waiting > @cluster.max_faulty() { expect not plans[period + 2].leaders.has(node) }
+      if waiting.size <= @cluster.max_faulty() { continue }
+
+      // The next period's leaders can complain at once. Word from other nodes has to reach them.
+      if waiting.count(other => plans[period + 1].leaders.has(other)) > @cluster.max_faulty() {
+        expect is_off_duty(plans[period + 2], node)
+      }
+
+      last = @first_to_hear_of(period, diaries) else continue
+      expect List.filled_by(last + 1 - period, at => period + at).any(later => {
+        fails_in(plans, later, node) and is_off_duty(plans[later + 1], node)
+      })
     }
   }
+}
+
+fn fails_in(plans: [Plan], period: Int, node: NodeId) -> Bool {
+  plans[period + 1].standings[node].failures > plans[period].standings[node].failures
+}
+
+// Whether the node doesn't lead, or only does because f others sit out.
+fn is_off_duty(plan: Plan, node: NodeId) -> Bool {
+  not plan.leaders.has(node)
+    or plan.leaders.size + plan.resting.size + plan.cluster.max_faulty() == plan.cluster.nodes
+}
+
+// The first period to begin once every honest node has finished this one, and has had time to tell
+// the others.
+fn Plot.first_to_hear_of(self, period: Int, diaries: [Diary]) -> Int? {
+  plans = diaries[0].plans[..@periods]
+  ended = diaries.map(diary => diary.committed_at[plans[period].end() - 1]).max() else return none
+  heard = ended + @cluster.resend_interval() + @max_delay
+  plans[period + 1..].first_where(
+    plan => diaries.all(diary => diary.committed_at[plan.start - 1] >= heard)
+  )?.period
 }
 
 type FewNodes = Int where 4 <= it <= 7
 type FewTurns = Int where 1 <= it <= 2
 type ShortDelay = Int where 1 <= it <= 5
+type ShortLull = Int where 0 <= it <= 2
 
 test "whatever the plot, a leader that keeps the others waiting sits out, and no honest one does" (
   nodes: FewNodes,
@@ -282,8 +317,39 @@ test "the same goes while up to f nodes rest" (
   Plot { cluster, plotters, conduct, max_delay: 5, pace, seed }.expect_only_stallers_sit_out()
 }
 
-// Only leaders can complain, and one complaint could be a lie.
-test "a leader can keep f leaders and a resting node waiting, and go on leading" {
+// With a turn interval of 1, many periods can pass while word of a stall is on its way.
+test "the same goes while f nodes rest and honest ones sit out, however short the periods" (
+  nodes: FewNodes,
+  turns: FewTurns,
+  turn_interval: ShortDelay,
+  max_delay: Delay,
+  pace: Pace,
+  lull: ShortLull,
+  conduct: Conduct,
+  seed: u32,
+) {
+  set_time_limit(120s)
+  cluster = Cluster { nodes, turns, turn_interval, timeout: 12 * max_delay }
+  f = cluster.max_faulty()
+  var rng = random.new(seed), order = copy Plan.first(cluster).leaders
+  rng.shuffle(edit order)
+  resting = order[f..2 * f]
+  Plot {
+    cluster: with_rests(cluster, resting.map(node => (Int(node), 9, 30))),
+    plotters: order[..f],
+    conduct,
+    lull,
+    begins_in: 9,
+    unlucky: order[2 * f..][..1 + rng.below(f)],
+    max_delay,
+    pace,
+    remote: if rng.below(2) == 0 { resting } else { [] },
+    periods: 20,
+    seed,
+  }.expect_only_stallers_sit_out()
+}
+
+test "a leader that keeps f leaders and a resting node waiting sits out" {
   var as_leader = straight
   as_leader.propose[0] = :late(46)
   as_leader.propose[1] = :late(50)
@@ -298,7 +364,7 @@ test "a leader can keep f leaders and a resting node waiting, and go on leading"
 
   diaries = plot.run()
   expect diaries.filter(diary => diary.held_up_by(0) == 2).map(diary => diary.node) == [0, 1]
-  expect diaries[0].plans[2].leaders.has(2)
+  expect diaries[0].plans.any(plan => plan.standings[2].failures > 0)
   plot.expect_only_stallers_sit_out()
 }
 
