@@ -109,7 +109,7 @@ fn Member.tamper(edit self, position: Position, batch: Batch) -> Batch {
   }
 
   @last_proposed = filings.first()
-  @tampered[position] = Frozen.of(Proposal { filings, complaints: batch.complaints })
+  @tampered[position] = Frozen.of(Proposal { ..batch.value, filings })
   @tampered[position]
 }
 

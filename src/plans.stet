@@ -3,6 +3,7 @@
 import ./cluster { Cluster, NodeId, Period, Position }
 import ./entries { Entry }
 import ./filings { Bucket, FilingId }
+import ./petitions { Charge, Petition }
 
 // A node is forgiven one failure each time that it has led this many periods in a row without one.
 // That's long enough for every bucket to come round to it, so that a network which picks on one
@@ -19,6 +20,7 @@ pub data Standing {
   failures: Size = 0,        // that haven't been forgiven
   banned_until: Period = 0,  // It's banned from the periods before this one.
   streak: Size = 0,          // the periods that count toward its next forgiveness
+  judged_until: Period = 0,  // A stall before this period can't be counted any more.
 }
 
 pub type Plan {
@@ -260,11 +262,68 @@ pub spec fn Plan.has_complained(self, leader: NodeId, node: NodeId, entries: [En
   }
 }
 
-// Whether the period's entries show that the node stalled in the period before. A position that was
-// finished late looks like any other, and nodes can decide it in different rounds, so this goes by
-// complaints. Of more than f leaders, one is honest.
-pub fn Plan.was_late(self, node: NodeId, entries: [Entry]) -> Bool {
-  @complainers(node, entries).size > @cluster.max_faulty()
+// Whether the charge can count in this period. Word of a stall may take many periods to reach a
+// leader, but no stall counts twice, and none can be saved up for long.
+pub fn Plan.is_open(self, charge: Charge) -> Bool {
+  charge.leader < @cluster.nodes
+    and @standings[charge.leader].judged_until <= charge.period
+    and 1 <= @period - charge.period <= @cluster.max_lag()
+}
+
+pub fn Plan.upholds(self, petition: Petition) -> Bool {
+  @is_open(petition.charge)
+    and petition.signers.size > @cluster.max_faulty()
+    and petition.signers.all(signer => signer < @cluster.nodes)
+}
+
+// The petition that's upheld against the node, given the period's entries. If there are several,
+// the later stalls can still count in later periods.
+fn Plan.earliest_petition(self, node: NodeId, entries: [Entry]) -> Petition? {
+  claim if result is some(petition) {
+    petition.charge.leader == node and @upholds(petition) and has_petition(entries, petition)
+  }
+
+  claim every petition: Petition {
+    if has_petition(entries, petition) and petition.charge.leader == node and @upholds(petition) {
+      result is not none
+    }
+  }
+
+  var earliest: Petition? = none
+  for entry in entries {
+    :batch(batch) = entry else continue
+    for petition in batch.petitions {
+      if petition.charge.leader != node or not @upholds(petition) { continue }
+      if petition.charge.period < (earliest?.charge.period else @period) { earliest = petition }
+    }
+  }
+
+  earliest
+}
+
+pub spec fn has_petition(entries: [Entry], petition: Petition) -> Bool {
+  any entry in entries { entry is :batch(batch) and batch.petitions.has(petition) }
+}
+
+// A stall that counts as a failure: the period that it was in, and the nodes that say so.
+pub data Lateness { period: Int, witnesses: List<NodeId> }
+
+// The earlier stall of the node's that the period's entries show. A position that was finished late
+// looks like any other, and nodes can decide it in different rounds, so this goes by complaints. Of
+// more than f nodes, one is honest. Rests and bans can leave too few honest leaders to complain, so
+// a petition will do instead.
+pub fn Plan.lateness(self, node: NodeId, entries: [Entry]) -> Lateness? {
+  complainers = @complainers(node, entries)
+  if complainers.size > @cluster.max_faulty() {
+    return Lateness { period: @period - 1, witnesses: complainers }
+  }
+
+  petition = try @earliest_petition(node, entries)
+  Lateness { period: petition.charge.period, witnesses: petition.signers }
+}
+
+spec fn Plan.was_late(self, node: NodeId, entries: [Entry]) -> Bool {
+  @lateness(node, entries) is not none
 }
 
 spec fn Plan.has_failed(self, node: NodeId, entries: [Entry]) -> Bool {
@@ -351,14 +410,17 @@ pub fn Plan.next(self, entries: [Entry]) -> Plan {
   Plan { cluster: @cluster, period, start: @end(), standings, resting, leaders, owners }
 }
 
-// The first failure costs two periods, the second four, and so on. Complaints come a period late,
+// The first failure costs two periods, the second four, and so on. Complaints come late,
 // when the node may already be sitting out, or have failed again. Then one ban follows the other,
 // or stalling would cost a leader less than crashing. Forgiveness leaves a ban as it is.
 fn Plan.standing_after(self, node: NodeId, entries: [Entry]) -> Standing {
   var standing = @standings[node]
+  late = @lateness(node, entries)
+  if late is some(stall) { standing.judged_until = stall.period + 1 }
+
   var ban_starts = @period + 1
   if @is_benched(node) { ban_starts = standing.banned_until }
-  for has_failed in [@was_late(node, entries), @was_closed(node, entries)] {
+  for has_failed in [late is not none, @was_closed(node, entries)] {
     if has_failed {
       standing.failures += 1
       ban_starts += 2 * standing.failures
@@ -533,16 +595,27 @@ proof fn counts_around(sorted: [Size], at: Int) {
   claim sorted.count(each => each >= sorted[at] + 1) < sorted.size - at
 }
 
+// Whether the entries have the accuser's word against the node, in its own batch or a petition.
+pub spec fn Plan.has_accused(self, accuser: NodeId, node: NodeId, entries: [Entry]) -> Bool {
+  @has_complained(accuser, node, entries) or any petition: Petition {
+    has_petition(entries, petition)
+      and petition.charge.leader == node
+      and petition.signers.has(accuser)
+  }
+}
+
 // Whatever f dishonest nodes say of a leader, it doesn't count as late.
 pub proof fn liars_are_ignored(plan: Plan, entries: [Entry], node: NodeId, liars: [NodeId]) {
   require liars.size <= plan.cluster.max_faulty()
-  require every leader: NodeId {
-    if plan.has_complained(leader, node, entries) { liars.has(leader) }
+  require every other: NodeId {
+    if plan.has_accused(other, node, entries) { liars.has(other) }
   }
 
   claim not plan.was_late(node, entries)
 
-  pigeonhole(plan.complainers(node, entries), leader => leader, liars)
+  if plan.lateness(node, entries) is some(stall) {
+    pigeonhole(stall.witnesses, witness => witness, liars)
+  }
 }
 
 // A resting node has no position to lose and no bucket. Whatever f dishonest nodes say of it, it
@@ -556,8 +629,8 @@ pub proof fn resting_is_not_held_against(
 ) {
   require entries.size == plan.size(), next == plan.next(entries), plan.resting.has(node)
   require liars.size <= plan.cluster.max_faulty()
-  require every leader: NodeId {
-    if plan.has_complained(leader, node, entries) { liars.has(leader) }
+  require every other: NodeId {
+    if plan.has_accused(other, node, entries) { liars.has(other) }
   }
 
   claim every position in plan.start..plan.end() { plan.leader_at(position) != node }

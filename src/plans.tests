@@ -1,5 +1,7 @@
 import ./cluster { NodeCount }
-import ./samples { allowed_rests, complaints_about, entry_of, nodes_due, with_rests }
+import ./samples {
+  allowed_rests, complaints_about, entry_of, nodes_due, passing_on, petition_of, with_rests,
+}
 
 // Returns the next plan, after a period in which these nodes' positions were closed as empty.
 fn Plan.after(self, failed: [Int]) -> Plan {
@@ -247,7 +249,7 @@ test "a stall just before a rest earns its whole ban, which follows any other" {
 
   banned = first_with([(2, 5, 6)]).after_quiet(4).after_complaints(2, [0, 1])
   expect banned.after_complaints(2, [0, 1]).standings[2]
-    == Standing { failures: 2, banned_until: 5 + 2 + 4 }
+    == Standing { failures: 2, banned_until: 5 + 2 + 4, judged_until: 5 }
 }
 
 test "a rest starts the count toward forgiveness again" {
@@ -303,4 +305,37 @@ test "whoever rests or fails, the rota is kept to, and no bucket stays put or sk
 
     plan = next
   }
+}
+
+// Returns the next plan, after a period in which the first leader passed on these petitions.
+fn Plan.after_petitions(self, passed: [Petition]) -> Plan {
+  @next(List.filled_by(@size(), at => if at == 0 { passing_on(passed) } else { entry_of([]) }))
+}
+
+test "a petition takes more than f different nodes of the cluster, whether or not they lead" {
+  plan = first_with([(0, 0, 9), (1, 0, 9)], 7).after([6])
+  expect plan.after_petitions([petition_of(2, 0, [0, 1, 6])]) == plan.after_complaints(2, [3, 4, 5])
+  for signers in [[0, 1, 1], [0, 1, 7]] {
+    expect plan.after_petitions([petition_of(2, 0, signers)]) == plan.after([])
+  }
+
+  expect plan.after_petitions([petition_of(7, 0, [0, 1, 6])]) == plan.after([])
+}
+
+test "a petition counts from the period after the stall, for as long as a node can lag" {
+  (period, failures) = each((1, 0), (2, 1), (9, 1), (10, 0), (11, 0))
+  plan = Plan.first(Cluster {}).after_quiet(10)
+  expect plan.after_petitions([petition_of(2, period, [0, 1])]).standings[2].failures == failures
+}
+
+test "each stall counts once, however often it's brought up, and the earliest counts first" {
+  both = [petition_of(2, 1, [0, 1]), petition_of(2, 0, [0, 3])]
+  var plan = Plan.first(Cluster {}).after_quiet(2)
+  for failures in [1, 2, 2] {
+    plan = plan.after_petitions(both)
+    expect plan.standings[2].failures == failures
+  }
+
+  complained = Plan.first(Cluster {}).after_quiet(2).after_complaints(2, [0, 1])
+  expect complained.after_petitions(both).standings[2].failures == 1
 }

@@ -94,9 +94,9 @@ fn notes(parts: [Text]) -> Text { parts.filter(part => not part.is_empty()).join
 // This is noted in the period that has the complaints, since that's when it counts as a failure.
 fn lateness(ledger: Ledger, plan: Plan, node: NodeId) -> Text {
   entries = ledger.log[plan.start..].first_items(plan.size())
-  if not plan.was_late(node, entries) { return "" }
-  complainers = plan.complainers(node, entries).sorted()
-  "stalled in period {plan.period - 1}, according to nodes {spaced(complainers.map(leader => Int(leader)))}"
+  stall = plan.lateness(node, entries) else return ""
+  witnesses = stall.witnesses.sorted().map(witness => Int(witness))
+  "stalled in period {stall.period}, according to nodes {spaced(witnesses)}"
 }
 
 // A count falls as a period ends, so only the next period's plan shows it.

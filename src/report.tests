@@ -1,7 +1,7 @@
 import ./cluster { Cluster }
 import ./members { Fault }
 import ./network { Conditions }
-import ./samples { allowed_rests, complaints_about, entry_of, with_rests }
+import ./samples { allowed_rests, complaints_about, entry_of, passing_on, petition_of, with_rests }
 import ./workload { Workload }
 
 test "the notes give every failure, and no complaint that didn't count" {
@@ -65,6 +65,14 @@ test "a row says that a node rests, even if it's banned" {
     "2 - - sits out",
     "3 0 2 4 6 0",
   ]
+}
+
+test "the note of a petition gives the stall's own period, and signers that don't lead" {
+  var ledger = Ledger(with_rests(Cluster { turns: 1 }, [(3, 0, 9)]))
+  for _ in 0..9 { ledger.append(entry_of([])) }
+  ledger.append(passing_on([petition_of(2, 1, [3, 0])]))
+  expect rows_of(periods(ledger))[4 * 3 + 2]
+    .ends_with(" 0 stalled in period 1, according to nodes 0 3")
 }
 
 // The period and the leader of each position, counted out without the plans' own arithmetic.

@@ -2,6 +2,7 @@
 import ./cluster { Cluster, NodeId, Rest }
 import ./entries { Batch, Entry, Proposal }
 import ./filings { Filing, FilingId }
+import ./petitions { Charge, Petition }
 import ./votes { Tally, Vote }
 
 // Sender 0's filing. In a default cluster it's in bucket `number % 8`, and in the first period that
@@ -17,6 +18,18 @@ pub fn entry_of(numbers: [Int]) -> Entry { :batch(batch_of(numbers)) }
 // A batch with no filings, and with complaints about these nodes.
 pub fn complaints_about(nodes: [NodeId]) -> Entry {
   :batch(Frozen.of(Proposal { filings: [], complaints: nodes }))
+}
+
+pub fn petition_of(leader: NodeId, period: Size, signers: [Int]) -> Petition {
+  signatures = signers.map(signer => petitions.sign(votes.issue_key(signer), Charge { leader, period }))
+  var petition = Petition.of(signatures[0])
+  for signed in signatures { petition.add(signed) }
+  petition
+}
+
+// A batch with nothing but these petitions.
+pub fn passing_on(passed: [Petition]) -> Entry {
+  :batch(Frozen.of(Proposal { filings: [], petitions: passed }))
 }
 
 pub fn tally_of(vote: Vote, signers: [Int]) -> Tally {
