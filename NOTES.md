@@ -1,10 +1,12 @@
 # Notes
 
 ## Open questions
-- **Should a rest pause the count toward forgiveness, in place of starting it again?** Rule 9 wants a
-  term in a row, so today a rest starts the count again. A node that rests can therefore be forgiven
-  later, and if it fails meanwhile, its count is higher and its new ban longer. Rule 13 is taken not
-  to cover that.
+- **Should a rest pause the count toward forgiveness, in place of starting it again?** Rule 9 wants
+  a term in a row, so today a rest starts the count again. A node that rests can therefore be
+  forgiven later, and if it fails meanwhile, its count is higher and its new ban longer. Rule 13 is
+  taken not to cover that.
+- **Should a node that was switched off get longer to catch up?** It has missed messages, so rule 8
+  doesn't cover it. Today it fails if its rest ends before it has caught up (README.md).
 
 ## Rules that must always hold
 1. No filing appears twice in the register.
@@ -17,10 +19,10 @@
    get through. That includes a network that picks on one bucket.
 6. A stalled position is closed as empty, unless an honest node may have decided its batch. Then the
    batch stands.
-7. A leader that keeps stalling its positions sits out, unless f others do, whether or not they're
-   closed as empty.
-8. On a network that delivers well within the timeout, an honest leader never sits out, whatever the
-   dishonest nodes say of it.
+7. A leader that keeps stalling its positions sits out, unless f others do, whoever rests, and
+   whether or not they're closed as empty.
+8. While every message arrives within a twelfth of the timeout, an honest node never fails, whatever
+   f nodes say of it and however long it has rested.
 9. A node's count of failures falls only after it has led a full term without one, and no ban is
    ever cut short. A term is 20 periods in a row, or as many as there are nodes if that's more.
 10. A receipt is never false, whatever f nodes tell the sender: every honest node's register has, or
@@ -28,13 +30,14 @@
 11. Every line of `--intake` gets its receipt once messages get through, even one that's given only
     to faulty nodes.
 12. No sender can make an honest leader fail by resending a filing or changing its title.
-13. Every rest that's accepted is kept, and adds no failure, no ban and no length to that node's ban.
+13. Every rest that's accepted is kept, and adds no failure, no ban and no length to that node's
+    ban.
 
 ## Other rules
 - Two filings with the same sender and sequence number are the same filing, whatever their titles.
   A node keeps the first title that it's given, and the first to be registered stands.
-- `--fault`, `--cut` and `--rest` add up, and a second `--intake` is refused. Any other option that's
-  given twice keeps its last value.
+- `--fault`, `--cut` and `--rest` add up, and a second `--intake` is refused. Any other option
+  that's given twice keeps its last value.
 - A drawn filing is given to every node, and nobody answers it. So without `--intake`, `forge` is
   the same as `ignore`, and `--retry` is accepted and does nothing.
 - A sender keeps trying until the node has its filing, and a node until the sender has its answer.
@@ -68,14 +71,14 @@
 - The others don't wait for a node that isn't leading. One answer gives it up to as many periods as
   can pass in a timeout, or 8 if that's more. That's all that it can have missed on a good network.
 - A leader that's slow but never late goes on leading.
-- A leader has one failure for each period in which it stalled. Nobody complains of a period in
-  which one of its positions was closed, since that's already counted.
+- A leader has one failure for each period in which it stalled, unless the complaints lapse. Nobody
+  complains of a period in which one of its positions was closed, since that's already counted.
 - Each time that a node has led a full term without a failure, its count falls by one, never below
   0. That takes effect as the term's last period ends, and the counting starts again. So it does
   after a period in which the node sits out or rests, or in which the log gives it a failure. A
   period that it leads in spite of a ban counts like any other.
 - A stall that only complaints show is a failure of the period that has the complaints. So a leader
-  that stalls in its term's last period is forgiven one failure, and gets the new one in the next.
+  that stalls in its term's last period is forgiven one failure, and gets the new one afterwards.
 - The timeout and the length of a new ban go by the counts as they then stand.
 - When a count falls, the node's row of that period has the note `one failure forgiven`. A period
   that isn't complete has no such note.
@@ -83,8 +86,12 @@
   other starts with the next period. One that's earned during a rest begins when it would have, had
   that node been on the rota in that period. So a stall just before a rest earns its whole ban,
   though the complaints come during the rest.
-- A node complains only in the period after a stall, so complaints that miss that period's log
-  lapse.
+- Any node's complaint counts, even while it rests or sits out. A leader's batches have its own
+  complaints of the period before. They also pass on a petition that more than f nodes have signed,
+  which can be about an earlier period. A period counts at most one late stall for each node: the
+  one that its own leaders complain of, or else the earliest.
+- Complaints lapse once a later stall of that node's has been counted, or after as many periods as
+  can pass in a timeout, or 8 if that's more.
 - A node that sits out or rests still votes, registers filings and answers senders.
 - The nodes after a position's leader take turns to coordinate its later rounds, and round r lasts r
   times `--timeout`. That includes nodes that sit out or rest. A node that has no settlement from

@@ -112,7 +112,9 @@ a quorum. If more are due to rest in any period, even one that the run wouldn't 
 exits with 2 and names the first such period. Every other rest is granted in full.
 
 A rest doesn't make a quorum smaller. A node that's switched off during its rest casts no votes, so
-the cluster can then bear one faulty node fewer.
+the cluster can then bear one faulty node fewer. It also has to catch up before it can lead, so end
+its rest some periods after its service: 50 are enough after 100,000 ticks. A node that stays on
+keeps up, however long it rests.
 
 ## How it works
 
@@ -126,9 +128,11 @@ the cluster can then bear one faulty node fewer.
   already have been decided, or else close the position as empty (src/slot.stet). Each round has a
   coordinator, which says which. If it's silent for half the round, the others vote without it.
 - **Complaints.** A position that was finished late looks like any other in the log. So each
-  leader's batches also name the leaders whose positions it saw stall in the period before.
+  leader's batches also name the leaders whose positions it saw stall in the period before. A node
+  that rests or sits out has no batch, so every node also signs its complaints, and sends them with
+  its reports of progress. A leader passes on any that more than f have signed (src/docket.stet).
 - **Periods.** When its last position is committed, each node works out the next period from its log
-  (src/ledger.stet). A leader fails if it has an empty position, or if more than f leaders complain
+  (src/ledger.stet). A leader fails if it has an empty position, or if more than f nodes complain
   of it. It sits out 2 periods for its first failure, then 4, then 6, and so on.
 - **Forgiveness.** A term is 20 periods in a row, or n if that's more. Each term that a node leads
   without a failure takes one off its count, which the Periods table notes as `one failure
@@ -143,21 +147,20 @@ the nodes, and src/members.stet has the faulty ones.
 ## Whose fault a delay is
 
 The log can't tell a leader that held its position up from a network that did. So there's one rule:
-**a stall counts against the position's leader if more than f leaders complain of it.** The Periods
+**a stall counts against the position's leader if more than f nodes complain of it.** The Periods
 table notes this in the period that has the complaints, as in `stalled in period 1, according to
-nodes 0 1 3`. The rule has these limits:
+nodes 0 1 3`. Those may include nodes that rest or sit out. The rule has these limits:
 
 - A slow or lossy network, or an outage, can make an honest leader sit out. While every message
   arrives within a twelfth of `--timeout`, as it does by default, none sits out, whatever f nodes
-  do.
+  do and however long it has rested.
 - A leader can use nearly all of the timeout in every period and go on leading. It can even keep f
-  leaders waiting past it, and any nodes that sit out or rest, since f complaints could all be lies.
-  They then get the decision from the others, whom they ask every quarter of a timeout. The timeout
-  is the office's own statement of what it will put up with.
-- While nodes rest and an honest one sits out, too few honest leaders may be left to complain. A
-  leader that stalls can then go on leading until that ban ends, unless a position is closed.
+  nodes waiting past it, since f complaints could all be lies. They then get the decision from the
+  others, whom they ask every quarter of a timeout. The timeout is the office's own statement of
+  what it will put up with.
 - Complaints reach the log a period late, so a leader can stall two periods in a row before it sits
-  out. It then serves a ban for each.
+  out. It then serves a ban for each. If it takes the word of nodes that don't lead, and periods are
+  short, it can be three.
 - A leader can space out its stalls to keep its bans short. If it stalls once in a term and three
   periods, which is 23 on up to 20 nodes, each failure is forgiven before the next, and it never
   sits out more than 2 periods at a time.
@@ -216,9 +219,10 @@ Of each period's leaders, buckets and timeout, which follow from the settings an
   leading, unless it had it in the period before, as one of only two leaders.
 - A node rests exactly when it's due to, and there are always more than f leaders.
 - A resting node has no positions and no buckets. It gets no failure and no ban, unless more than f
-  leaders complain of it. That honest ones only do so for a stall before the rest is only tested.
+  nodes complain of it. That honest ones only do so for a stall before the rest is only tested.
 - Every node starts with no failures. In a period, it gets one if any of its positions is closed as
-  empty, and one if more than f leaders complain of it. Fewer complaints count for nothing.
+  empty. It gets one if more than f leaders complain of it, or if a batch has a petition against it
+  that more than f nodes signed and that hasn't lapsed. The word of f nodes counts for nothing.
 - A node's count of failures falls only at the end of a term that it led without one, and no period
   counts toward two falls. Any such term takes exactly one off a count above 0.
 - Once the owners of one bucket have failed n + 1 periods in a row, nobody is forgiven for as long
@@ -263,23 +267,25 @@ bucket, and a million titles for one filing.
 
 That the cluster keeps working while nodes rest is only tested. The tests draw rests under the same
 mix of faults, and in the plots below on 4 to 7 nodes. They also have f nodes rest for good, either
-switched off or with f faulty ones among those that stay. A script does the latter on 100 nodes. That
-the command refuses just the rests that are too many is tested against a slow model.
+switched off or with f faulty ones among those that stay. A script does the latter on 100 nodes.
+That the command refuses just the rests that are too many is tested against a slow model.
 
 The 500 ticks are only tested too. On 4 to 25 nodes, the tests draw up to f nodes that are a block,
 every second, every third or scattered, and silence them or cut them off together. The script
 silences 33 of 100 in the first three ways.
 
-That honest nodes complain of the leaders that stalled, and of no others, is only tested. So is what
-follows from it: that a leader which keeps the others waiting sits out, and that an honest one
-doesn't while messages take at most a twelfth of the timeout. In drawn plots, f nodes delay and
-withhold messages, equivocate, and complain falsely of every honest node (src/plots.tests). The
-plots have 4 to 16 nodes, timeouts of 12 to 311 ticks, turn intervals of 1 to 100, and up to 16
-turns on 4 nodes, falling to 2 turns from 7 nodes on. On 4 to 7 nodes with the default timeout, the
-plotters also forge messages. The worst plot known takes most of the timeout, so the twelfth has
-little to spare.
+That honest nodes complain of the leaders that stalled, and of no others, is only tested, and so is
+passing complaints on. So is what follows from those: that a leader which keeps more than f honest
+nodes waiting sits out, whoever rests, and that an honest one doesn't while messages take at most a
+twelfth of the timeout. In drawn plots, f nodes delay and withhold messages, equivocate, and
+complain falsely of every honest node (src/plots.tests). The plots have 4 to 16 nodes, timeouts of
+12 to 311 ticks, turn intervals of 1 to 100, and up to 16 turns on 4 nodes, falling to 2 turns from
+7 nodes on. On 4 to 7 nodes with the default timeout, the plotters also forge messages and
+petitions. In others on 4 to 7 nodes, honest nodes sit out while f rest, or f nodes with slow links
+rest for hundreds of periods, with timeouts of up to 4,800. The worst plot known takes most of the
+timeout, so the twelfth has little to spare.
 
 ## What's checked as it runs
 
-Each run ends by checking that the honest nodes agree, and panics if they don't.
-Each period's plan checks that at most f nodes rest, which leaves a quorum.
+Each run ends by checking that the honest nodes agree, and panics if they don't. Each period's plan
+checks that at most f nodes rest, which leaves a quorum.

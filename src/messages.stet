@@ -1,6 +1,7 @@
 // What nodes send to each other. The network says truly who sent a message, and nothing more.
 import ./cluster { Position }
 import ./entries { Batch, Entry }
+import ./petitions { SignedCharge }
 import ./votes { Round, SignedVote, Tally }
 
 pub type Message =
@@ -8,8 +9,13 @@ pub type Message =
   | progress(Progress)      // sent regularly, so that a node that's ahead can help
   | decisions(List<Tally>)  // the answer to that: certificates of commits, in the order of the log
 
-// How far a node has got, and which positions of its current period it hasn't decided.
-pub data Progress { log_size: Position, undecided: List<Position> }
+// How far a node has got, which positions of its current period it hasn't decided, and which of the
+// stalls that it has seen are still to be counted.
+pub data Progress {
+  log_size: Position,
+  undecided: List<Position>,
+  charges: List<SignedCharge> = [],
+}
 
 // A message about one position.
 pub type Step =

@@ -2,10 +2,12 @@
 // messages, and takes out what it has to send.
 import ./admission { Refusal }
 import ./cluster { Cluster, NodeId, Position, Tick }
+import ./docket { Docket }
 import ./entries { Batch, Complaints, Entry, Proposal }
 import ./filings { Filing, FilingId }
 import ./ledger { Ledger, holds }
 import ./messages { Message, Progress, Step }
+import ./petitions { Charge }
 import ./plans { Plan }
 import ./pool { Pool }
 import ./register { Answer, confirms, lists }
@@ -37,6 +39,7 @@ pub type Node {
   retired: ProofOnly<List<Slot>> = proof_only([]),  // for all earlier positions
   claimed: Set<FilingId> = Set(),  // in the batches that it has voted for in this period
   complaints: Complaints = [],  // about the period before
+  docket: Docket = Docket(),
   pub readonly refusals: Map<Position, Refusal> = Map(),  // of leaders' proposals
   early: Map<EarlyKey, EarlyStep> = Map(),  // from nodes that are already in a later period
   offers: ProofOnly<List<Offer>> = proof_only([]),  // all that it has received or made
@@ -209,7 +212,10 @@ pub fn Node.receive(edit self, now: Tick, from: NodeId, message: Message) {
 
   match message {
     :step(position, step) => @handle(now, from, position, step)
-    :progress(progress) => @help_catch_up(from, progress)
+    :progress(progress) => {
+      for signed in progress.charges { @docket.add(@ledger.plan(), signed) }
+      @help_catch_up(from, progress)
+    }
     :decisions(tallies) => @catch_up(now, from, tallies)
   }
 
@@ -285,7 +291,8 @@ fn Node.progress(self) -> Progress {
     if @slot(position).decision is none { undecided.push(position) }
   }
 
-  Progress { log_size: @ledger.log.size, undecided }
+  charges = @docket.signed_by(@id()).map(charge => petitions.sign(@key, charge))
+  Progress { log_size: @ledger.log.size, undecided, charges }
 }
 
 // On a good network, one answer brings a node up to date. It has no more periods than that takes,
@@ -338,7 +345,8 @@ fn Node.propose(edit self, now: Tick, position: Position) {
     id => not @claimed.has(id),
   )
 
-  batch = Frozen.of(Proposal { filings: chosen, complaints: @complaints })
+  ready = @docket.ready(@ledger.plan())
+  batch = Frozen.of(Proposal { filings: chosen, complaints: @complaints, petitions: ready })
   @offers = proof_only(@offers + [Offer { from: @id(), position, entry: :batch(batch) }])
   @consider(now, @id(), position, batch)
 }
@@ -395,6 +403,7 @@ fn Node.commit_next(edit self, now: Tick) {
   if @ledger.log.size == @ledger.plan().start {
     @period_began = now
     @complaints = late_leaders(@slots)
+    update_docket(edit @docket, @key, @ledger.plan(), @complaints)
     @retired = proof_only(@retired + @slots)
     @slots = open_slots(@key, @ledger.plan(), now)
     @claimed.clear()
@@ -425,6 +434,14 @@ fn late_leaders(slots: [Slot]) -> Complaints {
   }
 
   stalled.difference(closed).keys()
+}
+
+// The node signs its complaints too, since it may have no batch to put them in.
+fn update_docket(edit docket: Docket, key: Key, plan: Plan, complaints: Complaints) {
+  docket.begin_period(plan)
+  for leader in complaints {
+    docket.add(plan, petitions.sign(key, Charge { leader, period: plan.period - 1 }))
+  }
 }
 
 fn open_slots(key: Key, plan: Plan, now: Tick) -> List<Slot> {

@@ -1,6 +1,6 @@
 import ./entries { Entry }
 import ./filings
-import ./samples { batch_of, entry_of, filing, tally_of, with_rests }
+import ./samples { batch_of, entry_of, filing, passing_on, petition_of, tally_of, with_rests }
 import ./votes { Vote }
 
 fn new_node(id: NodeId) -> Node { Node(votes.issue_key(id), Cluster {}) }
@@ -133,6 +133,39 @@ test "a node complains of every leader that was late" {
   node.tick(80)
   for position in [0, 2, 4, 6] { node.hear_commits(position, entry_of([])) }
   expect node.proposals_at(11).map(((_, batch)) => batch.complaints) == [[0, 2]]
+}
+
+test "a resting node keeps sending its charge until it's counted, or has lapsed" {
+  (is_counted, period, is_sent) =
+    each((false, 1, true), (true, 2, false), (false, 8, true), (false, 9, false))
+  var node = Node(votes.issue_key(3), with_rests(Cluster { turns: 1 }, [(3, 0, 99)]))
+  for position in [0, 2] { node.hear_commits(position, entry_of([])) }
+  node.tick(80)
+  if is_counted {
+    node.hear_commits(3, passing_on([petition_of(1, 0, [0, 3])]))
+  }
+
+  node.hear_decisions(3 * period)
+
+  expected: List<Charge> = if is_sent { [Charge { leader: 1, period: 0 }] } else { [] }
+  expect node.progress().charges == expected.map(charge => petitions.sign(node.key, charge))
+}
+
+fn Node.hear_charge(edit self, signer: NodeId, leader: NodeId, period: Size) {
+  charges = [petitions.sign(votes.issue_key(signer), Charge { leader, period })]
+  @receive(1, 0, :progress(Progress { log_size: 0, undecided: [], charges }))
+}
+
+test "a leader passes on each node's earliest stall that more than f nodes have signed for" {
+  var node = new_node(0)
+  node.hear_decisions(8 * 3)
+  for (leader, period) in [(1, 2), (1, 1), (2, 2), (3, 3), (4, 2)] {
+    for signer in [2, 4, 3] { node.hear_charge(signer, leader, period) }
+  }
+
+  for _ in 0..2 { node.hear_charge(2, 1, 0) }
+  expect node.proposals_at(11).map(((_, batch)) => batch.petitions)
+    == [[petition_of(1, 1, [2, 3]), petition_of(2, 2, [2, 3])]]
 }
 
 test "a node waits twice as long for a leader once more than f have failed" {

@@ -21,7 +21,8 @@ pub fn complaints_about(nodes: [NodeId]) -> Entry {
 }
 
 pub fn petition_of(leader: NodeId, period: Size, signers: [Int]) -> Petition {
-  signatures = signers.map(signer => petitions.sign(votes.issue_key(signer), Charge { leader, period }))
+  signatures =
+    signers.map(signer => petitions.sign(votes.issue_key(signer), Charge { leader, period }))
   var petition = Petition.of(signatures[0])
   for signed in signatures { petition.add(signed) }
   petition
