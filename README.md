@@ -217,12 +217,14 @@ Of each period's leaders, buckets and timeout, which follow from the settings an
 - No leader holds a bucket for two periods in a row.
 - Each node's turn for a bucket comes once in every n periods. It then gets the bucket if it's
   leading, unless it had it in the period before, as one of only two leaders.
-- A node rests exactly when it's due to, and there are always more than f leaders.
+- A node rests exactly when it's due to. With at most f resting, which is checked in every period,
+  there are always more than f leaders.
 - A resting node has no positions and no buckets. It gets no failure and no ban, unless more than f
   nodes complain of it. That honest ones only do so for a stall before the rest is only tested.
 - Every node starts with no failures. In a period, it gets one if any of its positions is closed as
-  empty. It gets one if more than f leaders complain of it, or if a batch has a petition against it
-  that more than f nodes signed and that hasn't lapsed. The word of f nodes counts for nothing.
+  empty. It gets one if more than f leaders complain of it, or if a batch has the signatures of more
+  than f nodes on a stall in the last 8 periods that hasn't been judged. The word of f nodes counts
+  for nothing, and a petition can't make a late position count twice.
 - A node's count of failures falls only at the end of a term that it led without one, and no period
   counts toward two falls. Any such term takes exactly one off a count above 0.
 - Once the owners of one bucket have failed n + 1 periods in a row, nobody is forgiven for as long
@@ -231,7 +233,7 @@ Of each period's leaders, buckets and timeout, which follow from the settings an
   node is leading, the ban starts with the next period, and can overlap an earlier one. If it's
   sitting out, the ban waits for the earlier one to end.
 - A ban that's earned during a rest ends just when it would have, had that node been on the rota in
-  that period.
+  that period, and had no position closed there.
 - The banned nodes on the rota sit out, and no others do. If more than f are banned, only the f
   whose bans end last sit out.
 - A period's timeout is `--timeout` times k + 1, where k is the most failures that more than f nodes

@@ -37,6 +37,7 @@ pub type Plan {
   claim are_leaders(@leaders, @cluster, @resting)
   claim follows_bans(@leaders, @cluster, @resting, @standings, @period)
   claim every standing in @standings { standing.streak < term(@cluster) }
+  claim every standing in @standings { standing.judged_until <= @period }
 
   // Every bucket has a leader. That isn't its next home, unless there are only two to choose from.
   claim every bucket, owner in @owners {
@@ -289,16 +290,17 @@ fn Plan.earliest_petition(self, node: NodeId, entries: [Entry]) -> Petition? {
     }
   }
 
-  var earliest: Petition? = none
-  for entry in entries {
-    :batch(batch) = entry else continue
-    for petition in batch.petitions {
-      if petition.charge.leader != node or not @upholds(petition) { continue }
-      if petition.charge.period < (earliest?.charge.period else @period) { earliest = petition }
-    }
+  // Nearly every period has none, and this is much quicker than collecting them.
+  if not entries.any(entry => entry is :batch(batch) and not batch.petitions.is_empty()) {
+    return none
   }
 
-  earliest
+  entries
+    .flat_map(entry => {
+      :batch(batch) = entry else return []
+      batch.petitions.filter(petition => petition.charge.leader == node and @upholds(petition))
+    })
+    .min_by(petition => petition.charge.period)
 }
 
 pub spec fn has_petition(entries: [Entry], petition: Petition) -> Bool {
@@ -670,6 +672,17 @@ pub proof fn resting_adds_nothing_to_a_ban(
   prove not plan.was_closed(node, entries)
 }
 
+// Once a stall has been counted, no charge about it is open again, in the next period or ever
+// after.
+pub proof fn no_stall_counts_twice(plan: Plan, entries: [Entry], next: Plan, charge: Charge) {
+  require entries.size == plan.size(), next == plan.next(entries)
+  require charge.leader < plan.cluster.nodes, charge.period < plan.period
+  require not plan.is_open(charge)
+    or (plan.lateness(charge.leader, entries) is some(stall) and stall.period == charge.period)
+
+  claim not next.is_open(charge)
+}
+
 // Complaints from any f + 1 leaders are enough, whatever the others say.
 pub proof fn witnesses_are_heard(plan: Plan, entries: [Entry], node: NodeId, witnesses: [NodeId]) {
   require witnesses.size > plan.cluster.max_faulty(), witnesses.all_distinct(leader => leader)
@@ -677,4 +690,18 @@ pub proof fn witnesses_are_heard(plan: Plan, entries: [Entry], node: NodeId, wit
   claim plan.was_late(node, entries)
 
   pigeonhole(witnesses, leader => leader, plan.complainers(node, entries))
+}
+
+// So are the signatures of any f + 1 nodes in one batch, whether or not those nodes lead. That's so
+// for a stall that hasn't been judged, in any of the eight periods after it.
+pub proof fn petitions_are_heard(plan: Plan, entries: [Entry], petition: Petition) {
+  spec charge = petition.charge
+
+  require has_petition(entries, petition), petition.signers.size > plan.cluster.max_faulty()
+  require charge.leader < plan.cluster.nodes,
+    every signer in petition.signers { signer < plan.cluster.nodes }
+  require plan.standings[charge.leader].judged_until <= charge.period
+  require charge.period < plan.period <= charge.period + 8
+
+  claim plan.was_late(charge.leader, entries)
 }
