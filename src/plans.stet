@@ -668,6 +668,8 @@ pub proof fn resting_adds_nothing_to_a_ban(
 
   pigeonhole(plan.banned_longer(node), other => other, on_rota.banned_longer(node))
   pigeonhole(on_rota.banned_longer(node), other => other, plan.banned_longer(node))
+
+  // The same nodes are ahead of it for the bench in both plans.
   prove plan.is_benched(node) == on_rota.is_benched(node)
   prove not plan.was_closed(node, entries)
 }
