@@ -1,6 +1,6 @@
 // The charges that a node has signed or heard of, and that could still count.
-import ./entries { Petitions }
 import ./cluster { NodeId }
+import ./entries { Petitions }
 import ./petitions { Charge, Petition, SignedCharge }
 import ./plans { Plan }
 
@@ -20,10 +20,8 @@ pub fn Docket.begin_period(edit self, plan: Plan) {
 }
 
 pub fn Docket.signed_by(self, node: NodeId) -> List<Charge> {
-  @petitions.filter_map((charge, petition) => if petition.signers.has(node) {
-    charge
-  } else {
-    none
+  @petitions.filter_map((charge, petition) => {
+    if petition.signers.has(node) { charge } else { none }
   })
 }
 
