@@ -1,50 +1,8 @@
-// These tests run the real main on a simulated machine.
+// These tests run the real main on a simulated machine. They're grouped by the option that they're
+// about.
 import server/scenarios { CommandResult, run_command, start_command, write_file }
 
 fn with_tool(scene: fn()) { scenarios.run(main, autostart: false, scene) }
-
-const thief_report: [u8] = embed "../test/thief.out"
-
-test "the whole report for a leader that steals" with scenarios {
-  with_tool(() => {
-    expect run_command("--filings 6 --gap 2 --turns 1 --fault 1=steal")
-      == CommandResult { stdout: thief_report.utf8_lossy() }
-  })
-}
-
-test "a seed repeats a run, and another seed changes it" with scenarios {
-  with_tool(() => {
-    options = "--nodes 7 --fault 1=repeat --fault 4=ignore --loss 20 --cut 0 50 200"
-    first = run_command("{options} --seed 5")
-    expect first.exit_code == 0 and first.stdout.contains("Registered 24 of 24 filings")
-    expect first.stdout.contains("is a repeat")
-    expect run_command("{options} --seed 5") == first
-    expect run_command("{options} --seed 6").stdout.lines()[1..] != first.stdout.lines()[1..]
-  })
-}
-
-test "a run that's out of time lists what's still waiting, and exits with 1" with scenarios {
-  with_tool(() => {
-    ran = run_command("--fault 0=silent --max-ticks 4")
-    expect ran.exit_code == 1
-    expect ran.stderr == "intake: gave up at tick 4, before every honest node had every filing\n"
-    expect ran.stdout.contains("""
-      Still waiting
-      filing  title              sent  wait so far
-      0/1     Magnetic piano        0            4
-      0/2     Reversible plough     3            1
-
-      Registered 0 of 24 filings in 4 ticks.
-      """)
-  })
-}
-
-test "a run with no filings ends at once" with scenarios {
-  with_tool(() => {
-    ran = run_command("--filings 0")
-    expect ran.exit_code == 0 and ran.stdout.contains("Registered 0 of 0 filings in 0 ticks.")
-  })
-}
 
 // Only a program can read options that name a file, so this runs one that only compares them.
 fn expect_scenario(options: Str, expected: Scenario) {
@@ -57,6 +15,15 @@ fn expect_scenario(options: Str, expected: Scenario) {
     () => { expect run_command(options) == CommandResult {} },
   )
 }
+
+fn expect_receipts(options: Str, lines: [Str], receipts: [Str], exit_code: u8 = 0) {
+  with_tool(() => {
+    ran = run_command("--intake - --receipts {options}", lines.join("\n") + "\n")
+    expect ran.exit_code == exit_code and ran.stdout == receipts.join("\n") + "\n"
+  })
+}
+
+// Tests of reading the options.
 
 test "every option reaches its own part of the scenario" with scenarios {
   words = """
@@ -154,53 +121,60 @@ test "the help is printed whole, and a bad option gets one line that points to i
   })
 }
 
-test "an equivocator doesn't hold the office up" with scenarios {
-  set_time_limit(120s)
-  options = each(
-    "--filings 2000 --timeout 600 --fault 2=equivocate --max-ticks 20000",
-    "--filings 5000 --timeout 120 --fault 1=equivocate --max-ticks 18000",
-    "--nodes 6 --filings 6000 --timeout 600 --fault 2=equivocate --max-ticks 37000",
-    "--nodes 7 --filings 6000 --timeout 600 --fault 1=equivocate --fault 3=equivocate --max-ticks 37000",
-    "--filings 300 --loss 20 --cut 0 50 400 --fault 3=equivocate --max-ticks 10000",
-  )
+// Tests of --filings, --seed, --max-ticks and the output.
 
-  with_tool(() => { expect run_command(options).exit_code == 0 })
-}
-
-fn silent(nodes: [Int]) -> Text { nodes.map(node => "--fault {node}=silent").join(" ") }
-
-test "losing a rack doesn't hold the office up, however its nodes are numbered" with scenarios {
-  set_time_limit(120s)
-  (options, rack) = each(
-    ("--nodes 31 --max-ticks 500", silent([0, 1, 2, 3, 4, 5, 6, 7, 8, 9])),
-    ("--nodes 16 --max-ticks 500", silent([14, 15, 0, 1, 2])),
-    ("--nodes 31 --max-ticks 500", silent([0, 3, 6, 9, 12, 15, 18, 21, 24, 27])),
-    ("--nodes 40 --max-ticks 500", silent([5, 7, 9, 11, 13, 15, 17, 19, 21, 23, 25, 27, 29])),
-    ("--nodes 22 --filings 1500 --max-ticks 5200", silent([8, 9, 10, 11, 12, 13, 14])),
-  )
-
-  with_tool(() => { expect run_command("{options} {rack}").exit_code == 0 })
-}
-
-test "a network that's far slower than the timeout doesn't hold the office up" with scenarios {
-  set_time_limit(120s)
-  options = each("--filings 3000 --gap 30 --max-ticks 92000", "--nodes 13 --max-ticks 3000")
+test "a seed repeats a run, and another seed changes it" with scenarios {
   with_tool(() => {
-    expect run_command("--max-delay 100 --timeout 10 {options}").exit_code == 0
+    options = "--nodes 7 --fault 1=repeat --fault 4=ignore --loss 20 --cut 0 50 200"
+    first = run_command("{options} --seed 5")
+    expect first.exit_code == 0 and first.stdout.contains("Registered 24 of 24 filings")
+    expect first.stdout.contains("is a repeat")
+    expect run_command("{options} --seed 5") == first
+    expect run_command("{options} --seed 6").stdout.lines()[1..] != first.stdout.lines()[1..]
   })
 }
 
-test "an old outage isn't paid for forever" with scenarios {
-  set_time_limit(120s)
-  options = "--nodes 7 --filings 60000 --gap 1 --fault 1=steal --fault 4=steal --cut 0 0 20000"
+test "a run with no filings ends at once" with scenarios {
   with_tool(() => {
-    expect run_command("{options} --max-ticks 88000").exit_code == 0
+    ran = run_command("--filings 0")
+    expect ran.exit_code == 0 and ran.stdout.contains("Registered 0 of 0 filings in 0 ticks.")
   })
 }
 
-test "a long timeout doesn't slow an honest cluster" with scenarios {
+test "a run that's out of time lists what's still waiting, and exits with 1" with scenarios {
   with_tool(() => {
-    expect run_command("--filings 2000 --timeout 600 --max-ticks 6100").exit_code == 0
+    ran = run_command("--fault 0=silent --max-ticks 4")
+    expect ran.exit_code == 1
+    expect ran.stderr == "intake: gave up at tick 4, before every honest node had every filing\n"
+    expect ran.stdout.contains("""
+      Still waiting
+      filing  title              sent  wait so far
+      0/1     Magnetic piano        0            4
+      0/2     Reversible plough     3            1
+
+      Registered 0 of 24 filings in 4 ticks.
+      """)
+  })
+}
+
+test "output that can't be written exits with 3, be it a report or the help" with scenarios {
+  options = each("--filings 6", "--max-ticks 4", "--help")
+  with_tool(() => {
+    tool = start_command(options)
+    tool.close_output()
+    expect tool.wait_for_exit(1m) == 3
+    expect tool.stderr().starts_with("intake: output was lost: ")
+  })
+}
+
+// Tests of --fault.
+
+const thief_report: [u8] = embed "../test/thief.out"
+
+test "the whole report for a leader that steals" with scenarios {
+  with_tool(() => {
+    expect run_command("--filings 6 --gap 2 --turns 1 --fault 1=steal")
+      == CommandResult { stdout: thief_report.utf8_lossy() }
   })
 }
 
@@ -229,6 +203,52 @@ test "the notes say why an equivocator sits out, though none of its positions is
   })
 }
 
+test "an equivocator doesn't hold the office up" with scenarios {
+  set_time_limit(120s)
+  options = each(
+    "--filings 2000 --timeout 600 --fault 2=equivocate --max-ticks 20000",
+    "--filings 5000 --timeout 120 --fault 1=equivocate --max-ticks 18000",
+    "--nodes 6 --filings 6000 --timeout 600 --fault 2=equivocate --max-ticks 37000",
+    "--nodes 7 --filings 6000 --timeout 600 --fault 1=equivocate --fault 3=equivocate --max-ticks 37000",
+    "--filings 300 --loss 20 --cut 0 50 400 --fault 3=equivocate --max-ticks 10000",
+  )
+
+  with_tool(() => { expect run_command(options).exit_code == 0 })
+}
+
+fn silent(nodes: [Int]) -> Text { nodes.map(node => "--fault {node}=silent").join(" ") }
+
+test "losing a rack doesn't hold the office up, however its nodes are numbered" with scenarios {
+  set_time_limit(120s)
+  (options, rack) = each(
+    ("--nodes 31 --max-ticks 500", silent([0, 1, 2, 3, 4, 5, 6, 7, 8, 9])),
+    ("--nodes 16 --max-ticks 500", silent([14, 15, 0, 1, 2])),
+    ("--nodes 31 --max-ticks 500", silent([0, 3, 6, 9, 12, 15, 18, 21, 24, 27])),
+    ("--nodes 40 --max-ticks 500", silent([5, 7, 9, 11, 13, 15, 17, 19, 21, 23, 25, 27, 29])),
+    ("--nodes 22 --filings 1500 --max-ticks 5200", silent([8, 9, 10, 11, 12, 13, 14])),
+  )
+
+  with_tool(() => { expect run_command("{options} {rack}").exit_code == 0 })
+}
+
+// Tests of --timeout.
+
+test "a long timeout doesn't slow an honest cluster" with scenarios {
+  with_tool(() => {
+    expect run_command("--filings 2000 --timeout 600 --max-ticks 6100").exit_code == 0
+  })
+}
+
+test "a network that's far slower than the timeout doesn't hold the office up" with scenarios {
+  set_time_limit(120s)
+  options = each("--filings 3000 --gap 30 --max-ticks 92000", "--nodes 13 --max-ticks 3000")
+  with_tool(() => {
+    expect run_command("--max-delay 100 --timeout 10 {options}").exit_code == 0
+  })
+}
+
+// Tests of --cut.
+
 test "a node that was cut off in period 0 has its failure forgiven in period 22" with scenarios {
   with_tool(() => {
     report = run_command("--filings 400 --cut 0 0 100").stdout
@@ -239,7 +259,7 @@ test "a node that was cut off in period 0 has its failure forgiven in period 22"
   })
 }
 
-test "on 23 nodes, it's forgiven in period 25" with scenarios {
+test "on 23 nodes, a failure in period 0 is forgiven in period 25" with scenarios {
   set_time_limit(120s)
   with_tool(() => {
     report = run_command("--nodes 23 --turns 1 --filings 300 --cut 0 0 60").stdout
@@ -250,15 +270,132 @@ test "on 23 nodes, it's forgiven in period 25" with scenarios {
   })
 }
 
-test "output that can't be written exits with 3, be it a report or the help" with scenarios {
-  options = each("--filings 6", "--max-ticks 4", "--help")
+test "an old outage isn't paid for forever" with scenarios {
+  set_time_limit(120s)
+  options = "--nodes 7 --filings 60000 --gap 1 --fault 1=steal --fault 4=steal --cut 0 0 20000"
   with_tool(() => {
-    tool = start_command(options)
-    tool.close_output()
-    expect tool.wait_for_exit(1m) == 3
-    expect tool.stderr().starts_with("intake: output was lost: ")
+    expect run_command("{options} --max-ticks 88000").exit_code == 0
   })
 }
+
+// Tests of --rest.
+
+test "the report lists the rests after the outages, in the order given" with scenarios {
+  with_tool(() => {
+    rests = "--rest 3 7 1000000000 --rest 1 2 5"
+    expect run_command("--nodes 7 --filings 0 {rests} --cut 1 60 120 --fault 2=ignore")
+      == CommandResult {
+        stdout: """
+          7 nodes, of which 2 may be faulty. 14 buckets. Seed 1.
+          Node 2 ignores every filing.
+          Node 1 is cut off from tick 60 to 120.
+          Node 3 rests from period 7 to 1000000000.
+          Node 1 rests from period 2 to 5.
+
+          Registered 0 of 0 filings in 0 ticks.
+          The network lost 0 of 0 messages.
+          The 6 honest nodes agree on the log, the leaders and the buckets.
+
+          """,
+      }
+  })
+}
+
+test "a node's own rests count once, and one rest can begin as another ends" with scenarios {
+  with_tool(() => {
+    rests = "--rest 0 0 10 --rest 1 0 3 --rest 2 3 10 --rest 0 2 4"
+    expect run_command("--nodes 7 --filings 0 {rests}") == CommandResult {
+      stdout: """
+        7 nodes, of which 2 may be faulty. 14 buckets. Seed 1.
+        Node 0 rests from period 0 to 10.
+        Node 1 rests from period 0 to 3.
+        Node 2 rests from period 3 to 10.
+        Node 0 rests from period 2 to 4.
+
+        Registered 0 of 0 filings in 0 ticks.
+        The network lost 0 of 0 messages.
+        The 7 honest nodes agree on the log, the leaders and the buckets.
+
+        """,
+    }
+  })
+}
+
+test "too many rests at once are refused, even in a period that the run wouldn't reach"
+    with scenarios {
+  (options, limit, period) = each(
+    ("--filings 1000 --cut 1 500 2500 --rest 2 40 45 --rest 1 14 80", "1 of 4", 40),
+    ("--nodes 5 --rest 3 70 90 --rest 1 10 80 --rest 2 25 30", "1 of 5", 25),
+    (
+      "--nodes 7 --filings 0 --rest 0 999999999 1000000000 --rest 1 0 1000000000 --rest 2 5 1000000000",
+      "2 of 7",
+      999_999_999,
+    ),
+  )
+
+  with_tool(() => {
+    expect run_command(options) == CommandResult {
+      exit_code: 2,
+      stderr: "intake: --rest: only {limit} nodes can rest at once, and more would in period {period} (see --help)\n",
+    }
+  })
+}
+
+test "a silent node that rests holds nothing up" with scenarios {
+  expect_receipts(
+    "--fault 1=silent --rest 1 0 1000 --max-ticks 60",
+    ["0 0/3 all Pocket piano", "0 0/2 all Pocket plough", "0 0/0 all Pocket kettle"],
+    [
+      "1\t0/3\tregistered\t3\tPocket piano",
+      "2\t0/2\tregistered\t2\tPocket plough",
+      "3\t0/0\tregistered\t1\tPocket kettle",
+    ],
+  )
+}
+
+test "a node orders what it was given only in the periods in which it doesn't rest" with scenarios {
+  (rests, numbers) =
+    each(("--rest 1 0 2 --rest 1 1 2", [4, 3, 2, 1]), ("--rest 1 3 4 --rest 1 1 2", [3, 1, 4, 2]))
+
+  expect_receipts(
+    "{rests} --retry 1000 --max-ticks 600",
+    [
+      "0 0/0 1 Pocket kettle",
+      "0 0/1 1 Pocket loom",
+      "0 0/2 1 Pocket plough",
+      "0 0/3 1 Pocket piano",
+    ],
+    [
+      "1\t0/0\tregistered\t{numbers[0]}\tPocket kettle",
+      "2\t0/1\tregistered\t{numbers[1]}\tPocket loom",
+      "3\t0/2\tregistered\t{numbers[2]}\tPocket plough",
+      "4\t0/3\tregistered\t{numbers[3]}\tPocket piano",
+    ],
+  )
+}
+
+test "a resting node orders nothing, but still registers filings and answers" with scenarios {
+  expect_receipts(
+    "--rest 1 0 1000 --retry 1000 --max-ticks 500",
+    ["0 0/1 1 Pocket loom", "0 0/5 all Heated umbrella", "300 0/5 0,1 Silent doorbell"],
+    [
+      "1\t0/1\twaiting",
+      "2\t0/5\tregistered\t1\tHeated umbrella",
+      "3\t0/5\ttaken\t1\tHeated umbrella",
+    ],
+    exit_code: 1,
+  )
+}
+
+test "a leader with no buckets has none in its cell" with scenarios {
+  with_tool(() => {
+    options = "--seed 3911 --filings 40 --gap 20 --buckets-per-node 1 --turns 1 --batch-size 20"
+    ran = run_command("{options} --fault 1=silent --rest 3 1 6")
+    expect ran.exit_code == 0 and ran.stdout.contains("\n     3     0  none           0\n")
+  })
+}
+
+// Tests of --intake.
 
 test "a bad line exits with 2, and is named" with scenarios {
   with_tool(() => {
@@ -269,6 +406,50 @@ test "a bad line exits with 2, and is named" with scenarios {
     }
 
     expect run_command("--intake - --nodes 5", input).exit_code == 0
+  })
+}
+
+test "a second --intake is refused, even for the same file" with scenarios {
+  options = each(
+    "--intake monday.txt --intake tuesday.txt",
+    "--intake monday.txt --receipts --intake monday.txt",
+  )
+
+  with_tool(() => {
+    write_file("monday.txt", "0 1/1 all Folding kettle\n")
+    write_file("tuesday.txt", "0 2/1 all Pocket loom\n")
+    ran = run_command(options)
+    expect ran.exit_code == 2 and ran.stdout == "" and ran.stderr.contains("--intake")
+  })
+}
+
+type Source = monday | tuesday | standard_input
+
+// One use of --intake, as `--intake FILE` or `--intake=FILE`, perhaps after another option.
+data IntakeOption { source: Source, is_joined: Bool, follows_seed: Bool }
+
+test "a run registers every intake that it's given, or else is refused" (
+  first: IntakeOption,
+  others: List<IntakeOption>,
+) with scenarios {
+  given = [first] + others.first_items(3)
+  options = given.map(option => {
+    file = if option.source is :standard_input { "-" } else { option.source.name }
+    seed = if option.follows_seed { "--seed 7 " } else { "" }
+    "{seed}--intake{if option.is_joined { "=" } else { " " }}{file}"
+  })
+
+  with_tool(() => {
+    write_file("monday", "0 1/1 all From monday\n")
+    write_file("tuesday", "0 2/1 all From tuesday\n")
+    ran = run_command(options.join(" "), "0 3/1 all From standard_input\n")
+    if ran.exit_code == 0 {
+      for option in given { expect ran.stdout.contains("From {option.source.name}") }
+    } else {
+      expect ran.exit_code == 2 and ran.stdout == "" and ran.stderr.contains("--intake")
+    }
+
+    expect (ran.exit_code == 0) == (given.size == 1)
   })
 }
 
@@ -348,6 +529,8 @@ test "a run goes on until every line has its receipt, though every filing is in"
   })
 }
 
+// Tests of --receipts.
+
 test "receipts are listed in the file's order, with its line numbers" with scenarios {
   with_tool(() => {
     write_file(
@@ -369,13 +552,6 @@ test "receipts are listed in the file's order, with its line numbers" with scena
 
         """,
     }
-  })
-}
-
-fn expect_receipts(options: Str, lines: [Str], receipts: [Str], exit_code: u8 = 0) {
-  with_tool(() => {
-    ran = run_command("--intake - --receipts {options}", lines.join("\n") + "\n")
-    expect ran.exit_code == exit_code and ran.stdout == receipts.join("\n") + "\n"
   })
 }
 
@@ -450,163 +626,4 @@ test "a line with only a false answer, or whose tick hasn't come, is waiting" wi
     ["1\t1/1\twaiting", "2\t1/2\tregistered\t1\tFolding plough", "3\t1/3\twaiting"],
     exit_code: 1,
   )
-}
-
-test "the report lists the rests after the outages, in the order given" with scenarios {
-  with_tool(() => {
-    rests = "--rest 3 7 1000000000 --rest 1 2 5"
-    expect run_command("--nodes 7 --filings 0 {rests} --cut 1 60 120 --fault 2=ignore")
-      == CommandResult {
-        stdout: """
-          7 nodes, of which 2 may be faulty. 14 buckets. Seed 1.
-          Node 2 ignores every filing.
-          Node 1 is cut off from tick 60 to 120.
-          Node 3 rests from period 7 to 1000000000.
-          Node 1 rests from period 2 to 5.
-
-          Registered 0 of 0 filings in 0 ticks.
-          The network lost 0 of 0 messages.
-          The 6 honest nodes agree on the log, the leaders and the buckets.
-
-          """,
-      }
-  })
-}
-
-test "a silent node that rests holds nothing up" with scenarios {
-  expect_receipts(
-    "--fault 1=silent --rest 1 0 1000 --max-ticks 60",
-    ["0 0/3 all Pocket piano", "0 0/2 all Pocket plough", "0 0/0 all Pocket kettle"],
-    [
-      "1\t0/3\tregistered\t3\tPocket piano",
-      "2\t0/2\tregistered\t2\tPocket plough",
-      "3\t0/0\tregistered\t1\tPocket kettle",
-    ],
-  )
-}
-
-test "a node orders what it was given only in the periods in which it doesn't rest" with scenarios {
-  (rests, numbers) =
-    each(("--rest 1 0 2 --rest 1 1 2", [4, 3, 2, 1]), ("--rest 1 3 4 --rest 1 1 2", [3, 1, 4, 2]))
-
-  expect_receipts(
-    "{rests} --retry 1000 --max-ticks 600",
-    [
-      "0 0/0 1 Pocket kettle",
-      "0 0/1 1 Pocket loom",
-      "0 0/2 1 Pocket plough",
-      "0 0/3 1 Pocket piano",
-    ],
-    [
-      "1\t0/0\tregistered\t{numbers[0]}\tPocket kettle",
-      "2\t0/1\tregistered\t{numbers[1]}\tPocket loom",
-      "3\t0/2\tregistered\t{numbers[2]}\tPocket plough",
-      "4\t0/3\tregistered\t{numbers[3]}\tPocket piano",
-    ],
-  )
-}
-
-test "a resting node orders nothing, but still registers filings and answers" with scenarios {
-  expect_receipts(
-    "--rest 1 0 1000 --retry 1000 --max-ticks 500",
-    ["0 0/1 1 Pocket loom", "0 0/5 all Heated umbrella", "300 0/5 0,1 Silent doorbell"],
-    [
-      "1\t0/1\twaiting",
-      "2\t0/5\tregistered\t1\tHeated umbrella",
-      "3\t0/5\ttaken\t1\tHeated umbrella",
-    ],
-    exit_code: 1,
-  )
-}
-
-test "too many rests at once are refused, even in a period that the run wouldn't reach"
-    with scenarios {
-  (options, limit, period) = each(
-    ("--filings 1000 --cut 1 500 2500 --rest 2 40 45 --rest 1 14 80", "1 of 4", 40),
-    ("--nodes 5 --rest 3 70 90 --rest 1 10 80 --rest 2 25 30", "1 of 5", 25),
-    (
-      "--nodes 7 --filings 0 --rest 0 999999999 1000000000 --rest 1 0 1000000000 --rest 2 5 1000000000",
-      "2 of 7",
-      999_999_999,
-    ),
-  )
-
-  with_tool(() => {
-    expect run_command(options) == CommandResult {
-      exit_code: 2,
-      stderr: "intake: --rest: only {limit} nodes can rest at once, and more would in period {period} (see --help)\n",
-    }
-  })
-}
-
-test "a node's own rests count once, and one rest can begin as another ends" with scenarios {
-  with_tool(() => {
-    rests = "--rest 0 0 10 --rest 1 0 3 --rest 2 3 10 --rest 0 2 4"
-    expect run_command("--nodes 7 --filings 0 {rests}") == CommandResult {
-      stdout: """
-        7 nodes, of which 2 may be faulty. 14 buckets. Seed 1.
-        Node 0 rests from period 0 to 10.
-        Node 1 rests from period 0 to 3.
-        Node 2 rests from period 3 to 10.
-        Node 0 rests from period 2 to 4.
-
-        Registered 0 of 0 filings in 0 ticks.
-        The network lost 0 of 0 messages.
-        The 7 honest nodes agree on the log, the leaders and the buckets.
-
-        """,
-    }
-  })
-}
-
-test "a second --intake is refused, even for the same file" with scenarios {
-  options = each(
-    "--intake monday.txt --intake tuesday.txt",
-    "--intake monday.txt --receipts --intake monday.txt",
-  )
-
-  with_tool(() => {
-    write_file("monday.txt", "0 1/1 all Folding kettle\n")
-    write_file("tuesday.txt", "0 2/1 all Pocket loom\n")
-    ran = run_command(options)
-    expect ran.exit_code == 2 and ran.stdout == "" and ran.stderr.contains("--intake")
-  })
-}
-
-type Source = monday | tuesday | standard_input
-
-// One use of --intake, as `--intake FILE` or `--intake=FILE`, perhaps after another option.
-data IntakeOption { source: Source, is_joined: Bool, follows_seed: Bool }
-
-test "a run registers every intake that it's given, or else is refused" (
-  first: IntakeOption,
-  others: List<IntakeOption>,
-) with scenarios {
-  given = [first] + others.first_items(3)
-  options = given.map(option => {
-    file = if option.source is :standard_input { "-" } else { option.source.name }
-    seed = if option.follows_seed { "--seed 7 " } else { "" }
-    "{seed}--intake{if option.is_joined { "=" } else { " " }}{file}"
-  })
-
-  with_tool(() => {
-    write_file("monday", "0 1/1 all From monday\n")
-    write_file("tuesday", "0 2/1 all From tuesday\n")
-    ran = run_command(options.join(" "), "0 3/1 all From standard_input\n")
-    if ran.exit_code == 0 {
-      for option in given { expect ran.stdout.contains("From {option.source.name}") }
-    } else {
-      expect ran.exit_code == 2 and ran.stdout == "" and ran.stderr.contains("--intake")
-    }
-
-    expect (ran.exit_code == 0) == (given.size == 1)
-  })
-}
-
-test "a leader with no buckets has none in its cell" with scenarios {
-  with_tool(() => {
-    options = "--seed 3911 --filings 40 --gap 20 --buckets-per-node 1 --turns 1 --batch-size 20"
-    ran = run_command("{options} --fault 1=silent --rest 3 1 6")
-    expect ran.exit_code == 0 and ran.stdout.contains("\n     3     0  none           0\n")
-  })
 }
