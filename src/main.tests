@@ -76,6 +76,7 @@ test "a scenario that makes no sense is refused" with scenarios {
     ("--fault 4=ignore", "--fault: the nodes are 0 to 3"),
     ("--fault 1=ignore --fault 1=repeat", "--fault: node 1 is named twice"),
     ("--fault 1=ignore --fault 2=repeat", "--fault: 2 faulty nodes need a cluster of at least 7"),
+    ("--nodes 6 --fault 1=silent --fault 4=forge", "2 faulty nodes need a cluster of at least 7"),
     ("--fault 1=sulk", "--fault has to be one of"),
     ("--cut 4 0 10", "--cut: the nodes are 0 to 3"),
     ("--cut 1 10 10", "--cut: UNTIL has to be after FROM"),
@@ -101,6 +102,23 @@ test "a scenario that makes no sense is refused" with scenarios {
   with_tool(() => {
     ran = run_command(options)
     expect ran.exit_code == 2 and ran.stdout == "" and ran.stderr.contains(message)
+  })
+}
+
+test "of two mistakes in the options, the same one is named whichever is given first"
+    with scenarios {
+  (named, other, message) = each(
+    ("--rest 4 0 1", "--intake - --gap 3", "--rest: the nodes"),
+    ("--intake - --gap 3", "--cut 4 0 1", "--intake can't be used with"),
+    ("--cut 4 0 1", "--fault 4=ignore", "--cut: the nodes"),
+    ("--fault 4=ignore", "--receipts", "--fault: the nodes"),
+    ("--fault 4=ignore", "--intake - --intake -", "--fault: the nodes"),
+    ("--intake missing.txt", "--intake missing.txt", "--intake can only be given once"),
+  )
+
+  with_tool(() => {
+    ran = run_command(each("{named} {other}", "{other} {named}"))
+    expect ran.exit_code == 2 and ran.stderr.contains(message)
   })
 }
 
@@ -395,6 +413,38 @@ test "a leader with no buckets has none in its cell" with scenarios {
   })
 }
 
+const no_buckets_report: [u8] = embed "../test/no_buckets.out"
+
+test "the whole report for two leaders that swap their buckets, in a run that's out of time"
+    with scenarios {
+  with_tool(() => {
+    options = "--seed 3911 --filings 40 --gap 20 --buckets-per-node 1 --turns 1 --batch-size 20"
+    ran = run_command("{options} --fault 1=silent --rest 3 1 6 --max-ticks 280")
+    expect ran.exit_code == 1 and ran.stderr.contains("tick 280")
+    expect ran.stdout == no_buckets_report.utf8_lossy()
+  })
+}
+
+const petition_report: [u8] = embed "../test/petition.out"
+
+test "the whole report for a stall that a resting node complains of" with scenarios {
+  with_tool(() => {
+    options = "--seed 1604 --filings 4 --gap 50 --turns 1 --buckets-per-node 1 --turn-interval 1"
+    expect run_command("{options} --fault 2=equivocate --rest 1 0 20 --loss 10")
+      == CommandResult { stdout: petition_report.utf8_lossy() }
+  })
+}
+
+const forgiven_report: [u8] = embed "../test/forgiven.out"
+
+test "the whole report for a node whose rest puts off its forgiveness" with scenarios {
+  with_tool(() => {
+    options = "--filings 2 --gap 430 --turns 1 --buckets-per-node 1 --max-delay 1"
+    expect run_command("{options} --cut 0 0 60 --rest 0 5 6")
+      == CommandResult { stdout: forgiven_report.utf8_lossy() }
+  })
+}
+
 // Tests of --intake.
 
 test "a bad line exits with 2, and is named" with scenarios {
@@ -515,6 +565,28 @@ test "the report goes by the title that stands, or else by a filing's earliest l
   })
 }
 
+const waiting_report: [u8] = embed "../test/waiting.out"
+
+test "the whole report for lines that are still waiting at the last --max-ticks" with scenarios {
+  with_tool(() => {
+    write_file(
+      "post.txt",
+      """
+        # Bucket 0 is node 0's.
+        0 7/1 all Folding kettle
+        3 7/1 all Pocket loom
+        5 1/1 3 Heated piano
+        900 1/2 all Magnetic plough
+
+        """,
+    )
+
+    ran = run_command("--intake=post.txt --max-delay 1 --max-ticks 5 --max-ticks 20")
+    expect ran.exit_code == 1 and ran.stderr.contains("tick 20")
+    expect ran.stdout == waiting_report.utf8_lossy()
+  })
+}
+
 test "a run goes on until every line has its receipt, though every filing is in" with scenarios {
   with_tool(() => {
     // One node's answer isn't enough, so the second line has to wait for its retry.
@@ -581,6 +653,20 @@ test "the first title to be registered stands, and not the first to be sent" wit
     ["0 7/1 1,2,3 Heated piano", "2 7/1 0 Silent piano"],
     ["1\t7/1\ttaken\t1\tSilent piano", "2\t7/1\tregistered\t1\tSilent piano"],
   )
+}
+
+test "titles are compared byte for byte, and a last line needs no line end" with scenarios {
+  with_tool(() => {
+    input = "0 1/1 all Caf\u{e9} kettle\n200 1/1 all Cafe\u{301} kettle\n400 2/1 all Pocket lo"
+    expect run_command("--intake - --receipts", input) == CommandResult {
+      stdout: """
+        1\t1/1\tregistered\t1\tCaf\u{e9} kettle
+        2\t1/1\ttaken\t1\tCaf\u{e9} kettle
+        3\t2/1\tregistered\t2\tPocket lo
+
+        """,
+    }
+  })
 }
 
 test "a node doesn't relay a filing, but orders it once the bucket comes round" with scenarios {
