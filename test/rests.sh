@@ -1,27 +1,23 @@
 #!/bin/sh
 # Runs the built program, $PROGRAM, with the most nodes resting, and with a great many rests.
 set -eu
+. "$(dirname "$0")/check_register.sh"
 
-# Takes the number of filings, how many nodes rest in the first period, and then the other options.
-check() {
-  filings=$1
-  resting=$2
-  shift 2
-  "$PROGRAM" --filings "$filings" "$@" > out
-  sed -n '/^Register$/,/^$/p' out | awk '$1 ~ /^[0-9]+$/ { print $2 }' > registered
-  [ "$(wc -l < registered)" -eq "$filings" ]
-  [ "$(sort -u registered | wc -l)" -eq "$filings" ]
-  [ "$(sed -n '/^Periods$/,/^     1 /p' out | sed '$d' | grep -c ' rests$')" -eq "$resting" ]
+# Takes how many nodes should rest in the first period of the last report.
+check_resting() {
+  [ "$(sed -n '/^Periods$/,/^     1 /p' out | sed '$d' | grep -c ' rests$')" -eq "$1" ]
 }
 
 # The most nodes, with 33 that rest for good. Of those that stay, 33 ignore every filing.
 rests=$(for node in $(seq 0 32); do echo "--rest $node 0 1000000000"; done)
 faults=$(for node in $(seq 33 65); do echo "--fault $node=ignore"; done)
-check 24 33 --nodes 100 --turns 1 --max-ticks 2000 $rests $faults
+check_register 24 --nodes 100 --turns 1 --max-ticks 2000 $rests $faults
+check_resting 33
 
 # A long run in which the nodes take turns to rest, and one is silent.
 rests=$(awk 'BEGIN { for (i = 0; i < 5000; i++) print "--rest", i % 4, i, i + 1 }')
-check 30000 1 --gap 5 --fault 2=silent $rests
+check_register 30000 --gap 5 --fault 2=silent $rests
+check_resting 1
 
 # Thousands of rests that keep 33 of 100 nodes resting, given last first, and then one too many.
 rests=$(awk 'BEGIN { for (i = 20000; i >= 0; i--) print "--rest", i % 100, i, i + 33 }')

@@ -1,20 +1,7 @@
 #!/bin/sh
 # Runs the built program, $PROGRAM, at large sizes, and checks the register that it prints.
 set -eu
-
-# Takes the number of filings, and then the other options.
-check() {
-  filings=$1
-  shift
-  "$PROGRAM" --filings "$filings" "$@" > out
-  sed -n '/^Register$/,/^$/p' out | awk '$1 ~ /^[0-9]+$/ { print $2 }' > registered
-  listed=$(wc -l < registered)
-  distinct=$(sort -u registered | wc -l)
-  if [ "$listed" -ne "$filings" ] || [ "$distinct" -ne "$filings" ]; then
-    echo "$*: expected $filings filings, but got $listed, of which $distinct are distinct"
-    exit 1
-  fi
-}
+. "$(dirname "$0")/check_register.sh"
 
 # The most nodes, with as many of them faulty as the cluster can bear.
 faults=
@@ -25,16 +12,16 @@ while [ "$node" -lt 33 ]; do
   faults="$faults --fault $node=$1"
   node=$((node + 1))
 done
-check 300 --nodes 100 --senders 100 --gap 0 --timeout 30 --max-delay 2 $faults
+check_register 300 --nodes 100 --senders 100 --gap 0 --timeout 30 --max-delay 2 $faults
 
 # The most nodes again, with 33 silent from node 90 on: a block, every second or every third.
 for stride in 1 2 3; do
   faults=$(for at in $(seq 0 32); do echo "--fault $(((90 + at * stride) % 100))=silent"; done)
-  check 24 --nodes 100 --max-ticks 500 $faults
+  check_register 24 --nodes 100 --max-ticks 500 $faults
 done
 
 # The most filings, all at once.
-check 1000000 --gap 0 --senders 1000 --batch-size 1000 --fault 1=repeat
+check_register 1000000 --gap 0 --senders 1000 --batch-size 1000 --fault 1=repeat
 
 # A long run on a bad network.
-check 5000 --nodes 7 --gap 10 --loss 20 --cut 0 1000 9000 --fault 2=equivocate --fault 5=ignore
+check_register 5000 --nodes 7 --gap 10 --loss 20 --cut 0 1000 9000 --fault 2=equivocate --fault 5=ignore
