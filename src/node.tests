@@ -1,6 +1,6 @@
 import ./entries { Entry }
 import ./filings
-import ./samples { batch_of, entry_of, filing, passing_on, petition_of, tally_of, with_rests }
+import ./samples { batch_of, entry_of, filing, passing_on, petition_of, rest, tally_of, with_rests }
 import ./votes { Vote }
 
 fn new_node(id: NodeId) -> Node { Node(votes.issue_key(id), Cluster {}) }
@@ -138,7 +138,7 @@ test "a node complains of every leader that was late" {
 test "a resting node keeps sending its charge until it's counted, or has lapsed" {
   (is_counted, period, is_sent) =
     each((false, 1, true), (true, 2, false), (false, 8, true), (false, 9, false))
-  var node = Node(votes.issue_key(3), with_rests(Cluster { turns: 1 }, [(3, 0, 99)]))
+  var node = Node(votes.issue_key(3), with_rests(Cluster { turns: 1 }, [rest(3, 0, 99)]))
   for position in [0, 2] { node.hear_commits(position, entry_of([])) }
   node.tick(80)
   if is_counted {
@@ -199,7 +199,7 @@ fn Node.hear_decisions(edit self, until: Position) {
 }
 
 test "a node that's due to rest keeps the newest period's worth of messages, and no more" {
-  var node = Node(votes.issue_key(3), with_rests(Cluster {}, [(3, 1, 1000)]))
+  var node = Node(votes.issue_key(3), with_rests(Cluster {}, [rest(3, 1, 1000)]))
   var positions = List.filled_by(992, at => 8 + at)
   if each(false, true) { positions.reverse() }
   for position in positions { node.hear_commits(position, entry_of([])) }

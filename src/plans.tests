@@ -1,6 +1,7 @@
-import ./cluster { NodeCount }
+import ./cluster { NodeCount, Rest }
 import ./samples {
-  allowed_rests, complaints_about, entry_of, nodes_due, passing_on, petition_of, with_rests,
+  DrawnRest, RestLimits, rest, allowed_rests, complaints_about, entry_of, nodes_due, passing_on,
+  petition_of, with_rests,
 }
 
 // Returns the next plan, after a period in which these nodes' positions were closed as empty.
@@ -213,7 +214,7 @@ test "a count is the failures so far, less one for each 20 periods of service in
   }
 }
 
-fn first_with(rests: [(Int, Int, Int)], nodes: NodeCount = 4) -> Plan {
+fn first_with(rests: [Rest], nodes: NodeCount = 4) -> Plan {
   Plan.first(with_rests(Cluster { nodes }, rests))
 }
 
@@ -229,49 +230,47 @@ fn Plan.periods_led(self, node: NodeId) -> List<Int> {
 }
 
 test "a node rests from FROM up to UNTIL, however its rests overlap or are ordered" {
-  expect first_with([(1, 2, 5)]).periods_led(1) == [0, 1, 5, 6, 7, 8, 9]
-  expect first_with([(1, 7, 9), (1, 0, 3), (1, 1, 2), (1, 2, 4)]).periods_led(1) == [4, 5, 6, 9]
+  expect first_with([rest(1, 2, 5)]).periods_led(1) == [0, 1, 5, 6, 7, 8, 9]
+  expect first_with([rest(1, 7, 9), rest(1, 0, 3), rest(1, 1, 2), rest(1, 2, 4)]).periods_led(1)
+    == [4, 5, 6, 9]
 }
 
 test "stand-ins take a resting node's buckets, as for one that sits out, even in period 0" {
-  expect first_with([(2, 1, 3)]).after([]).owners == Plan.first(Cluster {}).after([2]).owners
-  expect first_with([(1, 0, 1)]).owners == [0, 0, 2, 3, 0, 3, 2, 3]
+  expect first_with([rest(2, 1, 3)]).after([]).owners == Plan.first(Cluster {}).after([2]).owners
+  expect first_with([rest(1, 0, 1)]).owners == [0, 0, 2, 3, 0, 3, 2, 3]
 }
 
 test "a ban runs on during a rest, and can outlast it" {
-  expect first_with([(2, 1, 5)]).after([2]).periods_led(2) == [5, 6, 7, 8, 9]
-  expect first_with([(2, 1, 2)]).after([2]).periods_led(2) == [3, 4, 5, 6, 7, 8, 9]
+  expect first_with([rest(2, 1, 5)]).after([2]).periods_led(2) == [5, 6, 7, 8, 9]
+  expect first_with([rest(2, 1, 2)]).after([2]).periods_led(2) == [3, 4, 5, 6, 7, 8, 9]
 }
 
 test "a stall just before a rest earns its whole ban, which follows any other" {
-  resting = first_with([(2, 5, 6)]).after_quiet(5)
+  resting = first_with([rest(2, 5, 6)]).after_quiet(5)
   expect resting.after_complaints(2, [0, 1]).periods_led(2) == [8, 9]
 
-  banned = first_with([(2, 5, 6)]).after_quiet(4).after_complaints(2, [0, 1])
+  banned = first_with([rest(2, 5, 6)]).after_quiet(4).after_complaints(2, [0, 1])
   expect banned.after_complaints(2, [0, 1]).standings[2]
     == Standing { failures: 2, banned_until: 5 + 2 + 4, judged_until: 5 }
 }
 
 test "a rest starts the count toward forgiveness again" {
-  last = first_with([(2, 20, 21)]).after([2]).after_quiet(39)
+  last = first_with([rest(2, 20, 21)]).after([2]).after_quiet(39)
   expect last.period == 40 and last.standings[2].failures == 1
   expect last.after([]).standings[2].failures == 0
 }
 
 test "a leader that fails while another rests sits out, even if that one's ban is longer" {
-  plan = first_with([(0, 1, 9)]).after([0, 2])
+  plan = first_with([rest(0, 1, 9)]).after([0, 2])
   expect plan.resting == [0] and plan.leaders == [1, 3]
 }
 
-type Soon = Int where 0 <= it <= 12
-
 test "whoever rests or fails, the rota is kept to, and no bucket stays put or skips a leader" (
   nodes: SmallCluster,
-  drawn: [(u8, Soon, Soon); 8],
+  drawn: [DrawnRest; 8],
   story: [Mishap; 30],
 ) {
-  wanted = drawn.map(((node, from, length)) => (Int(node) % nodes, Int(from), from + 2 * length))
-  rests = allowed_rests(nodes, wanted)
+  rests = allowed_rests(drawn, RestLimits { nodes, latest_start: 12, shortest: 0, longest: 24 })
   f = (nodes - 1) / 3
   var plan = first_with(rests, nodes), waited = Map<(Int, Int), Int>()
   for mishap in story {
@@ -313,7 +312,7 @@ fn Plan.after_petitions(self, passed: [Petition]) -> Plan {
 }
 
 test "a petition takes more than f different nodes of the cluster, whether or not they lead" {
-  plan = first_with([(0, 0, 9), (1, 0, 9)], 7).after([6])
+  plan = first_with([rest(0, 0, 9), rest(1, 0, 9)], 7).after([6])
   expect plan.after_petitions([petition_of(2, 0, [0, 1, 6])]) == plan.after_complaints(2, [3, 4, 5])
   for signers in [[0, 1, 1], [0, 1, 7]] {
     expect plan.after_petitions([petition_of(2, 0, signers)]) == plan.after([])

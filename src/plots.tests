@@ -7,7 +7,7 @@ import ./members { Fault, Member }
 import ./messages { Message, Stall, Step }
 import ./network { Conditions, Network }
 import ./plans { Plan }
-import ./samples { allowed_rests, filing, with_rests }
+import ./samples { DrawnRest, RestLimits, allowed_rests, filing, rest, with_rests }
 import ./vandals { Vandals }
 import ./votes { Vote }
 
@@ -304,15 +304,12 @@ test "the same goes while up to f nodes rest" (
   turns: FewTurns,
   pace: Pace,
   conduct: Conduct,
-  drawn: [(u8, u8, u8); 6],
+  drawn: [DrawnRest; 6],
   seed: u32,
 ) {
   set_time_limit(120s)
-  rests = drawn.map(((node, from, length)) => {
-    (Int(node) % nodes, Int(from) % 8, Int(from) % 8 + 1 + Int(length) % 10)
-  })
-
-  cluster = with_rests(Cluster { nodes, turns }, allowed_rests(nodes, rests))
+  rests = allowed_rests(drawn, RestLimits { nodes, latest_start: 7, longest: 10 })
+  cluster = with_rests(Cluster { nodes, turns }, rests)
   plotters = any_f_nodes(Cluster { nodes }, seed)
   Plot { cluster, plotters, conduct, max_delay: 5, pace, seed }.expect_only_stallers_sit_out()
 }
@@ -335,7 +332,7 @@ test "the same goes while f nodes rest and honest ones sit out, however short th
   rng.shuffle(edit order)
   resting = order[f..2 * f]
   Plot {
-    cluster: with_rests(cluster, resting.map(node => (Int(node), 9, 30))),
+    cluster: with_rests(cluster, resting.map(node => rest(node, 9, 30))),
     plotters: order[..f],
     conduct,
     lull,
@@ -354,7 +351,7 @@ test "a leader that keeps f leaders and a resting node waiting sits out" {
   as_leader.propose[0] = :late(46)
   as_leader.propose[1] = :late(50)
   plot = Plot {
-    cluster: with_rests(Cluster { turns: 1 }, [(0, 0, 2)]),
+    cluster: with_rests(Cluster { turns: 1 }, [rest(0, 0, 2)]),
     plotters: [2],
     conduct: Conduct { as_leader, as_voter: straight },
     max_delay: 5,
@@ -481,7 +478,7 @@ const obedient = Conduct { as_leader: straight, as_voter: straight }
 // While it leads, the others keep to its pace. While it rests, they don't.
 test "an honest node with slow links doesn't fail on its return from a long rest" {
   plot = Plot {
-    cluster: with_rests(Cluster { timeout: 12_000 }, [(1, 2, each(300, 1000))]),
+    cluster: with_rests(Cluster { timeout: 12_000 }, [rest(1, 2, each(300, 1000))]),
     plotters: [],
     conduct: obedient,
     max_delay: 1000,
@@ -512,7 +509,7 @@ test "the same goes however far the others could get ahead of the nodes that res
   remote = List.filled_by(cluster.max_faulty(), at => NodeId(1 + at))
   until = 2 + length
   Plot {
-    cluster: with_rests(cluster, remote.map(node => (Int(node), 2, until))),
+    cluster: with_rests(cluster, remote.map(node => rest(node, 2, until))),
     plotters: any_f_nodes(cluster, seed),
     conduct,
     lull: until - lead,
@@ -535,7 +532,7 @@ fn ambush(seed: u32) -> Plot {
   tactic.commit[1] = :late(35 + rng.below(10))
   Plot {
     cluster: with_rests(Cluster { turns: 1, turn_interval: 1 + rng.below(5), timeout: 600 }, [
-      (1, 0, 100),
+      rest(1, 0, 100),
     ]),
     plotters: [3],
     conduct: Conduct { as_leader: tactic, as_voter: tactic },
@@ -565,7 +562,7 @@ test "leaders that keep everyone waiting sit out, though two nodes rest and an h
   }
 
   diaries = Plot {
-    cluster: with_rests(Cluster { nodes: 7 }, [(0, 16, 30), (1, 16, 30)]),
+    cluster: with_rests(Cluster { nodes: 7 }, [rest(0, 16, 30), rest(1, 16, 30)]),
     plotters: [2, 3],
     conduct: Conduct { as_leader: tactic, as_voter: tactic },
     begins_in: 16,

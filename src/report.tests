@@ -1,7 +1,10 @@
 import ./cluster { Cluster }
 import ./members { Fault }
 import ./network { Conditions }
-import ./samples { allowed_rests, complaints_about, entry_of, passing_on, petition_of, with_rests }
+import ./samples {
+  DrawnRest, RestLimits, allowed_rests, complaints_about, entry_of, passing_on, petition_of, rest,
+  with_rests,
+}
 import ./workload { Workload }
 
 test "the notes give every failure, and no complaint that didn't count" {
@@ -55,7 +58,7 @@ test "a forgiven failure is noted once its period is complete, and only if the c
 }
 
 test "a row says that a node rests, even if it's banned" {
-  var ledger = Ledger(with_rests(Cluster { turns: 1 }, [(1, 1, 2)]))
+  var ledger = Ledger(with_rests(Cluster { turns: 1 }, [rest(1, 1, 2)]))
   for entry in [entry_of([]), :empty, :empty, entry_of([])] { ledger.append(entry) }
   for _ in 0..2 { ledger.append(complaints_about([1])) }
 
@@ -68,7 +71,7 @@ test "a row says that a node rests, even if it's banned" {
 }
 
 test "the note of a petition gives the stall's own period, and signers that don't lead" {
-  var ledger = Ledger(with_rests(Cluster { turns: 1 }, [(3, 0, 9)]))
+  var ledger = Ledger(with_rests(Cluster { turns: 1 }, [rest(3, 0, 9)]))
   for _ in 0..9 { ledger.append(entry_of([])) }
   ledger.append(passing_on([petition_of(2, 1, [3, 0])]))
   expect rows_of(periods(ledger))[4 * 3 + 2]
@@ -137,18 +140,16 @@ test "the tables say what the log does, whoever leads" (
   }
 }
 
-type Soon = Int where 0 <= it <= 8
-
 // A script sees only the words of a row, so it can't tell where a cell was left blank.
 test "every row of Periods has its node, its buckets and its filings, whoever rests or fails" (
   nodes: Nodes,
   buckets_per_node: Few,
-  drawn: [(u8, Soon, Soon); 4],
+  drawn: [DrawnRest; 4],
   failing: [u8; 16],
 ) {
-  rests = drawn.map(((node, from, length)) => (Int(node) % nodes, Int(from), from + 1 + length))
+  rests = allowed_rests(drawn, RestLimits { nodes, latest_start: 8, longest: 9 })
   cluster = Cluster { nodes, buckets_per_node, turns: 1 }
-  var ledger = Ledger(with_rests(cluster, allowed_rests(nodes, rests)))
+  var ledger = Ledger(with_rests(cluster, rests))
   for failed in failing {
     for leader in copy ledger.plan().leaders {
       ledger.append(if leader == Int(failed) % (2 * nodes) { :empty } else { entry_of([]) })

@@ -1,5 +1,5 @@
 // Values that the tests share.
-import ./cluster { Cluster, NodeId, Rest }
+import ./cluster { Cluster, NodeId, Period, Rest }
 import ./entries { Batch, Entry, Proposal }
 import ./filings { Filing, FilingId }
 import ./petitions { Charge, Petition }
@@ -39,29 +39,42 @@ pub fn tally_of(vote: Vote, signers: [Int]) -> Tally {
   tally
 }
 
-// Each rest is a node, FROM and UNTIL.
-pub fn with_rests(cluster: Cluster, rests: [(Int, Int, Int)]) -> Cluster {
-  Cluster {
-    ..cluster,
-    rests: Frozen.of(rests.map(((node, from, until)) => Rest { node, from, until })),
-  }
+// In the order of `--rest NODE FROM UNTIL`.
+pub fn rest(node: NodeId, from: Period, until: Period) -> Rest { Rest { node, from, until } }
+
+pub fn with_rests(cluster: Cluster, rests: [Rest]) -> Cluster {
+  Cluster { ..cluster, rests: Frozen.of(copy rests) }
 }
 
-// The rests that the command would accept, taking each in turn and leaving out any that would have
-// more than f nodes resting in some period.
-pub fn allowed_rests(nodes: Int, rests: [(Int, Int, Int)]) -> List<(Int, Int, Int)> {
-  var kept = List<(Int, Int, Int)>()
-  for rest in rests {
-    kept.push(rest)
-    if kept.any(((_, from, _)) => nodes_due(kept, from).size > (nodes - 1) / 3) { _ = kept.pop() }
+// A test takes these as parameters, and fits them to its own cluster and its length of run.
+pub data DrawnRest { node: u8, from: u8, length: u8 }
+
+pub data RestLimits { nodes: Size, latest_start: Period, shortest: Size = 1, longest: Size }
+
+pub fn DrawnRest.fitted(self, limits: RestLimits) -> Rest {
+  from = Int(@from) % (limits.latest_start + 1)
+  length = limits.shortest + Int(@length) % (limits.longest - limits.shortest + 1)
+  rest(Int(@node) % limits.nodes, from, from + length)
+}
+
+// Takes each rest in turn, and leaves out any that would have more than f nodes resting in some
+// period, since the command refuses that.
+pub fn allowed_rests(drawn: [DrawnRest], limits: RestLimits) -> List<Rest> {
+  var kept = List<Rest>()
+  for wanted in drawn {
+    kept.push(wanted.fitted(limits))
+    if kept.any(other => nodes_due(kept, other.from).size > (limits.nodes - 1) / 3) {
+      _ = kept.pop()
+    }
   }
 
   kept
 }
 
-pub fn nodes_due(rests: [(Int, Int, Int)], period: Int) -> List<NodeId> {
+// A slow model of who rests in a period.
+pub fn nodes_due(rests: [Rest], period: Int) -> List<NodeId> {
   var due = List<NodeId>()
-  for (node, from, until) in rests {
+  for Rest { node, from, until } in rests {
     if from <= period < until { due.push_unique(node) }
   }
 

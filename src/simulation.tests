@@ -1,8 +1,8 @@
-import ./cluster { max_resting }
+import ./cluster { Rest, max_resting }
 import ./filings
 import ./intake { Line, Recipients }
 import ./network { Outage }
-import ./samples { allowed_rests, with_rests }
+import ./samples { DrawnRest, RestLimits, allowed_rests, rest, with_rests }
 import ./vandals { Vandals }
 
 // Checks the rules against each honest node's log, without the help of the code under test.
@@ -413,7 +413,7 @@ test "a line that's given only to a faulty node gets its receipt after the retry
 
 test "a node that's serviced during its rest never fails, and the waits stay short" {
   outcome = run(Scenario {
-    cluster: with_rests(Cluster {}, [(1, 14, 90)]),
+    cluster: with_rests(Cluster {}, [rest(1, 14, 90)]),
     workload: Workload { filings: 1000 },
     conditions: Conditions { outages: [Outage { node: 1, from: 500, until: 2500 }] },
     seed: each(0..5),
@@ -430,18 +430,15 @@ test "a node that's serviced during its rest never fails, and the waits stay sho
 
 test "the rules hold under any mix of faults, whoever rests" (
   trial: Trial,
-  drawn: [(u8, u8, u8); 6],
+  drawn: [DrawnRest; 6],
   post: Post,
   are_vandals: Bool,
 ) {
   set_time_limit(120s)
-  rests = drawn.map(((node, from, length)) => {
-    (Int(node) % trial.nodes, Int(from) % 4, Int(from) % 4 + 1 + Int(length) % 16)
-  })
-
+  rests = allowed_rests(drawn, RestLimits { nodes: trial.nodes, latest_start: 3, longest: 16 })
   intake = post.intake(trial.nodes)
   usual = trial.scenario()
-  cluster = with_rests(usual.cluster, allowed_rests(trial.nodes, rests))
+  cluster = with_rests(usual.cluster, rests)
   scenario = Scenario { ..usual, cluster, intake }
   outcome = if are_vandals { run_with_vandals(scenario) } else { run(scenario) }
   expect_true_receipts(intake, outcome)
@@ -459,7 +456,7 @@ test "every filing is registered though f nodes rest for good, even on a slow ne
   expect_rules_hold(run(Scenario {
     cluster: with_rests(
       cluster,
-      List.filled_by(cluster.max_faulty(), node => (node, 0, 1_000_000_000)),
+      List.filled_by(cluster.max_faulty(), node => rest(node, 0, 1_000_000_000)),
     ),
     conditions: Conditions { max_delay: if is_slow { 40 } else { 5 } },
     faults: Map.of_pairs(
@@ -476,7 +473,7 @@ test "every filing is registered though f nodes rest for good and are switched o
 ) {
   off = List.filled_by(max_resting(nodes), at => (Int(seed) + at) % nodes)
   outcome = run(Scenario {
-    cluster: with_rests(Cluster { nodes }, off.map(node => (node, 0, 1_000_000_000))),
+    cluster: with_rests(Cluster { nodes }, off.map(node => rest(node, 0, 1_000_000_000))),
     faults: Map.of(off, node => (NodeId(node), Fault.silent)),
     seed,
   })
@@ -487,7 +484,7 @@ test "every filing is registered though f nodes rest for good and are switched o
 
 // In period 17, node 2 is banned, but would lead because node 3's ban ends later.
 test "a ban that's earned during a rest ends when it would have without the rest" {
-  rests: List<(Int, Int, Int)> = each([], [(2, 17, 18)])
+  rests: List<Rest> = each([], [rest(2, 17, 18)])
   outages: List<Outage> = [
     Outage { node: 2, from: 600, until: 1100 },
     Outage { node: 3, from: 200, until: 700 },
