@@ -4,11 +4,28 @@ import ./samples {
   petition_of, with_rests,
 }
 
-// Returns the next plan, after a period in which these nodes' positions were closed as empty.
-fn Plan.after(self, failed: [Int]) -> Plan {
+// Returns the next plan. In this period, the positions of the `closed` leaders are closed as empty,
+// the `complainers` complain of the `stalled` node, and the first batch passes on the `petitions`.
+fn Plan.after(
+  self,
+  closed: [Int] = [],
+  stalled: NodeId? = none,
+  complainers: [Int] = [],
+  petitions: [Petition] = [],
+) -> Plan {
   @next(List.filled_by(@size(), at => {
-    if failed.has(@leader_at(@start + at)) { Entry.empty } else { entry_of([]) }
+    leader = @leader_at(@start + at)
+    if closed.has(leader) { return Entry.empty }
+    if stalled is some(node) and complainers.has(leader) { return complaints_about([node]) }
+    if at == 0 { passing_on(petitions) } else { entry_of([]) }
   }))
+}
+
+// Returns the plan after this many periods in which nobody fails.
+fn Plan.after_quiet(self, periods: Int) -> Plan {
+  var plan = self
+  for _ in 0..periods { plan = plan.after() }
+  plan
 }
 
 test "at first every node leads, and they take the positions in turn" {
@@ -20,7 +37,7 @@ test "at first every node leads, and they take the positions in turn" {
 }
 
 test "buckets move on by one node, and a batch with no filings isn't a failure" {
-  plan = Plan.first(Cluster {}).after([])
+  plan = Plan.first(Cluster {}).after()
   expect plan.leaders == [0, 1, 2, 3] and plan.start == 8
   expect plan.owners == [1, 2, 3, 0, 1, 2, 3, 0]
 }
@@ -41,18 +58,11 @@ test "one empty position is a failure" {
   expect Plan.first(Cluster {}).next(entries).leaders == [0, 2, 3]
 }
 
-// Returns the next plan, after a period in which these leaders complained of a node.
-fn Plan.after_complaints(self, about: NodeId, from: [Int]) -> Plan {
-  @next(List.filled_by(@size(), at => {
-    if from.has(@leader_at(@start + at)) { complaints_about([about]) } else { entry_of([]) }
-  }))
-}
-
 test "it takes more than f leaders to bench one, however often each complains" {
   plan = Plan.first(Cluster { nodes: 7 })
-  expect plan.after_complaints(2, [0, 5]) == plan.after([])
-  expect plan.after_complaints(2, [0, 5, 6]).leaders == [0, 1, 3, 4, 5, 6]
-  expect plan.after_complaints(2, [0, 5, 6]) == plan.after([2])
+  expect plan.after(stalled: 2, complainers: [0, 5]) == plan.after()
+  expect plan.after(stalled: 2, complainers: [0, 5, 6]).leaders == [0, 1, 3, 4, 5, 6]
+  expect plan.after(stalled: 2, complainers: [0, 5, 6]) == plan.after([2])
 }
 
 test "complaints about one period and an empty position in the next are two failures" {
@@ -65,7 +75,7 @@ test "a leader that's always late sits out as long for each stall as one that cr
   var plan = Plan.first(Cluster {}), led_in = List<Int>()
   for period in 0..26 {
     if plan.leaders.has(2) { led_in.push(period) }
-    plan = plan.after_complaints(2, if led_in.has(period - 1) { [0, 1, 3] } else { [] })
+    plan = plan.after(stalled: 2, complainers: if led_in.has(period - 1) { [0, 1, 3] } else { [] })
   }
 
   // The gaps are of 2 + 4 periods, and then 6 + 8.
@@ -80,7 +90,7 @@ test "a benched node's buckets are shared out" {
 test "if every leader fails, only f sit out, and the longest ban comes first" {
   everyone = [0, 1, 2, 3]
   expect Plan.first(Cluster {}).after(everyone).leaders == [1, 2, 3]
-  expect Plan.first(Cluster {}).after([2]).after([]).after([]).after(everyone).leaders == [0, 1, 3]
+  expect Plan.first(Cluster {}).after([2]).after().after().after(everyone).leaders == [0, 1, 3]
 }
 
 test "leaders only get longer once more than f of them have failed" {
@@ -90,19 +100,12 @@ test "leaders only get longer once more than f of them have failed" {
   expect plan.after([0]).patience() == 120
 }
 
-// Returns the plan after this many periods in which nobody fails.
-fn Plan.after_quiet(self, periods: Int) -> Plan {
-  var plan = self
-  for _ in 0..periods { plan = plan.after([]) }
-  plan
-}
-
 test "a node that fails in period 0 is forgiven as period 22 ends, and its next ban is short" {
   last = Plan.first(Cluster {}).after([2]).after_quiet(21)
   expect last.period == 22 and last.standings[2].failures == 1
   expect last.after([2]).standings[2] == Standing { failures: 2, banned_until: 23 + 4 }
-  expect last.after([]).standings[2].failures == 0
-  expect last.after([]).after([2]).standings[2] == Standing { failures: 1, banned_until: 24 + 2 }
+  expect last.after().standings[2].failures == 0
+  expect last.after().after([2]).standings[2] == Standing { failures: 1, banned_until: 24 + 2 }
 }
 
 test "each 20 periods forgive one failure, and the timeout shrinks to where it began" {
@@ -110,7 +113,7 @@ test "each 20 periods forgive one failure, and the timeout shrinks to where it b
   var changes = List<(Int, Int)>()
   expect plan.patience() == 180
   for _ in 0..100 {
-    next = plan.after([])
+    next = plan.after()
     if next.patience() != plan.patience() { changes.push((next.period, next.patience())) }
     plan = next
   }
@@ -144,7 +147,7 @@ test "on more than 20 nodes, forgiveness takes as many periods as there are node
   (nodes, forgiven_in) = each((19, 22), (20, 22), (21, 23), (23, 25), (100, 102))
   last = Plan.first(Cluster { nodes, turns: 1 }).after([2]).after_quiet(forgiven_in - 1)
   expect last.period == forgiven_in and last.standings[2].failures == 1
-  expect last.after([]).standings[2].failures == 0
+  expect last.after().standings[2].failures == 0
 }
 
 // This is the log of a network that's only ever slow for the owner of one bucket.
@@ -184,7 +187,11 @@ fn Plan.suffer(self, mishap: Mishap) -> (List<Int>, Plan) {
     :all_closed => leaders
   }
 
-  (failed, if mishap is :late(_) { @after_complaints(failed[0], leaders) } else { @after(failed) })
+  if mishap is :late(_) {
+    return (failed, @after(stalled: failed[0], complainers: leaders))
+  }
+
+  (failed, @after(failed))
 }
 
 test "a count is the failures so far, less one for each 20 periods of service in a row" (
@@ -223,7 +230,7 @@ fn Plan.periods_led(self, node: NodeId) -> List<Int> {
   var plan = self, led_in = List<Int>()
   while plan.period < 10 {
     if plan.leaders.has(node) { led_in.push(plan.period) }
-    plan = plan.after([])
+    plan = plan.after()
   }
 
   led_in
@@ -236,7 +243,7 @@ test "a node rests from FROM up to UNTIL, however its rests overlap or are order
 }
 
 test "stand-ins take a resting node's buckets, as for one that sits out, even in period 0" {
-  expect first_with([rest(2, 1, 3)]).after([]).owners == Plan.first(Cluster {}).after([2]).owners
+  expect first_with([rest(2, 1, 3)]).after().owners == Plan.first(Cluster {}).after([2]).owners
   expect first_with([rest(1, 0, 1)]).owners == [0, 0, 2, 3, 0, 3, 2, 3]
 }
 
@@ -247,17 +254,17 @@ test "a ban runs on during a rest, and can outlast it" {
 
 test "a stall just before a rest earns its whole ban, which follows any other" {
   resting = first_with([rest(2, 5, 6)]).after_quiet(5)
-  expect resting.after_complaints(2, [0, 1]).periods_led(2) == [8, 9]
+  expect resting.after(stalled: 2, complainers: [0, 1]).periods_led(2) == [8, 9]
 
-  banned = first_with([rest(2, 5, 6)]).after_quiet(4).after_complaints(2, [0, 1])
-  expect banned.after_complaints(2, [0, 1]).standings[2]
+  banned = first_with([rest(2, 5, 6)]).after_quiet(4).after(stalled: 2, complainers: [0, 1])
+  expect banned.after(stalled: 2, complainers: [0, 1]).standings[2]
     == Standing { failures: 2, banned_until: 5 + 2 + 4, judged_until: 5 }
 }
 
 test "a rest starts the count toward forgiveness again" {
   last = first_with([rest(2, 20, 21)]).after([2]).after_quiet(39)
   expect last.period == 40 and last.standings[2].failures == 1
-  expect last.after([]).standings[2].failures == 0
+  expect last.after().standings[2].failures == 0
 }
 
 test "a leader that fails while another rests sits out, even if that one's ban is longer" {
@@ -306,35 +313,31 @@ test "whoever rests or fails, the rota is kept to, and no bucket stays put or sk
   }
 }
 
-// Returns the next plan, after a period in which the first leader passed on these petitions.
-fn Plan.after_petitions(self, passed: [Petition]) -> Plan {
-  @next(List.filled_by(@size(), at => if at == 0 { passing_on(passed) } else { entry_of([]) }))
-}
-
 test "a petition takes more than f different nodes of the cluster, whether or not they lead" {
   plan = first_with([rest(0, 0, 9), rest(1, 0, 9)], 7).after([6])
-  expect plan.after_petitions([petition_of(2, 0, [0, 1, 6])]) == plan.after_complaints(2, [3, 4, 5])
+  expect plan.after(petitions: [petition_of(2, 0, [0, 1, 6])])
+    == plan.after(stalled: 2, complainers: [3, 4, 5])
   for signers in [[0, 1, 1], [0, 1, 7]] {
-    expect plan.after_petitions([petition_of(2, 0, signers)]) == plan.after([])
+    expect plan.after(petitions: [petition_of(2, 0, signers)]) == plan.after()
   }
 
-  expect plan.after_petitions([petition_of(7, 0, [0, 1, 6])]) == plan.after([])
+  expect plan.after(petitions: [petition_of(7, 0, [0, 1, 6])]) == plan.after()
 }
 
 test "a petition counts from the period after the stall, for as long as a node can lag" {
   (period, failures) = each((1, 0), (2, 1), (9, 1), (10, 0), (11, 0))
   plan = Plan.first(Cluster {}).after_quiet(10)
-  expect plan.after_petitions([petition_of(2, period, [0, 1])]).standings[2].failures == failures
+  expect plan.after(petitions: [petition_of(2, period, [0, 1])]).standings[2].failures == failures
 }
 
 test "each stall counts once, however often it's brought up, and the earliest counts first" {
   both = [petition_of(2, 1, [0, 1]), petition_of(2, 0, [0, 3])]
   var plan = Plan.first(Cluster {}).after_quiet(2)
   for failures in [1, 2, 2] {
-    plan = plan.after_petitions(both)
+    plan = plan.after(petitions: both)
     expect plan.standings[2].failures == failures
   }
 
-  complained = Plan.first(Cluster {}).after_quiet(2).after_complaints(2, [0, 1])
-  expect complained.after_petitions(both).standings[2].failures == 1
+  complained = Plan.first(Cluster {}).after_quiet(2).after(stalled: 2, complainers: [0, 1])
+  expect complained.after(petitions: both).standings[2].failures == 1
 }
