@@ -1,11 +1,12 @@
 // What a position of the log can hold.
-import ./cluster { NodeId, max_nodes }
+import ./cluster { max_nodes }
+import ./complaints { Complaint }
 import ./filings { Filing }
 import ./petitions { Petition }
 
-// The leaders whose positions a node saw stall in the period before. This is only its own word, so
-// the other nodes vote for it unchecked.
-pub type Complaints = List<NodeId> where it.size <= max_nodes
+// A leader's own complaints about the period before. They're only its word, so the other nodes vote
+// for them unchecked.
+pub type Complaints = List<Complaint> where it.size <= max_nodes
 
 // At most one against each node. They aren't checked until the period's log is judged.
 pub type Petitions = List<Petition> where it.size <= max_nodes

@@ -1,7 +1,7 @@
 // What nodes send to each other. The network says truly who sent a message, and nothing more.
 import ./cluster { Position }
 import ./entries { Batch, Entry }
-import ./petitions { SignedCharge }
+import ./petitions { SignedComplaint }
 import ./votes { Round, SignedVote, Tally }
 
 pub type Message =
@@ -9,12 +9,12 @@ pub type Message =
   | progress(Progress)      // sent regularly, so that a node that's ahead can help
   | decisions(List<Tally>)  // the answer to that: certificates of commits, in the order of the log
 
-// How far a node has got, which positions of its current period it hasn't decided, and which of the
-// stalls that it has seen are still to be counted.
+// How far a node has got, which positions of its current period it hasn't decided, and which of its
+// complaints are still open.
 pub data Progress {
   log_size: Position,
   undecided: List<Position>,
-  charges: List<SignedCharge> = [],
+  complaints: List<SignedComplaint> = [],
 }
 
 // A message about one position.

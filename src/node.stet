@@ -2,12 +2,13 @@
 // messages, and takes out what it has to send.
 import ./admission { Refusal }
 import ./cluster { Cluster, NodeId, Position, Tick }
+import ./complaints { Complaint }
 import ./docket { Docket }
 import ./entries { Batch, Complaints, Entry, Proposal }
 import ./filings { Filing, FilingId }
 import ./ledger { Ledger, holds }
 import ./messages { Message, Progress, Step }
-import ./petitions { Charge }
+import ./petitions
 import ./plans { Plan }
 import ./pool { Pool }
 import ./register { Answer, confirms, lists }
@@ -213,7 +214,7 @@ pub fn Node.receive(edit self, now: Tick, from: NodeId, message: Message) {
   match message {
     :step(position, step) => @handle(now, from, position, step)
     :progress(progress) => {
-      for signed in progress.charges { @docket.add(@ledger.plan(), signed) }
+      for signed in progress.complaints { @docket.add(@ledger.plan(), signed) }
       @help_catch_up(from, progress)
     }
     :decisions(tallies) => @catch_up(now, from, tallies)
@@ -291,8 +292,8 @@ fn Node.progress(self) -> Progress {
     if @slot(position).decision is none { undecided.push(position) }
   }
 
-  charges = @docket.signed_by(@id()).map(charge => petitions.sign(@key, charge))
-  Progress { log_size: @ledger.log.size, undecided, charges }
+  signed = @docket.signed_by(@id()).map(complaint => petitions.sign(@key, complaint))
+  Progress { log_size: @ledger.log.size, undecided, complaints: signed }
 }
 
 // On a good network, one answer brings a node up to date. It has no more periods than that takes,
@@ -402,7 +403,8 @@ fn Node.commit_next(edit self, now: Tick) {
   @ledger.append(entry)
   if @ledger.log.size == @ledger.plan().start {
     @period_began = now
-    @complaints = late_leaders(@slots)
+    @complaints =
+      stallers(@slots).map(leader => Complaint { leader, period: @ledger.plan().period - 1 })
     update_docket(edit @docket, @key, @ledger.plan(), @complaints)
     @retired = proof_only(@retired + @slots)
     @slots = open_slots(@key, @ledger.plan(), now)
@@ -426,7 +428,7 @@ fn Node.handle_early_steps(edit self, now: Tick) {
 
 // The leaders whose positions stalled in a period that has ended. One with an empty position is
 // left out, since the log already counts that as its failure for the period.
-fn late_leaders(slots: [Slot]) -> Complaints {
+fn stallers(slots: [Slot]) -> List<NodeId> {
   var stalled = Set<NodeId>(), closed = Set<NodeId>()
   for slot in slots {
     if slot.has_stalled() { stalled.add(slot.leader) }
@@ -439,9 +441,7 @@ fn late_leaders(slots: [Slot]) -> Complaints {
 // The node signs its complaints too, since it may have no batch to put them in.
 fn update_docket(edit docket: Docket, key: Key, plan: Plan, complaints: Complaints) {
   docket.begin_period(plan)
-  for leader in complaints {
-    docket.add(plan, petitions.sign(key, Charge { leader, period: plan.period - 1 }))
-  }
+  for complaint in complaints { docket.add(plan, petitions.sign(key, complaint)) }
 }
 
 fn open_slots(key: Key, plan: Plan, now: Tick) -> List<Slot> {

@@ -113,7 +113,7 @@ test "a leader proposes a filing once, with its first title, however it's sent a
   expect node.proposals_at(20) == [(5, batch_of([]))]
 }
 
-test "a node complains for one period of a leader that was late, unless its position was closed" {
+test "a node complains for one period of a leader that stalled, unless its position was closed" {
   var node = new_node(3)
   for position in [0, 3, 4, 7] { node.hear_commits(position, entry_of([])) }
   node.tick(80)
@@ -121,49 +121,52 @@ test "a node complains for one period of a leader that was late, unless its posi
     node.hear_commits(position, if position == 6 { :empty } else { entry_of([]) })
   }
 
-  expect node.proposals_at(21).map(((_, batch)) => batch.complaints) == [[1], [1]]
+  complaint = Complaint { leader: 1, period: 0 }
+  expect node.proposals_at(21).map(((_, batch)) => batch.complaints) == [[complaint], [complaint]]
 
   for position in 8..14 { node.hear_commits(position, entry_of([])) }
   expect node.proposals_at(21) == [(16, batch_of([])), (19, batch_of([]))]
 }
 
-test "a node complains of every leader that was late" {
+test "a node complains of every leader that stalled" {
   var node = new_node(3)
   for position in [1, 3, 5, 7] { node.hear_commits(position, entry_of([])) }
   node.tick(80)
   for position in [0, 2, 4, 6] { node.hear_commits(position, entry_of([])) }
-  expect node.proposals_at(11).map(((_, batch)) => batch.complaints) == [[0, 2]]
+  expect node.proposals_at(11).map(((_, batch)) => batch.complaints)
+    == [[Complaint { leader: 0, period: 0 }, Complaint { leader: 2, period: 0 }]]
 }
 
-test "a resting node keeps sending its charge until it's counted, or has lapsed" {
-  (is_counted, period, is_sent) =
+test "a resting node keeps sending its complaint until it's upheld, or has lapsed" {
+  (is_upheld, period, is_sent) =
     each((false, 1, true), (true, 2, false), (false, 8, true), (false, 9, false))
   var node = Node(votes.issue_key(3), with_rests(Cluster { turns: 1 }, [rest(3, 0, 99)]))
   for position in [0, 2] { node.hear_commits(position, entry_of([])) }
   node.tick(80)
-  if is_counted {
+  if is_upheld {
     node.hear_commits(3, passing_on([petition_of(1, 0, [0, 3])]))
   }
 
   node.hear_decisions(3 * period)
 
-  expected: List<Charge> = if is_sent { [Charge { leader: 1, period: 0 }] } else { [] }
-  expect node.progress().charges == expected.map(charge => petitions.sign(node.key, charge))
+  expected: List<Complaint> = if is_sent { [Complaint { leader: 1, period: 0 }] } else { [] }
+  expect node.progress().complaints
+    == expected.map(complaint => petitions.sign(node.key, complaint))
 }
 
-fn Node.hear_charge(edit self, signer: NodeId, leader: NodeId, period: Size) {
-  charges = [petitions.sign(votes.issue_key(signer), Charge { leader, period })]
-  @receive(1, 0, :progress(Progress { log_size: 0, undecided: [], charges }))
+fn Node.hear_complaint(edit self, complainer: NodeId, leader: NodeId, period: Size) {
+  complaints = [petitions.sign(votes.issue_key(complainer), Complaint { leader, period })]
+  @receive(1, 0, :progress(Progress { log_size: 0, undecided: [], complaints }))
 }
 
 test "a leader passes on each node's earliest stall that more than f nodes have signed for" {
   var node = new_node(0)
   node.hear_decisions(8 * 3)
   for (leader, period) in [(1, 2), (1, 1), (2, 2), (3, 3), (4, 2)] {
-    for signer in [2, 4, 3] { node.hear_charge(signer, leader, period) }
+    for complainer in [2, 4, 3] { node.hear_complaint(complainer, leader, period) }
   }
 
-  for _ in 0..2 { node.hear_charge(2, 1, 0) }
+  for _ in 0..2 { node.hear_complaint(2, 1, 0) }
   expect node.proposals_at(11).map(((_, batch)) => batch.petitions)
     == [[petition_of(1, 1, [2, 3]), petition_of(2, 2, [2, 3])]]
 }

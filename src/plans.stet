@@ -1,9 +1,10 @@
 // The plan of a period: who leads, and which positions and buckets each leader has. The first plan
 // follows from the cluster's settings, and each later one from the entries of the period before.
 import ./cluster { Cluster, NodeId, Period, Position }
+import ./complaints { Complaint }
 import ./entries { Entry }
 import ./filings { Bucket, FilingId }
-import ./petitions { Charge, Petition }
+import ./petitions { Petition }
 
 // A node is forgiven one failure each time that it has led this many periods in a row without one.
 // That's long enough for every bucket to come round to it, so that a network which picks on one
@@ -249,7 +250,8 @@ pub fn Plan.complainers(self, node: NodeId, entries: [Entry]) -> List<NodeId> {
 
   var found = List<NodeId>()
   for at, entry in entries {
-    if entry is :batch(batch) and batch.complaints.has(node) {
+    if entry is :batch(batch)
+        and batch.complaints.has(Complaint { leader: node, period: @period - 1 }) {
       found.push_unique(@leaders[at % @leaders.size])
     }
   }
@@ -259,33 +261,37 @@ pub fn Plan.complainers(self, node: NodeId, entries: [Entry]) -> List<NodeId> {
 
 pub spec fn Plan.has_complained(self, leader: NodeId, node: NodeId, entries: [Entry]) -> Bool {
   any at, entry in entries {
-    @leaders[at % @leaders.size] == leader and entry is :batch(batch) and batch.complaints.has(node)
+    @leaders[at % @leaders.size] == leader
+      and entry is :batch(batch)
+      and batch.complaints.has(Complaint { leader: node, period: @period - 1 })
   }
 }
 
-// Whether the charge can count in this period. Word of a stall may take many periods to reach a
+// Whether the complaint can count in this period. Word of a stall may take many periods to reach a
 // leader, but no stall counts twice, and none can be saved up for long.
-pub fn Plan.is_open(self, charge: Charge) -> Bool {
-  charge.leader < @cluster.nodes
-    and @standings[charge.leader].judged_until <= charge.period
-    and 1 <= @period - charge.period <= @cluster.max_lag()
+pub fn Plan.is_open(self, complaint: Complaint) -> Bool {
+  complaint.leader < @cluster.nodes
+    and @standings[complaint.leader].judged_until <= complaint.period
+    and 1 <= @period - complaint.period <= @cluster.max_lag()
 }
 
 pub fn Plan.upholds(self, petition: Petition) -> Bool {
-  @is_open(petition.charge)
-    and petition.signers.size > @cluster.max_faulty()
-    and petition.signers.all(signer => signer < @cluster.nodes)
+  @is_open(petition.complaint)
+    and petition.complainers.size > @cluster.max_faulty()
+    and petition.complainers.all(signer => signer < @cluster.nodes)
 }
 
 // The petition that's upheld against the node, given the period's entries. If there are several,
 // the later stalls can still count in later periods.
 fn Plan.earliest_petition(self, node: NodeId, entries: [Entry]) -> Petition? {
   claim if result is some(petition) {
-    petition.charge.leader == node and @upholds(petition) and has_petition(entries, petition)
+    petition.complaint.leader == node and @upholds(petition) and has_petition(entries, petition)
   }
 
   claim every petition: Petition {
-    if has_petition(entries, petition) and petition.charge.leader == node and @upholds(petition) {
+    if has_petition(entries, petition)
+        and petition.complaint.leader == node
+        and @upholds(petition) {
       result is not none
     }
   }
@@ -298,9 +304,9 @@ fn Plan.earliest_petition(self, node: NodeId, entries: [Entry]) -> Petition? {
   entries
     .flat_map(entry => {
       :batch(batch) = entry else return []
-      batch.petitions.filter(petition => petition.charge.leader == node and @upholds(petition))
+      batch.petitions.filter(petition => petition.complaint.leader == node and @upholds(petition))
     })
-    .min_by(petition => petition.charge.period)
+    .min_by(petition => petition.complaint.period)
 }
 
 pub spec fn has_petition(entries: [Entry], petition: Petition) -> Bool {
@@ -321,7 +327,7 @@ pub fn Plan.lateness(self, node: NodeId, entries: [Entry]) -> Lateness? {
   }
 
   petition = try @earliest_petition(node, entries)
-  Lateness { period: petition.charge.period, witnesses: petition.signers }
+  Lateness { period: petition.complaint.period, witnesses: petition.complainers }
 }
 
 spec fn Plan.was_late(self, node: NodeId, entries: [Entry]) -> Bool {
@@ -601,8 +607,8 @@ proof fn counts_around(sorted: [Size], at: Int) {
 pub spec fn Plan.has_accused(self, accuser: NodeId, node: NodeId, entries: [Entry]) -> Bool {
   @has_complained(accuser, node, entries) or any petition: Petition {
     has_petition(entries, petition)
-      and petition.charge.leader == node
-      and petition.signers.has(accuser)
+      and petition.complaint.leader == node
+      and petition.complainers.has(accuser)
   }
 }
 
@@ -674,15 +680,16 @@ pub proof fn resting_adds_nothing_to_a_ban(
   prove not plan.was_closed(node, entries)
 }
 
-// Once a stall has been counted, no charge about it is open again, in the next period or ever
+// Once a stall has been counted, no complaint about it is open again, in the next period or ever
 // after.
-pub proof fn no_stall_counts_twice(plan: Plan, entries: [Entry], next: Plan, charge: Charge) {
+pub proof fn no_stall_counts_twice(plan: Plan, entries: [Entry], next: Plan, complaint: Complaint) {
   require entries.size == plan.size(), next == plan.next(entries)
-  require charge.leader < plan.cluster.nodes, charge.period < plan.period
-  require not plan.is_open(charge)
-    or (plan.lateness(charge.leader, entries) is some(stall) and stall.period == charge.period)
+  require complaint.leader < plan.cluster.nodes, complaint.period < plan.period
+  require not plan.is_open(complaint)
+    or (plan.lateness(complaint.leader, entries) is some(stall)
+      and stall.period == complaint.period)
 
-  claim not next.is_open(charge)
+  claim not next.is_open(complaint)
 }
 
 // Complaints from any f + 1 leaders are enough, whatever the others say.
@@ -697,13 +704,13 @@ pub proof fn witnesses_are_heard(plan: Plan, entries: [Entry], node: NodeId, wit
 // So are the signatures of any f + 1 nodes in one batch, whether or not those nodes lead. That's so
 // for a stall that hasn't been judged, in any of the eight periods after it.
 pub proof fn petitions_are_heard(plan: Plan, entries: [Entry], petition: Petition) {
-  spec charge = petition.charge
+  spec complaint = petition.complaint
 
-  require has_petition(entries, petition), petition.signers.size > plan.cluster.max_faulty()
-  require charge.leader < plan.cluster.nodes,
-    every signer in petition.signers { signer < plan.cluster.nodes }
-  require plan.standings[charge.leader].judged_until <= charge.period
-  require charge.period < plan.period <= charge.period + 8
+  require has_petition(entries, petition), petition.complainers.size > plan.cluster.max_faulty()
+  require complaint.leader < plan.cluster.nodes,
+    every signer in petition.complainers { signer < plan.cluster.nodes }
+  require plan.standings[complaint.leader].judged_until <= complaint.period
+  require complaint.period < plan.period <= complaint.period + 8
 
-  claim plan.was_late(charge.leader, entries)
+  claim plan.was_late(complaint.leader, entries)
 }

@@ -1,6 +1,6 @@
 import ./cluster { NodeCount, Rest }
 import ./samples {
-  DrawnRest, RestLimits, rest, allowed_rests, complaints_about, entry_of, nodes_due, passing_on,
+  DrawnRest, RestLimits, rest, allowed_rests, complaining_of, entry_of, nodes_due, passing_on,
   petition_of, with_rests,
 }
 
@@ -16,7 +16,10 @@ fn Plan.after(
   @next(List.filled_by(@size(), at => {
     leader = @leader_at(@start + at)
     if closed.has(leader) { return Entry.empty }
-    if stalled is some(node) and complainers.has(leader) { return complaints_about([node]) }
+    if stalled is some(node) and complainers.has(leader) {
+      return complaining_of(node, @period - 1)
+    }
+
     if at == 0 { passing_on(petitions) } else { entry_of([]) }
   }))
 }
@@ -65,13 +68,19 @@ test "it takes more than f leaders to bench one, however often each complains" {
   expect plan.after(stalled: 2, complainers: [0, 5, 6]) == plan.after([2])
 }
 
+test "a leader's own complaint counts only if it's about the period before" {
+  (period, failures) = each((0, 0), (1, 1), (2, 0))
+  plan = Plan.first(Cluster {}).after_quiet(2)
+  expect plan.next(List.filled(8, complaining_of(2, period))).standings[2].failures == failures
+}
+
 test "complaints about one period and an empty position in the next are two failures" {
-  entries = [complaints_about([2]), complaints_about([2]), :empty, entry_of([])]
+  entries = [complaining_of(2, -1), complaining_of(2, -1), :empty, entry_of([])]
   expect Plan.first(Cluster { turns: 1 }).next(entries).standings[2]
     == Standing { failures: 2, banned_until: 1 + 2 + 4 }
 }
 
-test "a leader that's always late sits out as long for each stall as one that crashes" {
+test "a leader that always stalls sits out as long for each stall as one that crashes" {
   var plan = Plan.first(Cluster {}), led_in = List<Int>()
   for period in 0..26 {
     if plan.leaders.has(2) { led_in.push(period) }
@@ -174,7 +183,7 @@ test "whoever fails, every leader has a bucket, and no bucket stays put" (
   }
 }
 
-type Mishap = nothing | closed(u8) | late(u8) | all_closed
+type Mishap = nothing | closed(u8) | stalled(u8) | all_closed
 type Lull = Int where 0 <= it <= 45
 
 // Returns the nodes that fail in this period, and the next plan.
@@ -183,11 +192,11 @@ fn Plan.suffer(self, mishap: Mishap) -> (List<Int>, Plan) {
   failed: List<Int> = match mishap {
     :nothing => []
     :closed(at) => [leaders[Int(at) % leaders.size]]
-    :late(node) => [Int(node) % @cluster.nodes]
+    :stalled(node) => [Int(node) % @cluster.nodes]
     :all_closed => leaders
   }
 
-  if mishap is :late(_) {
+  if mishap is :stalled(_) {
     return (failed, @after(stalled: failed[0], complainers: leaders))
   }
 
@@ -317,8 +326,8 @@ test "a petition takes more than f different nodes of the cluster, whether or no
   plan = first_with([rest(0, 0, 9), rest(1, 0, 9)], 7).after([6])
   expect plan.after(petitions: [petition_of(2, 0, [0, 1, 6])])
     == plan.after(stalled: 2, complainers: [3, 4, 5])
-  for signers in [[0, 1, 1], [0, 1, 7]] {
-    expect plan.after(petitions: [petition_of(2, 0, signers)]) == plan.after()
+  for complainers in [[0, 1, 1], [0, 1, 7]] {
+    expect plan.after(petitions: [petition_of(2, 0, complainers)]) == plan.after()
   }
 
   expect plan.after(petitions: [petition_of(7, 0, [0, 1, 6])]) == plan.after()

@@ -2,6 +2,7 @@
 // not by what the nodes say, to tell who kept the others waiting.
 import random
 import ./cluster { Cluster, Interval, NodeId, Period, Share, Tick }
+import ./complaints { Complaint }
 import ./entries { Batch, Proposal }
 import ./members { Fault, Member }
 import ./messages { Message, Stall, Step }
@@ -62,21 +63,23 @@ fn Plot.timing(self, is_leader: Bool, to: NodeId, message: Message) -> Timing {
 }
 
 // A plotter complains of every honest node in its batches, and votes for them in that form.
-fn Plot.slander(self, step: Step) -> Step {
+fn Plot.slander(self, step: Step, plan: Plan) -> Step {
   match step {
-    :propose(batch) => :propose(@with_false_complaints(batch))
+    :propose(batch) => :propose(@with_false_complaints(batch, plan))
     :vote(signed) if signed.vote.entry is :batch(batch) => {
-      vote = Vote { ..signed.vote, entry: :batch(@with_false_complaints(batch)) }
+      vote = Vote { ..signed.vote, entry: :batch(@with_false_complaints(batch, plan)) }
       :vote(votes.issue_key(signed.signer).sign(vote))
     }
     else => step
   }
 }
 
-fn Plot.with_false_complaints(self, batch: Batch) -> Batch {
-  var complaints = List<NodeId>()
-  for node in 0..@cluster.nodes {
-    if not @includes(node) { complaints.push(node) }
+fn Plot.with_false_complaints(self, batch: Batch, plan: Plan) -> Batch {
+  var complaints = List<Complaint>()
+  for leader in 0..@cluster.nodes {
+    if not @includes(leader) {
+      complaints.push(Complaint { leader, period: plan.period - 1 })
+    }
   }
 
   Frozen.of(Proposal { filings: batch.filings, complaints })
@@ -115,7 +118,7 @@ fn Plot.send(self, edit wire: Wire, now: Tick, plotter: Member, to: NodeId, mess
     leader = plan.leader_at(position)
     is_leader = leader == from
     is_in_lull = plan.period % (@lull + 1) < @lull
-    if is_leader { told = :step(position, @slander(step)) }
+    if is_leader { told = :step(position, @slander(step, plan)) }
 
     // It says that every honest leader's position has stalled.
     if not @includes(leader) {

@@ -2,7 +2,7 @@ import ./cluster { Cluster }
 import ./members { Fault }
 import ./network { Conditions }
 import ./samples {
-  DrawnRest, RestLimits, allowed_rests, complaints_about, entry_of, passing_on, petition_of, rest,
+  DrawnRest, RestLimits, allowed_rests, complaining_of, entry_of, passing_on, petition_of, rest,
   with_rests,
 }
 import ./workload { Workload }
@@ -10,12 +10,12 @@ import ./workload { Workload }
 test "the notes give every failure, and no complaint that didn't count" {
   var ledger = Ledger(Cluster { turns: 1 })
   for _ in 0..4 { ledger.append(entry_of([])) }
-  for entry in [complaints_about([2]), complaints_about([0]), :empty, complaints_about([2])] {
+  for entry in [complaining_of(2, 0), complaining_of(0, 0), :empty, complaining_of(2, 0)] {
     ledger.append(entry)
   }
 
   // This period is still open.
-  for _ in 0..2 { ledger.append(complaints_about([2])) }
+  for _ in 0..2 { ledger.append(complaining_of(2, 1)) }
 
   expect periods(ledger) == """
     period  node  buckets  filings  notes
@@ -60,7 +60,7 @@ test "a forgiven failure is noted once its period is complete, and only if the c
 test "a row says that a node rests, even if it's banned" {
   var ledger = Ledger(with_rests(Cluster { turns: 1 }, [rest(1, 1, 2)]))
   for entry in [entry_of([]), :empty, :empty, entry_of([])] { ledger.append(entry) }
-  for _ in 0..2 { ledger.append(complaints_about([1])) }
+  for _ in 0..2 { ledger.append(complaining_of(1, 0)) }
 
   expect rows_of(periods(ledger))[4..] == [
     "1 0 1 3 5 7 0",
@@ -70,7 +70,7 @@ test "a row says that a node rests, even if it's banned" {
   ]
 }
 
-test "the note of a petition gives the stall's own period, and signers that don't lead" {
+test "the note of a petition gives the stall's own period, and complainers that don't lead" {
   var ledger = Ledger(with_rests(Cluster { turns: 1 }, [rest(3, 0, 9)]))
   for _ in 0..9 { ledger.append(entry_of([])) }
   ledger.append(passing_on([petition_of(2, 1, [3, 0])]))

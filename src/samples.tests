@@ -1,8 +1,9 @@
 // Values that the tests share.
 import ./cluster { Cluster, NodeId, Period, Rest }
+import ./complaints { Complaint }
 import ./entries { Batch, Entry, Proposal }
 import ./filings { Filing, FilingId }
-import ./petitions { Charge, Petition }
+import ./petitions { Petition }
 import ./votes { Tally, Vote }
 
 // Sender 0's filing. In a default cluster it's in bucket `number % 8`, and in the first period that
@@ -15,14 +16,14 @@ pub fn batch_of(numbers: [Int]) -> Batch {
 
 pub fn entry_of(numbers: [Int]) -> Entry { :batch(batch_of(numbers)) }
 
-// A batch with no filings, and with complaints about these nodes.
-pub fn complaints_about(nodes: [NodeId]) -> Entry {
-  :batch(Frozen.of(Proposal { filings: [], complaints: nodes }))
+// A batch with nothing but its leader's complaint.
+pub fn complaining_of(leader: NodeId, period: Int) -> Entry {
+  :batch(Frozen.of(Proposal { filings: [], complaints: [Complaint { leader, period }] }))
 }
 
-pub fn petition_of(leader: NodeId, period: Size, signers: [Int]) -> Petition {
+pub fn petition_of(leader: NodeId, period: Size, complainers: [Int]) -> Petition {
   signatures =
-    signers.map(signer => petitions.sign(votes.issue_key(signer), Charge { leader, period }))
+    complainers.map(node => petitions.sign(votes.issue_key(node), Complaint { leader, period }))
   var petition = Petition.of(signatures[0])
   for signed in signatures { petition.add(signed) }
   petition

@@ -2,12 +2,13 @@
 // send whatever they can build from the two. They only lack the honest nodes' keys.
 import random
 import ./cluster { NodeId, Position }
+import ./complaints { Complaint }
 import ./entries { Batch, Entry, Proposal }
 import ./filings { Filing }
 import ./messages { Message, Progress, Settlement, Stall, Step }
 import ./network { Packet }
 import ./node { Node }
-import ./petitions { Charge, Petition, SignedCharge }
+import ./petitions { Petition, SignedComplaint }
 import ./register { Answer }
 import ./votes { Phase, Round, SignedVote, Tally, Vote }
 
@@ -20,7 +21,7 @@ pub type Vandals {
   tallies: Map<Position, List<Tally>> = Map(),  // of every vote that they've heard, and theirs too
   last_votes: Map<(NodeId, Position), SignedVote> = Map(),
   wanted: Map<(NodeId, Position), Round> = Map(),
-  charges: List<SignedCharge> = [],
+  complaints: List<SignedComplaint> = [],
 }
 
 pub fn Vandals.new(nodes: [NodeId], seed: Int) -> Vandals {
@@ -36,8 +37,8 @@ pub fn Vandals.overhear(edit self, packet: Packet) {
         @collect(signed)
       }
       :step(position, :stalled(stall)) => @wanted[(from, position)] = stall.wanted
-      :progress(progress) => for signed in progress.charges {
-        if not @nodes.has(signed.signer) { @charges.push_unique(signed) }
+      :progress(progress) => for signed in progress.complaints {
+        if not @nodes.has(signed.complainer) { @complaints.push_unique(signed) }
       }
       else => {}
     }
@@ -148,31 +149,33 @@ fn Vandals.batch(edit self, target: Node) -> Batch {
     if @rng.choice(choices) is some(filing) { filings.push(filing) }
   }
 
-  complaints = plan.leaders.filter(node => not @nodes.has(node))
+  complaints = plan.leaders
+    .filter(node => not @nodes.has(node))
+    .map(leader => Complaint { leader, period: plan.period - 1 })
   signatures = @signatures(target)
   var petition = Petition.of(signatures[0])
   for signed in signatures { petition.add(signed) }
   Frozen.of(Proposal { filings, complaints, petitions: [petition] })
 }
 
-// They all sign one charge. It's made up, or else an honest node's, however old.
-fn Vandals.signatures(edit self, target: Node) -> List<SignedCharge> {
+// They all sign one complaint. It's made up, or else an honest node's, however old.
+fn Vandals.signatures(edit self, target: Node) -> List<SignedComplaint> {
   plan = target.ledger.plan()
-  var signatures = List<SignedCharge>()
-  if @rng.below(2) == 0 and @rng.choice(@charges) is some(signed) { signatures.push(signed) }
-  charge = signatures.first()?.charge else Charge {
+  var signatures = List<SignedComplaint>()
+  if @rng.below(2) == 0 and @rng.choice(@complaints) is some(signed) { signatures.push(signed) }
+  complaint = signatures.first()?.complaint else Complaint {
     leader: @rng.below(plan.cluster.nodes + 1),
     period: @pick([max(plan.period - 1, 0), @rng.below(plan.period + 2), largest]),
   }
 
-  signatures + @nodes.map(node => petitions.sign(votes.issue_key(node), charge))
+  signatures + @nodes.map(node => petitions.sign(votes.issue_key(node), complaint))
 }
 
 fn Vandals.question(edit self, target: Node) -> Progress {
   Progress {
     log_size: @pick([0, target.ledger.log.size, target.ledger.log.size + 1, largest]),
     undecided: List.filled_by(@rng.below(20), _ => @position_near(target)),
-    charges: @signatures(target),
+    complaints: @signatures(target),
   }
 }
 
