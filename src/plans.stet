@@ -1,10 +1,9 @@
 // The plan of a period: who leads, and which positions and buckets each leader has. The first plan
 // follows from the cluster's settings, and each later one from the entries of the period before.
 import ./cluster { Cluster, NodeId, Period, Position }
-import ./complaints { Complaint }
+import ./complaints { has_complained, is_upheld_against, liars_are_ignored, upheld_against }
 import ./entries { Entry }
 import ./filings { Bucket, FilingId }
-import ./petitions { Petition }
 
 // A node is forgiven one failure each time that it has led this many periods in a row without one.
 // That's long enough for every bucket to come round to it, so that a network which picks on one
@@ -243,99 +242,8 @@ pub fn Plan.was_closed(self, node: Int, entries: [Entry]) -> Bool {
   false
 }
 
-// The leaders that complained of the node, given the period's entries.
-pub fn Plan.complainers(self, node: NodeId, entries: [Entry]) -> List<NodeId> {
-  claim result.all_distinct(leader => leader)
-  claim every leader: NodeId { result.has(leader) == @has_complained(leader, node, entries) }
-
-  var found = List<NodeId>()
-  for at, entry in entries {
-    if entry is :batch(batch)
-        and batch.complaints.has(Complaint { leader: node, period: @period - 1 }) {
-      found.push_unique(@leaders[at % @leaders.size])
-    }
-  }
-
-  found
-}
-
-pub spec fn Plan.has_complained(self, leader: NodeId, node: NodeId, entries: [Entry]) -> Bool {
-  any at, entry in entries {
-    @leaders[at % @leaders.size] == leader
-      and entry is :batch(batch)
-      and batch.complaints.has(Complaint { leader: node, period: @period - 1 })
-  }
-}
-
-// Whether the complaint can count in this period. Word of a stall may take many periods to reach a
-// leader, but no stall counts twice, and none can be saved up for long.
-pub fn Plan.is_open(self, complaint: Complaint) -> Bool {
-  complaint.leader < @cluster.nodes
-    and @standings[complaint.leader].judged_until <= complaint.period
-    and 1 <= @period - complaint.period <= @cluster.max_lag()
-}
-
-pub fn Plan.upholds(self, petition: Petition) -> Bool {
-  @is_open(petition.complaint)
-    and petition.complainers.size > @cluster.max_faulty()
-    and petition.complainers.all(signer => signer < @cluster.nodes)
-}
-
-// The petition that's upheld against the node, given the period's entries. If there are several,
-// the later stalls can still count in later periods.
-fn Plan.earliest_petition(self, node: NodeId, entries: [Entry]) -> Petition? {
-  claim if result is some(petition) {
-    petition.complaint.leader == node and @upholds(petition) and has_petition(entries, petition)
-  }
-
-  claim every petition: Petition {
-    if has_petition(entries, petition)
-        and petition.complaint.leader == node
-        and @upholds(petition) {
-      result is not none
-    }
-  }
-
-  // Nearly every period has none, and this is much quicker than collecting them.
-  if not entries.any(entry => entry is :batch(batch) and not batch.petitions.is_empty()) {
-    return none
-  }
-
-  entries
-    .flat_map(entry => {
-      :batch(batch) = entry else return []
-      batch.petitions.filter(petition => petition.complaint.leader == node and @upholds(petition))
-    })
-    .min_by(petition => petition.complaint.period)
-}
-
-pub spec fn has_petition(entries: [Entry], petition: Petition) -> Bool {
-  any entry in entries { entry is :batch(batch) and batch.petitions.has(petition) }
-}
-
-// A stall that counts as a failure: the period that it was in, and the nodes that say so.
-pub data Lateness { period: Int, witnesses: List<NodeId> }
-
-// The earlier stall of the node's that the period's entries show. A position that was finished late
-// looks like any other, and nodes can decide it in different rounds, so this goes by complaints. Of
-// more than f nodes, one is honest. Rests and bans can leave too few honest leaders to complain, so
-// a petition will do instead.
-pub fn Plan.lateness(self, node: NodeId, entries: [Entry]) -> Lateness? {
-  complainers = @complainers(node, entries)
-  if complainers.size > @cluster.max_faulty() {
-    return Lateness { period: @period - 1, witnesses: complainers }
-  }
-
-  petition = try @earliest_petition(node, entries)
-  Lateness { period: petition.complaint.period, witnesses: petition.complainers }
-}
-
-spec fn Plan.was_late(self, node: NodeId, entries: [Entry]) -> Bool {
-  @lateness(node, entries) is not none
-}
-
 spec fn Plan.has_failed(self, node: NodeId, entries: [Entry]) -> Bool {
-  @was_closed(node, entries) or @was_late(node, entries)
+  @was_closed(node, entries) or is_upheld_against(self, node, entries)
 }
 
 // Whether the node led in this period, and its entries give it no failure.
@@ -389,7 +297,7 @@ pub fn Plan.next(self, entries: [Entry]) -> Plan {
   // period, or if the node is sitting out or would be but for a rest, once its last ban is over.
   claim every node, after in result.standings {
     spec before = @standings[node]
-    spec added = Int(@was_late(node, entries)) + Int(@was_closed(node, entries))
+    spec added = Int(is_upheld_against(self, node, entries)) + Int(@was_closed(node, entries))
     spec length = range_list(before.failures + 1, after.failures + 1).sum(k => 2 * k)
     spec starts = if @leaders.has(node) or (@resting.has(node) and not @is_benched(node)) {
       result.period
@@ -423,12 +331,12 @@ pub fn Plan.next(self, entries: [Entry]) -> Plan {
 // or stalling would cost a leader less than crashing. Forgiveness leaves a ban as it is.
 fn Plan.standing_after(self, node: NodeId, entries: [Entry]) -> Standing {
   var standing = @standings[node]
-  late = @lateness(node, entries)
-  if late is some(stall) { standing.judged_until = stall.period + 1 }
+  upheld = upheld_against(self, node, entries)
+  if upheld is some(found) { standing.judged_until = found.complaint.period + 1 }
 
   var ban_starts = @period + 1
   if @is_benched(node) { ban_starts = standing.banned_until }
-  for has_failed in [late is not none, @was_closed(node, entries)] {
+  for has_failed in [upheld is not none, @was_closed(node, entries)] {
     if has_failed {
       standing.failures += 1
       ban_starts += 2 * standing.failures
@@ -603,29 +511,6 @@ proof fn counts_around(sorted: [Size], at: Int) {
   claim sorted.count(each => each >= sorted[at] + 1) < sorted.size - at
 }
 
-// Whether the entries have the accuser's word against the node, in its own batch or a petition.
-pub spec fn Plan.has_accused(self, accuser: NodeId, node: NodeId, entries: [Entry]) -> Bool {
-  @has_complained(accuser, node, entries) or any petition: Petition {
-    has_petition(entries, petition)
-      and petition.complaint.leader == node
-      and petition.complainers.has(accuser)
-  }
-}
-
-// Whatever f dishonest nodes say of a leader, it doesn't count as late.
-pub proof fn liars_are_ignored(plan: Plan, entries: [Entry], node: NodeId, liars: [NodeId]) {
-  require liars.size <= plan.cluster.max_faulty()
-  require every other: NodeId {
-    if plan.has_accused(other, node, entries) { liars.has(other) }
-  }
-
-  claim not plan.was_late(node, entries)
-
-  if plan.lateness(node, entries) is some(stall) {
-    pigeonhole(stall.witnesses, witness => witness, liars)
-  }
-}
-
 // A resting node has no position to lose and no bucket. Whatever f dishonest nodes say of it, it
 // gets no failure and no ban. Only its count toward forgiveness starts again.
 pub proof fn resting_is_not_held_against(
@@ -638,7 +523,7 @@ pub proof fn resting_is_not_held_against(
   require entries.size == plan.size(), next == plan.next(entries), plan.resting.has(node)
   require liars.size <= plan.cluster.max_faulty()
   require every other: NodeId {
-    if plan.has_accused(other, node, entries) { liars.has(other) }
+    if has_complained(plan, other, node, entries) { liars.has(other) }
   }
 
   claim every position in plan.start..plan.end() { plan.leader_at(position) != node }
@@ -648,8 +533,8 @@ pub proof fn resting_is_not_held_against(
   liars_are_ignored(plan, entries, node, liars)
 }
 
-// A node that's late earns the same ban during a rest as it would have on the rota. `on_rota` is
-// the plan that the period would have had without that node's rest.
+// A complaint that's upheld earns the same ban during a rest as it would have on the rota.
+// `on_rota` is the plan that the period would have had without that node's rest.
 pub proof fn resting_adds_nothing_to_a_ban(
   plan: Plan,
   entries: [Entry],
@@ -667,7 +552,7 @@ pub proof fn resting_adds_nothing_to_a_ban(
       on_rota.resting.has(other) == (plan.resting.has(other) and other != node)
     }
 
-  require plan.was_late(node, entries), on_rota.was_late(node, its_entries)
+  require is_upheld_against(plan, node, entries), is_upheld_against(on_rota, node, its_entries)
   require not on_rota.was_closed(node, its_entries)
 
   claim next.standings[node].banned_until == its_next.standings[node].banned_until
@@ -678,39 +563,4 @@ pub proof fn resting_adds_nothing_to_a_ban(
   // The same nodes are ahead of it for the bench in both plans.
   prove plan.is_benched(node) == on_rota.is_benched(node)
   prove not plan.was_closed(node, entries)
-}
-
-// Once a stall has been counted, no complaint about it is open again, in the next period or ever
-// after.
-pub proof fn no_stall_counts_twice(plan: Plan, entries: [Entry], next: Plan, complaint: Complaint) {
-  require entries.size == plan.size(), next == plan.next(entries)
-  require complaint.leader < plan.cluster.nodes, complaint.period < plan.period
-  require not plan.is_open(complaint)
-    or (plan.lateness(complaint.leader, entries) is some(stall)
-      and stall.period == complaint.period)
-
-  claim not next.is_open(complaint)
-}
-
-// Complaints from any f + 1 leaders are enough, whatever the others say.
-pub proof fn witnesses_are_heard(plan: Plan, entries: [Entry], node: NodeId, witnesses: [NodeId]) {
-  require witnesses.size > plan.cluster.max_faulty(), witnesses.all_distinct(leader => leader)
-  require every leader in witnesses { plan.has_complained(leader, node, entries) }
-  claim plan.was_late(node, entries)
-
-  pigeonhole(witnesses, leader => leader, plan.complainers(node, entries))
-}
-
-// So are the signatures of any f + 1 nodes in one batch, whether or not those nodes lead. That's so
-// for a stall that hasn't been judged, in any of the eight periods after it.
-pub proof fn petitions_are_heard(plan: Plan, entries: [Entry], petition: Petition) {
-  spec complaint = petition.complaint
-
-  require has_petition(entries, petition), petition.complainers.size > plan.cluster.max_faulty()
-  require complaint.leader < plan.cluster.nodes,
-    every signer in petition.complainers { signer < plan.cluster.nodes }
-  require plan.standings[complaint.leader].judged_until <= complaint.period
-  require complaint.period < plan.period <= complaint.period + 8
-
-  claim plan.was_late(complaint.leader, entries)
 }

@@ -3,6 +3,7 @@
 import unicode
 import ./admission { Refusal }
 import ./cluster { NodeId, Position }
+import ./complaints
 import ./intake { Line }
 import ./ledger { Ledger }
 import ./plans { Plan }
@@ -62,9 +63,9 @@ fn periods(ledger: Ledger) -> Text {
 
 // What a node had in a period, and what it did with it.
 fn leader_cells(ledger: Ledger, plan: Plan, node: NodeId) -> List<Text> {
-  late = lateness(ledger, plan, node)
-  if plan.resting.has(node) { return ["-", "-", notes(["rests", late])] }
-  if not plan.leaders.has(node) { return ["-", "-", notes(["sits out", late])] }
+  stall = upheld_complaint(ledger, plan, node)
+  if plan.resting.has(node) { return ["-", "-", notes(["rests", stall])] }
+  if not plan.leaders.has(node) { return ["-", "-", notes(["sits out", stall])] }
 
   var buckets = List<Int>(), closed = List<Int>(), ordered = 0
   for bucket, owner in plan.owners {
@@ -86,17 +87,17 @@ fn leader_cells(ledger: Ledger, plan: Plan, node: NodeId) -> List<Text> {
   }
 
   owned = if buckets.is_empty() { "none" } else { spaced(buckets) }
-  [owned, "{ordered}", notes([closures, late, forgiveness(ledger, plan, node)])]
+  [owned, "{ordered}", notes([closures, stall, forgiveness(ledger, plan, node)])]
 }
 
 fn notes(parts: [Text]) -> Text { parts.filter(part => not part.is_empty()).join("; ") }
 
-// This is noted in the period that has the complaints, since that's when it counts as a failure.
-fn lateness(ledger: Ledger, plan: Plan, node: NodeId) -> Text {
+// This is noted in the period that upholds it, since that's when it counts as a failure.
+fn upheld_complaint(ledger: Ledger, plan: Plan, node: NodeId) -> Text {
   entries = ledger.log[plan.start..].first_items(plan.size())
-  stall = plan.lateness(node, entries) else return ""
-  witnesses = stall.witnesses.sorted().map(witness => Int(witness))
-  "stalled in period {stall.period}, according to nodes {spaced(witnesses)}"
+  upheld = complaints.upheld_against(plan, node, entries) else return ""
+  complainers = upheld.complainers.sorted().map(complainer => Int(complainer))
+  "stalled in period {upheld.complaint.period}, according to nodes {spaced(complainers)}"
 }
 
 // A count falls as a period ends, so only the next period's plan shows it.
