@@ -9,7 +9,7 @@ limits src/main.stet
   only src/workload, src/intake may use src/filings.sign
   only src/simulation may use src/votes.issue_key
   only src/voter may use src/votes.Key.sign
-  only src/node may use src/petitions.sign
+  only src/docket may use src/petitions.sign
 
   // A vote for a leader's batch has no way around the node's check of it.
   only src/slot may use src/voter.Voter.new

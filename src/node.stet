@@ -2,13 +2,11 @@
 // messages, and takes out what it has to send.
 import ./admission { Refusal }
 import ./cluster { Cluster, NodeId, Position, Tick }
-import ./complaints { Complaint }
 import ./docket { Docket }
-import ./entries { Batch, Complaints, Entry, Proposal }
+import ./entries { Batch, Entry, Proposal }
 import ./filings { Filing, FilingId }
 import ./ledger { Ledger, holds }
 import ./messages { Message, Progress, Step }
-import ./petitions
 import ./plans { Plan }
 import ./pool { Pool }
 import ./register { Answer, confirms, lists }
@@ -39,8 +37,7 @@ pub type Node {
   slots: List<Slot>,  // for the current period's positions
   retired: ProofOnly<List<Slot>> = proof_only([]),  // for all earlier positions
   claimed: Set<FilingId> = Set(),  // in the batches that it has voted for in this period
-  complaints: Complaints = [],  // about the period before
-  docket: Docket = Docket(),
+  docket: Docket,
   pub readonly refusals: Map<Position, Refusal> = Map(),  // of leaders' proposals
   early: Map<EarlyKey, EarlyStep> = Map(),  // from nodes that are already in a later period
   offers: ProofOnly<List<Offer>> = proof_only([]),  // all that it has received or made
@@ -163,7 +160,8 @@ pub fn Node.new(key: Key, cluster: Cluster) -> Node {
   require key.node < cluster.nodes
 
   ledger = Ledger(cluster)
-  Node { key, pool: Pool(cluster), slots: open_slots(key, ledger.plan(), 0), ledger }
+  slots = open_slots(key, ledger.plan(), 0)
+  Node { key, ledger, pool: Pool(cluster), slots, docket: Docket(key) }
 }
 
 pub fn Node.id(self) -> NodeId { @key.node }
@@ -214,7 +212,7 @@ pub fn Node.receive(edit self, now: Tick, from: NodeId, message: Message) {
   match message {
     :step(position, step) => @handle(now, from, position, step)
     :progress(progress) => {
-      for signed in progress.complaints { @docket.add(@ledger.plan(), signed) }
+      for signed in progress.complaints { @docket.hear(@ledger.plan(), signed) }
       @help_catch_up(from, progress)
     }
     :decisions(tallies) => @catch_up(now, from, tallies)
@@ -292,8 +290,7 @@ fn Node.progress(self) -> Progress {
     if @slot(position).decision is none { undecided.push(position) }
   }
 
-  signed = @docket.signed_by(@id()).map(complaint => petitions.sign(@key, complaint))
-  Progress { log_size: @ledger.log.size, undecided, complaints: signed }
+  Progress { log_size: @ledger.log.size, undecided, complaints: @docket.signatures() }
 }
 
 // On a good network, one answer brings a node up to date. It has no more periods than that takes,
@@ -346,8 +343,12 @@ fn Node.propose(edit self, now: Tick, position: Position) {
     id => not @claimed.has(id),
   )
 
-  ready = @docket.ready(@ledger.plan())
-  batch = Frozen.of(Proposal { filings: chosen, complaints: @complaints, petitions: ready })
+  batch = Frozen.of(Proposal {
+    filings: chosen,
+    complaints: @docket.own_complaints(@ledger.plan()),
+    petitions: @docket.ready_petitions(@ledger.plan()),
+  })
+
   @offers = proof_only(@offers + [Offer { from: @id(), position, entry: :batch(batch) }])
   @consider(now, @id(), position, batch)
 }
@@ -403,9 +404,7 @@ fn Node.commit_next(edit self, now: Tick) {
   @ledger.append(entry)
   if @ledger.log.size == @ledger.plan().start {
     @period_began = now
-    @complaints =
-      stallers(@slots).map(leader => Complaint { leader, period: @ledger.plan().period - 1 })
-    update_docket(edit @docket, @key, @ledger.plan(), @complaints)
+    @docket.begin_period(@ledger.plan(), stallers(@slots))
     @retired = proof_only(@retired + @slots)
     @slots = open_slots(@key, @ledger.plan(), now)
     @claimed.clear()
@@ -436,12 +435,6 @@ fn stallers(slots: [Slot]) -> List<NodeId> {
   }
 
   stalled.difference(closed).keys()
-}
-
-// The node signs its complaints too, since it may have no batch to put them in.
-fn update_docket(edit docket: Docket, key: Key, plan: Plan, complaints: Complaints) {
-  docket.begin_period(plan)
-  for complaint in complaints { docket.add(plan, petitions.sign(key, complaint)) }
 }
 
 fn open_slots(key: Key, plan: Plan, now: Tick) -> List<Slot> {

@@ -1,5 +1,7 @@
+import ./complaints { Complaint }
 import ./entries { Entry }
 import ./filings
+import ./petitions
 import ./samples { batch_of, entry_of, filing, passing_on, petition_of, rest, tally_of, with_rests }
 import ./votes { Vote }
 
@@ -169,6 +171,14 @@ test "a leader passes on each node's earliest stall that more than f nodes have 
   for _ in 0..2 { node.hear_complaint(2, 1, 0) }
   expect node.proposals_at(11).map(((_, batch)) => batch.petitions)
     == [[petition_of(1, 1, [2, 3]), petition_of(2, 2, [2, 3])]]
+}
+
+test "a complaint that an equivocator's twin has signed is sent on, but isn't the node's own" {
+  var node = new_node(0)
+  node.hear_decisions(8)
+  node.hear_complaint(0, 1, 0)
+  expect node.progress().complaints.size == 1
+  expect node.proposals_at(11) == [(8, batch_of([]))]
 }
 
 test "a node waits twice as long for a leader once more than f have failed" {

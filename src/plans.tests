@@ -3,7 +3,7 @@ import ./samples {
   DrawnRest, RestLimits, rest, allowed_rests, complaining_of, entry_of, nodes_due, passing_on,
   petition_of, with_rests,
 }
-import ./petitions
+import ./petitions { Petition }
 
 // Returns the next plan. In this period, the positions of the `closed` leaders are closed as empty,
 // the `complainers` complain of the `stalled` node, and the first batch passes on the `petitions`.
@@ -12,7 +12,7 @@ fn Plan.after(
   closed: [Int] = [],
   stalled: NodeId? = none,
   complainers: [Int] = [],
-  petitions: [petitions.Petition] = [],
+  petitions: [Petition] = [],
 ) -> Plan {
   @next(List.filled_by(@size(), at => {
     leader = @leader_at(@start + at)
