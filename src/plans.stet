@@ -299,7 +299,8 @@ pub fn Plan.next(self, entries: [Entry]) -> Plan {
     spec before = @standings[node]
     spec added = Int(is_upheld_against(self, node, entries)) + Int(@was_closed(node, entries))
     spec length = range_list(before.failures + 1, after.failures + 1).sum(k => 2 * k)
-    spec starts = if @leaders.has(node) or (@resting.has(node) and not @is_benched(node)) {
+    spec starts = if @leaders.has(node)
+        or (@resting.has(node) and not @would_sit_out_on_rota(node)) {
       result.period
     } else {
       max(result.period, before.banned_until)
@@ -326,43 +327,68 @@ pub fn Plan.next(self, entries: [Entry]) -> Plan {
   Plan { cluster: @cluster, period, start: @end(), standings, resting, leaders, owners }
 }
 
-// The first failure costs two periods, the second four, and so on. Complaints come late,
-// when the node may already be sitting out, or have failed again. Then one ban follows the other,
-// or stalling would cost a leader less than crashing. Forgiveness leaves a ban as it is.
+// A node gets one failure for a complaint that's upheld, and one for its closed positions.
 fn Plan.standing_after(self, node: NodeId, entries: [Entry]) -> Standing {
   var standing = @standings[node]
   upheld = upheld_against(self, node, entries)
   if upheld is some(found) { standing.judged_until = found.complaint.period + 1 }
 
-  var ban_starts = @period + 1
-  if @is_benched(node) { ban_starts = standing.banned_until }
-  for has_failed in [upheld is not none, @was_closed(node, entries)] {
-    if has_failed {
-      standing.failures += 1
-      ban_starts += 2 * standing.failures
-      standing.banned_until = max(standing.banned_until, ban_starts)
-    }
-  }
-
-  if standing.failures > @standings[node].failures or not @leaders.has(node) {
-    standing.streak = 0
-  } else if standing.streak + 1 < periods_to_forgive(@cluster) {
-    standing.streak += 1
+  new_failures = Int(upheld is not none) + Int(@was_closed(node, entries))
+  if new_failures > 0 { standing.ban(new_failures, @next_ban_starts(node)) }
+  if new_failures == 0 and @leaders.has(node) {
+    standing.credit_service(@cluster)
   } else {
     standing.streak = 0
-    if standing.failures > 0 { standing.failures -= 1 }
   }
 
   standing
 }
 
-// Whether the node sits out, or would if it weren't resting.
-fn Plan.is_benched(self, node: NodeId) -> Bool {
+// The first failure costs two periods, the second four, and so on.
+fn Standing.ban(edit self, new_failures: Size, starts: Period) {
+  require 1 <= new_failures <= 2
+
+  var ends = starts
+  for _ in 0..new_failures {
+    @failures += 1
+    ends += 2 * @failures
+  }
+
+  @banned_until = max(@banned_until, ends)
+}
+
+// A complaint is upheld after its stall's period, when the node may already be sitting out. Then
+// one ban follows the other, or stalling would cost a leader less than crashing.
+fn Plan.next_ban_starts(self, node: NodeId) -> Period {
+  require node < @cluster.nodes
+
+  if @would_sit_out_on_rota(node) { @standings[node].banned_until } else { @period + 1 }
+}
+
+// Counts a period that the node has led without a failure. Forgiveness leaves a ban as it is.
+fn Standing.credit_service(edit self, cluster: Cluster) {
+  @streak += 1
+  if @streak < periods_to_forgive(cluster) { return }
+  @streak = 0
+  if @failures > 0 { @failures -= 1 }
+}
+
+// At most f banned nodes sit out, and those with the highest priority do. That's those whose bans
+// end last. The node's number is negated so that the lowest wins a tie.
+fn bench_priority(standings: [Standing], node: NodeId) -> (Period, Int) {
+  require node < standings.size
+
+  (standings[node].banned_until, -node)
+}
+
+// For a node on the rota, this is whether it sits out. For one that rests, it's whether it would
+// have without its rest.
+fn Plan.would_sit_out_on_rota(self, node: NodeId) -> Bool {
   require node < @cluster.nodes
   claim if not @resting.has(node) { result == not @leaders.has(node) }
 
   if @standings[node].banned_until <= @period { return false }
-  ahead = @banned_longer(node)
+  ahead = @ahead_for_bench(node)
 
   // A banned node on the rota leads just when f of those fill the bench.
   spec listed = @leaders + @resting + ahead
@@ -375,17 +401,17 @@ fn Plan.is_benched(self, node: NodeId) -> Bool {
   ahead.size < @cluster.max_faulty()
 }
 
-// The nodes on the rota that would be benched before this one.
-fn Plan.banned_longer(self, node: NodeId) -> List<NodeId> {
+// The nodes on the rota that would sit out before this one.
+fn Plan.ahead_for_bench(self, node: NodeId) -> List<NodeId> {
   require node < @cluster.nodes
 
-  ends = @standings[node].banned_until
+  priority = bench_priority(@standings, node)
   List.filled_by(@cluster.nodes, other => NodeId(other)).filter(other => {
-    not @resting.has(other) and (@standings[other].banned_until, -other) > (ends, -node)
+    not @resting.has(other) and bench_priority(@standings, other) > priority
   })
 }
 
-// Benches up to f banned nodes of the rota, starting with those whose bans end last.
+// The leaders are the rota, less up to f banned nodes, which sit out on the bench.
 fn choose_leaders(
   cluster: Cluster,
   resting: [NodeId],
@@ -404,10 +430,10 @@ fn choose_leaders(
 
   var leaders = rota(cluster, resting)
   for _ in 0..cluster.max_faulty() {
-    worst = leaders.find_max_by(node => (standings[node].banned_until, -node))
+    first = leaders.find_max_by(node => bench_priority(standings, node))
       else panic("more than f nodes lead")
-    if standings[leaders[worst]].banned_until <= period { break }
-    leaders.remove(worst)
+    if standings[leaders[first]].banned_until <= period { break }
+    leaders.remove(first)
   }
 
   leaders
@@ -557,10 +583,10 @@ pub proof fn resting_adds_nothing_to_a_ban(
 
   claim next.standings[node].banned_until == its_next.standings[node].banned_until
 
-  pigeonhole(plan.banned_longer(node), other => other, on_rota.banned_longer(node))
-  pigeonhole(on_rota.banned_longer(node), other => other, plan.banned_longer(node))
+  pigeonhole(plan.ahead_for_bench(node), other => other, on_rota.ahead_for_bench(node))
+  pigeonhole(on_rota.ahead_for_bench(node), other => other, plan.ahead_for_bench(node))
 
   // The same nodes are ahead of it for the bench in both plans.
-  prove plan.is_benched(node) == on_rota.is_benched(node)
+  prove plan.would_sit_out_on_rota(node) == on_rota.would_sit_out_on_rota(node)
   prove not plan.was_closed(node, entries)
 }
