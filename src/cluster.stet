@@ -38,21 +38,20 @@ pub data Cluster {
   turn_interval: Interval = 10,  // The ticks for which a leader collects filings before each turn.
   timeout: Interval = 60,        // The ticks after which a position counts as stalled.
 
-  // Every plan and every voter has these settings, so they share one list.
+  // At most f nodes rest at once, so the others are a quorum even if those are switched off. Every
+  // plan and every voter has these settings, so they share one list.
   rests: Frozen<List<Rest>> = Frozen.of([]),
 }
   where rests.value.all(rest => rest.node < nodes),
-    first_crowded_period(rests.value, max_resting(nodes)) is none
-
-// As many nodes can rest at once as may be faulty, so the others are a quorum even if those are
-// switched off.
-pub fn max_resting(nodes: NodeCount) -> Size { (nodes - 1) / 3 }
+    first_crowded_period(rests.value, max_faulty_of(nodes)) is none
 
 // The most nodes that may be dishonest or dead, which is usually called f.
+pub fn max_faulty_of(nodes: NodeCount) -> Size { (nodes - 1) / 3 }
+
 pub fn Cluster.max_faulty(self) -> Size {
   claim 3 * result < @nodes <= 3 * result + 3
 
-  (@nodes - 1) / 3
+  max_faulty_of(@nodes)
 }
 
 pub fn Cluster.quorum(self) -> Size {
@@ -86,9 +85,19 @@ pub fn Cluster.resend_interval(self) -> Size {
   @timeout.ceil_div(4)
 }
 
+// A timeout may hold only a few periods, or none, and a node that has lost messages can be further
+// behind than that. So `max_lag` is never less than this, which lets such a node gain several
+// periods with each answer, and gives its complaints time to be sent again. Eight is a chosen
+// margin.
+const min_lag_allowance = 8
+
 // How many periods a node may fall behind on a good network. The others don't wait for one that
-// isn't leading, so this covers as many as they can finish in a timeout.
-pub fn Cluster.max_lag(self) -> Size { max(8, @timeout / (@turns * @turn_interval)) }
+// isn't leading, so this covers as many as they can finish in a timeout. It sets two limits:
+// - One answer gives a node that's catching up at most this many periods.
+// - A complaint lapses this many periods after its stall, by when its complainers have been heard.
+pub fn Cluster.max_lag(self) -> Size {
+  max(min_lag_allowance, @timeout / (@turns * @turn_interval))
+}
 
 expect Cluster { nodes: 4 }.quorum() == 3
 expect Cluster { nodes: 6 }.quorum() == 4

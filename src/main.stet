@@ -2,7 +2,8 @@
 import cli
 import io
 import ./cluster {
-  Cluster, Count, Interval, NodeCount, NodeId, Rest, Share, Tick, first_crowded_period, max_resting,
+  Cluster, Count, Interval, NodeCount, NodeId, Rest, Share, Tick, first_crowded_period,
+  max_faulty_of,
 }
 import ./intake { BadLine, Intake, Parser, default_retry }
 import ./members { Fault }
@@ -122,7 +123,7 @@ fn Options.rests(self) -> List<Rest> {
     Rest { node, from, until }
   })
 
-  most = max_resting(@nodes)
+  most = max_faulty_of(@nodes)
   if first_crowded_period(rests, most) is some(period) {
     fail invalid(
       "--rest: only {most} of {@nodes} nodes can rest at once, and more would in period {period}"

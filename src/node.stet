@@ -19,8 +19,9 @@ pub data Outgoing { to: NodeId? = none, message: Message }
 
 pub fn Outgoing.is_for(self, node: NodeId) -> Bool { @to is none or @to == node }
 
-// Which of round 0's messages this is. The proposal has no phase. Each of a period's positions has
-// its own place, which those of later periods use again.
+// Where a message for a later period is kept. Each of a period's positions has its own place, which
+// those of later periods use again. For each place, a node's proposal is kept, which has no phase,
+// and one of its votes in each phase. That vote can be of any round, and the next one replaces it.
 data EarlyKey { from: NodeId, place: Size, phase: Phase? }
 
 data EarlyStep { position: Position, step: Step }

@@ -1,4 +1,4 @@
-import ./cluster { Rest, max_resting }
+import ./cluster { Rest, max_faulty_of }
 import ./filings
 import ./intake { Line, Recipients }
 import ./network { Outage }
@@ -471,7 +471,7 @@ test "every filing is registered though f nodes rest for good and are switched o
   nodes: Nodes,
   seed: u32,
 ) {
-  off = List.filled_by(max_resting(nodes), at => (Int(seed) + at) % nodes)
+  off = List.filled_by(max_faulty_of(nodes), at => (Int(seed) + at) % nodes)
   outcome = run(Scenario {
     cluster: with_rests(Cluster { nodes }, off.map(node => rest(node, 0, 1_000_000_000))),
     faults: Map.of(off, node => (NodeId(node), Fault.silent)),
