@@ -43,8 +43,43 @@ Options is cli.Cli {
   fault as "--fault NODE=FAULT", cut as "--cut NODE FROM UNTIL", rest as "--rest NODE FROM UNTIL"
 }
 
+// Only the first mistake is reported, so the order of these steps decides which that is. The intake
+// is read last, so that a bad option doesn't wait for standard input.
 fn Options.scenario(self) -> Scenario {
-  cluster = Cluster {
+  cluster = @cluster()
+  @check_one_source()
+  conditions = Conditions { max_delay: @max_delay, loss: @loss, outages: @outages() }
+  faults = @faults(cluster)
+  @check_intake_options()
+  Scenario {
+    cluster,
+    workload: @workload(),
+    intake: @read_intake(),
+    conditions,
+    faults,
+    seed: @seed,
+    max_ticks: @max_ticks,
+  }
+}
+
+// The filings are either drawn or replayed.
+fn Options.check_one_source(self) {
+  if @intake is not none and (@filings is not none or @senders is not none or @gap is not none) {
+    fail invalid("--intake can't be used with --filings, --senders or --gap")
+  }
+}
+
+fn Options.check_intake_options(self) {
+  if @receipts and @intake is none { fail invalid("--receipts needs --intake") }
+  if uses_of("--intake") > 1 { fail invalid("--intake can only be given once") }
+}
+
+// cli keeps only the last use of an option, unless it's a List, which the help says can be
+// repeated.
+fn uses_of(option: Str) -> Size { Env.args().count(arg => arg.cut('=').0 == option) }
+
+fn Options.cluster(self) -> Cluster {
+  Cluster {
     nodes: @nodes,
     buckets_per_node: @buckets_per_node,
     turns: @turns,
@@ -53,23 +88,9 @@ fn Options.scenario(self) -> Scenario {
     timeout: @timeout,
     rests: Frozen.of(@rests()),
   }
-
-  Scenario {
-    cluster,
-    workload: @workload(),
-    conditions: Conditions { max_delay: @max_delay, loss: @loss, outages: @outages() },
-    faults: @faults(cluster),
-    seed: @seed,
-    max_ticks: @max_ticks,
-    intake: @read_intake(),  // last, so that a bad option doesn't wait for standard input
-  }
 }
 
 fn Options.workload(self) -> Workload {
-  if @intake is not none and (@filings is not none or @senders is not none or @gap is not none) {
-    fail invalid("--intake can't be used with --filings, --senders or --gap")
-  }
-
   usual = Workload {}
   Workload {
     senders: @senders else usual.senders,
@@ -79,17 +100,11 @@ fn Options.workload(self) -> Workload {
 }
 
 fn Options.read_intake(self) -> Intake? {
-  if @receipts and @intake is none { fail invalid("--receipts needs --intake") }
-  if uses_of("--intake") > 1 { fail invalid("--intake can only be given once") }
   file = try @intake
   var parser = Parser(@nodes)
   io.reader_or_stdin(file.path()).each_line(line => parser.add(line))
   Intake { lines: parser.finish(), retry: @retry }
 }
-
-// cli keeps only the last use of an option, unless it's a List, which the help says can be
-// repeated.
-fn uses_of(option: Str) -> Size { Env.args().count(arg => arg.cut('=').0 == option) }
 
 fn Options.faults(self, cluster: Cluster) -> Map<NodeId, Fault> {
   var faults = Map<NodeId, Fault>()
