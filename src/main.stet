@@ -10,6 +10,7 @@ import ./members { Fault }
 import ./network { Conditions, LossPercent, Outage }
 import ./report
 import ./simulation { Outcome, Scenario }
+import ./sources { Source }
 import ./workload { FilingCount, Gap, Workload }
 
 type RestEnd = Int where 0 <= it <= 1_000_000_000  // the period at either end of a rest
@@ -51,15 +52,7 @@ fn Options.scenario(self) -> Scenario {
   conditions = Conditions { max_delay: @max_delay, loss: @loss, outages: @outages() }
   faults = @faults(cluster)
   @check_intake_options()
-  Scenario {
-    cluster,
-    workload: @workload(),
-    intake: @read_intake(),
-    conditions,
-    faults,
-    seed: @seed,
-    max_ticks: @max_ticks,
-  }
+  Scenario { cluster, source: @source(), conditions, faults, seed: @seed, max_ticks: @max_ticks }
 }
 
 // The filings are either drawn or replayed.
@@ -90,6 +83,10 @@ fn Options.cluster(self) -> Cluster {
   }
 }
 
+fn Options.source(self) -> Source {
+  if @intake is some(file) { :replayed(@read_intake(file)) } else { :drawn(@workload()) }
+}
+
 fn Options.workload(self) -> Workload {
   usual = Workload {}
   Workload {
@@ -99,8 +96,7 @@ fn Options.workload(self) -> Workload {
   }
 }
 
-fn Options.read_intake(self) -> Intake? {
-  file = try @intake
+fn Options.read_intake(self, file: cli.FileOrDash) -> Intake {
   var parser = Parser(@nodes)
   io.reader_or_stdin(file.path()).each_line(line => parser.add(line))
   Intake { lines: parser.finish(), retry: @retry }
@@ -184,7 +180,7 @@ fn main() -> u8 {
   }
 
   outcome = simulation.run(scenario)
-  text = if options.receipts and scenario.intake is some(intake) {
+  text = if options.receipts and scenario.source is :replayed(intake) {
     report.receipt_list(intake.lines, outcome.receipts)
   } else {
     report.report(scenario, outcome)

@@ -51,7 +51,7 @@ test "every option reaches its own part of the scenario" with scenarios {
         Rest { node: 5, from: 0, until: 23 },
       ]),
     },
-    workload: Workload { senders: 10, filings: 11, gap: 12 },
+    source: :drawn(Workload { senders: 10, filings: 11, gap: 12 }),
     conditions: Conditions { max_delay: 13, loss: 14, outages },
     faults: Map.of_pairs([(NodeId(1), Fault.steal), (NodeId(4), Fault.silent)]),
     seed: -19,
@@ -64,8 +64,8 @@ test "the options' defaults are the scenario's" with scenarios {
   (options, expected) = each(
     ("", Scenario {}),
     ("--retry 21", Scenario {}),
-    ("--intake -", Scenario { intake: Intake { lines: [], retry: 200 } }),
-    ("--intake - --retry 21", Scenario { intake: Intake { lines: [], retry: 21 } }),
+    ("--intake -", Scenario { source: :replayed(Intake { lines: [], retry: 200 }) }),
+    ("--intake - --retry 21", Scenario { source: :replayed(Intake { lines: [], retry: 21 }) }),
   )
 
   expect_scenario(options, expected)
@@ -473,10 +473,10 @@ test "a second --intake is refused, even for the same file" with scenarios {
   })
 }
 
-type Source = monday | tuesday | standard_input
+type IntakeFile = monday | tuesday | standard_input
 
 // One use of --intake, as `--intake FILE` or `--intake=FILE`, perhaps after another option.
-data IntakeOption { source: Source, is_joined: Bool, follows_seed: Bool }
+data IntakeOption { file: IntakeFile, is_joined: Bool, follows_seed: Bool }
 
 test "a run registers every intake that it's given, or else is refused" (
   first: IntakeOption,
@@ -484,7 +484,7 @@ test "a run registers every intake that it's given, or else is refused" (
 ) with scenarios {
   given = [first] + others.first_items(3)
   options = given.map(option => {
-    file = if option.source is :standard_input { "-" } else { option.source.name }
+    file = if option.file is :standard_input { "-" } else { option.file.name }
     seed = if option.follows_seed { "--seed 7 " } else { "" }
     "{seed}--intake{if option.is_joined { "=" } else { " " }}{file}"
   })
@@ -494,7 +494,7 @@ test "a run registers every intake that it's given, or else is refused" (
     write_file("tuesday", "0 2/1 all From tuesday\n")
     ran = run_command(options.join(" "), "0 3/1 all From standard_input\n")
     if ran.exit_code == 0 {
-      for option in given { expect ran.stdout.contains("From {option.source.name}") }
+      for option in given { expect ran.stdout.contains("From {option.file.name}") }
     } else {
       expect ran.exit_code == 2 and ran.stdout == "" and ran.stderr.contains("--intake")
     }

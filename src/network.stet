@@ -1,6 +1,6 @@
 // A simulated network that delays, reorders and loses messages, in a way that a seed repeats.
 import random
-import ./cluster { Interval, NodeId, Tick }
+import ./cluster { Interval, NodeCount, NodeId, Tick }
 import ./filings { Filing }
 import ./messages { Message }
 import ./register { Answer }
@@ -50,6 +50,10 @@ pub fn Network.send(edit self, now: Tick, from: NodeId, to: NodeId, message: Fro
 pub fn Network.submit(edit self, now: Tick, to: NodeId, filing: Filing) {
   arrival = @sure_arrival(now, to)
   @schedule(arrival, Delivery { to, packet: :filing(filing) })
+}
+
+pub fn Network.submit_to_all(edit self, now: Tick, nodes: NodeCount, filing: Filing) {
+  for to in 0..nodes { @submit(now, to, filing) }
 }
 
 pub fn Network.reply(edit self, now: Tick, from: NodeId, take answer: Answer) {

@@ -180,7 +180,7 @@ fn unregistered(outcome: Outcome) -> Text {
 }
 
 fn receipts(scenario: Scenario, outcome: Outcome) -> Text {
-  intake = scenario.intake else return ""
+  :replayed(intake) = scenario.source else return ""
   var rows: List<List<Text>> = [["line", "filing", "outcome", "no.", "wait"]]
   for at, line in intake.lines {
     (number, wait) = match outcome.receipts[at] {

@@ -102,7 +102,7 @@ test "the tables say what the log does, whoever leads" (
 ) {
   outcome = simulation.run(Scenario {
     cluster: Cluster { nodes, buckets_per_node, turns },
-    workload: Workload { filings: 60, gap: 10 },
+    source: :drawn(Workload { filings: 60, gap: 10 }),
     conditions: Conditions { loss: 10 },
     faults: Map.of_pairs([(NodeId(1), fault)]),
     seed,

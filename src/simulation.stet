@@ -3,20 +3,19 @@
 import random
 import ./cluster { Cluster, NodeId, Tick }
 import ./filings { FilingId }
-import ./intake { Intake }
 import ./ledger { Ledger }
 import ./members { Fault, Member }
 import ./network { Conditions, Delivery, Network }
 import ./node { Node, Outgoing }
 import ./register { Answer }
-import ./senders { Receipt, Senders }
+import ./senders { Receipt }
+import ./sources { Feed, Source }
 import ./votes
 import ./workload { Submission, Workload }
 
 pub data Scenario {
   cluster: Cluster = Cluster {},
-  workload: Workload = Workload {},
-  intake: Intake? = none,  // replaces the workload
+  source: Source = :drawn(Workload {}),
   conditions: Conditions = Conditions {},
   faults: Map<NodeId, Fault> = Map(),
   seed: Int = 1,
@@ -34,9 +33,11 @@ pub data Outcome {
   lost_messages: Size,
 }
 
+pub fn Outcome.longest_ledger(self) -> read Ledger { longest_ledger_of(@honest) }
+
 // The nodes stop at slightly different points. This is the ledger of the one that got furthest.
-pub fn Outcome.longest_ledger(self) -> read Ledger {
-  (@honest.max_by(node => node.ledger.log.size) else panic("most nodes are honest")).ledger
+fn longest_ledger_of(honest: [Node]) -> read Ledger {
+  (honest.max_by(node => node.ledger.log.size) else panic("most nodes are honest")).ledger
 }
 
 // Whether the honest nodes have the same log, plans and register, as far as each has got.
@@ -61,10 +62,8 @@ pub fn Outcome.waits(self) -> List<Int> {
 type Simulation {
   members: List<Member>,
   network: Network,
+  feed: Feed,
   filing_count: Size,
-  drawn: List<Submission> = [],
-  submitted: Size = 0,       // of those
-  senders: Senders? = none,  // of the intake, if there is one
   registered_at: Map<FilingId, Tick> = Map(),
   now: Tick = 0,
 }
@@ -81,14 +80,8 @@ fn Simulation.new(scenario: Scenario) -> Simulation {
   })
 
   network = Network(scenario.conditions, random.new(scenario.seed))
-  if scenario.intake is some(intake) {
-    filing_count = Set.of(intake.lines.map(line => line.filing.id)).size
-    senders = Senders(scenario.cluster, intake.lines, intake.retry)
-    return Simulation { members, network, filing_count, senders }
-  }
-
-  drawn = scenario.workload.submissions(scenario.seed)
-  Simulation { members, network, filing_count: drawn.size, drawn }
+  feed = Feed(scenario.source, scenario.cluster, scenario.seed)
+  Simulation { members, network, filing_count: feed.filing_count(), feed }
 }
 
 fn Simulation.outcome(take self) -> Outcome {
@@ -98,40 +91,33 @@ fn Simulation.outcome(take self) -> Outcome {
     if member.fault is none { honest.push(member.into_node()) }
   }
 
-  var outcome = Outcome {
+  (submissions, receipts) = @feed.finish(longest_ledger_of(honest).register)
+  Outcome {
+    honest,
+    submissions,
+    registered_at: @registered_at,
+    receipts,
     is_complete,
     ticks: @now,
     messages: @network.sent,
     lost_messages: @network.lost,
-    honest,
-    submissions: @drawn,
-    registered_at: @registered_at,
-    receipts: [],
   }
-
-  if @senders is some(senders) {
-    outcome.submissions = senders.submissions(outcome.longest_ledger().register)
-    outcome.receipts = senders.receipts
-  }
-
-  outcome
 }
 
 fn Simulation.is_complete(self) -> Bool {
-  if @senders is some(senders) and not senders.are_satisfied() { return false }
+  if @feed.lacks_receipts() { return false }
   @members.all(member => {
     member.fault is not none or member.node.ledger.register.records.size == @filing_count
   })
 }
 
 fn Simulation.step(edit self) {
-  @submit_drawn_filings()
-  @run_senders()
+  @feed.tick(@now, edit @network, @members.size)
   for delivery in @network.take_arrivals(@now) { @deliver(delivery) }
   for id in 0..@members.size {
     for outgoing in @members[id].tick(@now) { @send(id, outgoing) }
     if @members[id].fault is none { @note_registrations(id) }
-    if @senders is not none { @reply(id, @members[id].take_announcements()) }
+    if @feed.wants_answers() { @reply(id, @members[id].take_announcements()) }
   }
 
   @now += 1
@@ -140,37 +126,15 @@ fn Simulation.step(edit self) {
 fn Simulation.deliver(edit self, delivery: Delivery) {
   match delivery.packet {
     :message(from, message) => @members[delivery.to].receive(@now, from, message.value)
-    :filing(filing) => @reply(delivery.to, @members[delivery.to].submit(filing))
-  }
-}
-
-// Nobody waits for an answer to a drawn filing.
-fn Simulation.reply(edit self, from: NodeId, take answers: List<Answer>) {
-  if @senders is none { return }
-  for answer in take answers { @network.reply(@now, from, answer) }
-}
-
-// A drawn filing's sender can't know whom to trust, so it gives it to every node.
-fn Simulation.submit_drawn_filings(edit self) {
-  while @drawn.get(@submitted) is some(submission) and submission.sent <= @now {
-    for to in 0..@members.size { @network.submit(@now, to, submission.filing) }
-    @submitted += 1
-  }
-}
-
-fn Simulation.run_senders(edit self) {
-  edit senders = @senders else return
-  for line in senders.take_due(@now) {
-    match line.recipients {
-      :all => for to in 0..@members.size { @network.submit(@now, to, line.filing) }
-      :only(nodes) => for to in nodes { @network.submit(@now, to, line.filing) }
+    :filing(filing) => {
+      answers = @members[delivery.to].submit(filing)
+      if @feed.wants_answers() { @reply(delivery.to, answers) }
     }
   }
+}
 
-  for reply in @network.take_replies(@now) { senders.hear(@now, reply.from, reply.answer) }
-  for filing in senders.take_overdue(@now) {
-    for to in 0..@members.size { @network.submit(@now, to, filing) }
-  }
+fn Simulation.reply(edit self, from: NodeId, take answers: List<Answer>) {
+  for answer in take answers { @network.reply(@now, from, answer) }
 }
 
 fn Simulation.send(edit self, from: NodeId, outgoing: Outgoing) {

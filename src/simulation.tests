@@ -1,6 +1,6 @@
 import ./cluster { Rest, max_faulty_of }
 import ./filings
-import ./intake { Line, Recipients }
+import ./intake { Intake, Line, Recipients }
 import ./network { Outage }
 import ./samples { DrawnRest, RestLimits, allowed_rests, rest, with_rests }
 import ./vandals { Vandals }
@@ -58,7 +58,7 @@ test "on a good network, nothing stalls and no filing waits more than two period
 
 test "a node that was cut off sits out, catches up and leads again" {
   outcome = run(Scenario {
-    workload: Workload { filings: 100, gap: 10 },
+    source: :drawn(Workload { filings: 100, gap: 10 }),
     conditions: Conditions { outages: [Outage { node: 2, from: 0, until: 400 }] },
   })
 
@@ -102,7 +102,7 @@ test "nodes from different runs aren't taken to agree" {
 fn run_with(fault: Fault, seed: Int) -> Outcome {
   run(Scenario {
     faults: Map.of_pairs([(NodeId(1), fault)]),
-    workload: Workload { filings: 60 },
+    source: :drawn(Workload { filings: 60 }),
     seed,
   })
 }
@@ -145,7 +145,7 @@ test "a silent leader's positions are closed, and it sits out the next two perio
 test "a leader that fails whenever it returns can't make the waits grow" {
   outcome = run(Scenario {
     faults: Map.of_pairs([(NodeId(1), each(Fault.silent, Fault.steal))]),
-    workload: Workload { filings: 1000, gap: 10 },
+    source: :drawn(Workload { filings: 1000, gap: 10 }),
   })
 
   expect_rules_hold(outcome)
@@ -158,7 +158,7 @@ test "once an outage is forgiven, filings wait about as long as if it had never 
   set_time_limit(120s)
   outcome = run(Scenario {
     cluster: Cluster { nodes: 7 },
-    workload: Workload { filings: 30_000 },
+    source: :drawn(Workload { filings: 30_000 }),
     conditions: Conditions { outages: [Outage { node: 0, from: 0, until: 20_000 }] },
     faults: Map.of_pairs([(NodeId(1), Fault.steal), (NodeId(4), Fault.steal)]),
   })
@@ -177,7 +177,7 @@ test "an equivocator can't split the honest nodes" {
 fn total_wait_with(fault: Fault) -> Int {
   outcome = run(Scenario {
     faults: Map.of_pairs([(NodeId(2), fault)]),
-    workload: Workload { filings: 2000 },
+    source: :drawn(Workload { filings: 2000 }),
   })
 
   expect_rules_hold(outcome)
@@ -270,7 +270,7 @@ fn Trial.scenario(self) -> Scenario {
 
   Scenario {
     cluster,
-    workload: Workload { filings: 20, gap: @gap },
+    source: :drawn(Workload { filings: 20, gap: @gap }),
     conditions: Conditions { max_delay: @max_delay, loss: @loss, outages },
     faults: Map.of(
       @faults[..cluster.max_faulty()],
@@ -323,7 +323,7 @@ fn run_with_vandals(scenario: Scenario) -> Outcome {
     }
 
     // They also tell each sender the same lie.
-    if simulation.senders is not none and vandals.false_answer() is some(answer) {
+    if simulation.feed.wants_answers() and vandals.false_answer() is some(answer) {
       for from, _ in scenario.faults { simulation.network.reply(simulation.now, from, answer) }
     }
 
@@ -381,7 +381,7 @@ test "every line gets a true receipt under any mix of faults, whatever the fault
 ) {
   set_time_limit(120s)
   intake = post.intake(trial.nodes)
-  scenario = Scenario { ..trial.scenario(), intake }
+  scenario = Scenario { ..trial.scenario(), source: :replayed(intake) }
   outcome = if are_vandals { run_with_vandals(scenario) } else { run(scenario) }
   expect_true_receipts(intake, outcome)
 }
@@ -395,7 +395,7 @@ test "no sender can make an honest leader fail" (
   set_time_limit(120s)
   intake = post.intake(nodes)
   faults = Map.of_pairs([(NodeId(1), fault)])
-  outcome = run(Scenario { cluster: Cluster { nodes }, intake, faults, seed })
+  outcome = run(Scenario { cluster: Cluster { nodes }, source: :replayed(intake), faults, seed })
   expect_true_receipts(intake, outcome)
   for plan in outcome.longest_ledger().plans {
     for node, standing in plan.standings { expect node == 1 or standing.failures == 0 }
@@ -406,7 +406,7 @@ test "a line that's given only to a faulty node gets its receipt after the retry
   filing = filings.sign(FilingId { sender: 7, number: 1 }, "Kettle")
   intake = Intake { lines: [Line { number: 1, sent: 9, filing, recipients: :only([2]) }] }
   faults = Map.of_pairs([(NodeId(2), each(Fault.ignore, Fault.silent, Fault.forge))])
-  outcome = run(Scenario { intake, faults })
+  outcome = run(Scenario { source: :replayed(intake), faults })
   expect_true_receipts(intake, outcome)
   expect outcome.registered_at[filing.id] > 9 + 200
 }
@@ -414,7 +414,7 @@ test "a line that's given only to a faulty node gets its receipt after the retry
 test "a node that's serviced during its rest never fails, and the waits stay short" {
   outcome = run(Scenario {
     cluster: with_rests(Cluster {}, [rest(1, 14, 90)]),
-    workload: Workload { filings: 1000 },
+    source: :drawn(Workload { filings: 1000 }),
     conditions: Conditions { outages: [Outage { node: 1, from: 500, until: 2500 }] },
     seed: each(0..5),
   })
@@ -439,7 +439,7 @@ test "the rules hold under any mix of faults, whoever rests" (
   intake = post.intake(trial.nodes)
   usual = trial.scenario()
   cluster = with_rests(usual.cluster, rests)
-  scenario = Scenario { ..usual, cluster, intake }
+  scenario = Scenario { ..usual, cluster, source: :replayed(intake) }
   outcome = if are_vandals { run_with_vandals(scenario) } else { run(scenario) }
   expect_true_receipts(intake, outcome)
 }
@@ -492,7 +492,7 @@ test "a ban that's earned during a rest ends when it would have without the rest
 
   outcome = run(Scenario {
     cluster: with_rests(Cluster {}, rests),
-    workload: Workload { filings: 1000 },
+    source: :drawn(Workload { filings: 1000 }),
     conditions: Conditions { outages },
   })
 
