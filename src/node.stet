@@ -240,8 +240,9 @@ pub fn Node.tick(edit self, now: Tick) {
 
 fn Node.slot(self, position: Position) -> edit Slot { @slots[position - @ledger.plan().start] }
 
-// Moves what a slot has to send into the node's outbox.
+// Moves what a slot has to send into the node's outbox. On most ticks there's nothing.
 fn Node.collect(edit self, position: Position) {
+  if not @slot(position).has_steps_to_send() { return }
   steps = @slot(position).take_outbox()
   for step in take steps { @outbox.push(Outgoing { message: :step(position, step) }) }
 }

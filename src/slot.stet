@@ -93,6 +93,8 @@ pub fn Slot.new(
   }
 }
 
+pub fn Slot.has_steps_to_send(self) -> Bool { not @outbox.is_empty() }
+
 pub fn Slot.take_outbox(edit self) -> List<Step> {
   claim are_on_record(result, @voter.history)
 
