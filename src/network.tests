@@ -44,7 +44,7 @@ test "every filing arrives, after any losses and outages" {
   expect times.size == 100 and times.min() == 30
 }
 
-test "so does every answer, and it isn't counted as a message" {
+test "every answer arrives, after any losses and outages, and it isn't counted as a message" {
   outages: List<Outage> = [Outage { node: 1, from: 0, until: 30 }]
   var network = Network(Conditions { loss: 90, outages }, random.new(1)), times = List<Int>()
   for number in 0..100 {

@@ -222,7 +222,7 @@ test "a node that's due to rest keeps the newest period's worth of messages, and
   expect node.ledger.log.size == 1000
 }
 
-test "so does a node that sits out" {
+test "a node that sits out keeps messages for periods beyond the next" {
   var node = new_node(3)
   for position in 0..8 {
     node.hear_commits(position, if position == 3 { :empty } else { entry_of([]) })
