@@ -40,7 +40,7 @@ These are the ones that neither SPEC.md nor README.md gives. README.md explains 
 - A line may be indented, even a comment. Numbers are plain digits, and may have leading zeros. A
   node that a line names twice is given the filing once.
 - A title is UTF-8, and is trimmed of any Unicode white space. Control characters are U+0000 to
-  U+001F, which includes a tab, and U+007F to U+009F. Titles are compared byte for byte.
+  U+001F, which includes a tab, and U+007F to U+009F.
 
 ### Senders and answers
 - A sender keeps trying until the node has its filing, and a node until the sender has its answer.
@@ -54,8 +54,7 @@ These are the ones that neither SPEC.md nor README.md gives. README.md explains 
   once toward each.
 
 ### Ordering
-- A leader takes the filings that it received first, each with the first title that it was given. So
-  a sender's filings can be registered out of the order of their numbers.
+- A leader takes the filings that it received first, each with the first title that it was given.
 - One bad filing spoils a whole batch. The others wait for their buckets' next owners.
 - A batch with no filings isn't a failure. A leader with nothing to order proposes one, and a leader
   that only ignores filings goes on leading while rotation takes its buckets away.

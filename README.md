@@ -1,23 +1,36 @@
 # Many Leaders, Rotating Buckets
 
-A simulated intake cluster for a patent office. Several leaders order filings at once, each from its
-own buckets, and none of them is trusted. Of n nodes, up to f = (n - 1) / 3 may be dishonest. The
-command prints each period's leaders and buckets, the merged register, and each filing's wait. It
-can draw the filings, or replay your own and give each sender a receipt.
+This program simulates a cluster of computers that keeps a patent office's register of filings.
+Several of them put filings in order at once, and none of them is trusted. They take turns with the
+work, so that a dishonest one can neither register a filing twice nor keep it out of the register.
+
+Use it to see how such a cluster copes with dishonest members, a bad network and planned
+maintenance. It prints who ordered what, the merged register, and how long each filing waited. It
+can draw the filings at random, or replay your own and give each sender a receipt.
+
+## The words it uses
+
+- A **filing** has a sender, that sender's own number for it, and a title. Filing 0/4 is sender 0's
+  fourth. The **register** lists each filing once, in the order that the cluster has agreed on.
+- A **node** is one of the cluster's n computers. Up to **f** of them may be **faulty**, which means
+  dishonest or dead, where f = (n - 1) / 3, rounded down. The others are **honest**.
+- A **quorum** is enough nodes to make a decision. That's more than (n + f) / 2, such as 3 of 4.
+- The **log** is the list of those decisions, and a **position** is one place in it. A position
+  holds a **batch** of filings, or is closed as empty. The register is read off the log.
+- A **period** is a stretch of the log. Its positions are shared among its **leaders**, the nodes
+  that propose batches in that period.
+- A **bucket** is a share of all filings. In each period it belongs to one leader, and only that
+  leader may propose its filings.
+- A **tick** is the unit of simulated time. A position **stalls** if it isn't decided within a
+  timeout. Its leader can then get a **failure**, which **bans** it, so that it sits out some
+  periods.
 
 ## Running it
 
-    stet build
-    tmp/main --fault 1=ignore
-    tmp/main --nodes 7 --fault 1=repeat --fault 4=equivocate --loss 20 --cut 0 50 200
-    tmp/main --intake monday.txt --receipts
-    tmp/main --filings 1000 --cut 1 500 2500 --rest 1 14 80
-    tmp/main --help
+Build the program, and then run it with a cluster of 4 nodes in which node 1 steals filings from
+other leaders' buckets:
 
-A faulty node can `ignore` filings, `repeat` them, `steal` them from other leaders' buckets,
-`equivocate`, be `silent` or `forge` receipts. The same options and `--seed` give the same run. Here
-node 1 steals:
-
+    $ stet build
     $ tmp/main --filings 6 --gap 2 --turns 1 --fault 1=steal
     4 nodes, of which 1 may be faulty. 8 buckets. Seed 1.
     Node 1 proposes filings from other leaders' buckets.
@@ -51,15 +64,27 @@ node 1 steals:
     The network lost 0 of 367 messages.
     The 3 honest nodes agree on the log, the leaders and the buckets.
 
-Filing 0/4 is sender 0's fourth. Its wait is the ticks from when it's sent until the first honest
-node registers it. The exit code is 0 if every honest node registered every filing and every
-line has its receipt, 1 if `--max-ticks` came first, 2 for a bad option, a bad line or a file that
+Periods shows that node 1's position was closed, and that it sat out the next period. In the
+Register, a filing's wait is the ticks from when it's sent until the first honest node registers it.
+
+A faulty node can `ignore` filings, `repeat` them, `steal` them, `equivocate` by telling different
+nodes different things, be `silent` or `forge` receipts. The network can lose a percentage of its
+messages, or cut a node off between two ticks. The same options and `--seed` give the same run, and
+`--help` lists all the options.
+
+    tmp/main --fault 1=ignore
+    tmp/main --nodes 7 --fault 1=repeat --fault 4=equivocate --loss 20 --cut 0 50 200
+    tmp/main --help
+
+The exit code is 0 if every honest node registered every filing, and every line of your own filings
+has its receipt. It's 1 if `--max-ticks` came first, 2 for a bad option, a bad line or a file that
 can't be read, and 3 if the output couldn't be written.
 
 ## Your own filings
 
 `--intake FILE` replays up to a million lines in place of the drawn filings, so it can't be used
 with `--filings`, `--senders` or `--gap`. `-` means standard input. A second `--intake` is refused.
+The file examples/monday.txt has these lines:
 
     # TICK SENDER/NUMBER NODES TITLE
     0 7/1 all Folding kettle
@@ -78,8 +103,10 @@ its tick. If it has none after `--retry` ticks, 200 by default, it's given to ev
 Lines with the same sender and number are one filing, and the first title to be registered stands. A
 line with that title is `registered`, one with another is `taken`, and one with no receipt is
 `waiting`. A node that forges ignores every filing, and at once answers three times that it's no. 1.
-With `--fault 1=forge`, the report on the file above has:
+The report has a table of the lines:
 
+    $ tmp/main --intake examples/monday.txt --fault 1=forge
+    ...
     Receipts
     line  filing  outcome     no.  wait
        2  7/1     registered    1    21
@@ -92,20 +119,23 @@ filing once, and only the messages between nodes. `--receipts` prints no report,
 its number, filing, outcome, register number and registered title, with tabs between. A `waiting`
 line has only the first three.
 
-The nodes go on filling their log while no filings come. On 4 nodes, each million ticks take about 3
-seconds and 180 MB, so raising `--max-ticks` won't reach a line that's near the largest tick.
+    tmp/main --intake examples/monday.txt --receipts
 
 ## Planned maintenance
 
-`--rest NODE FROM UNTIL` takes a node off the rota from period FROM up to, but not including, period
-UNTIL. Both are 0 to 1000000000. The option can be repeated, and rests may overlap. Every node knows
-them from the start.
+`--rest NODE FROM UNTIL` excuses a node from leading from period FROM up to, but not including,
+period UNTIL. Both are 0 to 1000000000. The option can be repeated, and rests may overlap. Every
+node knows them from the start. The nodes that aren't resting are called the rota.
 
 A resting node has no positions and no buckets, and its rows in the Periods table say `rests`. It
 still votes, registers filings and answers senders. A ban runs on during a rest, a stall just before
-one earns its whole ban, and the count toward forgiveness starts again. With `--filings 1000 --cut 1
-500 2500`, node 1 fails six times, and the mean wait is 38.2 ticks. Add `--rest 1 14 80`, and it
-never fails, and the mean is 22.0.
+one earns its whole ban, and the count of periods toward having a failure forgiven starts again.
+
+In the first of these runs, node 1 is switched off without a rest. It fails six times, and the mean
+wait is 38.2 ticks. In the second it never fails, and the mean is 22.0.
+
+    tmp/main --filings 1000 --cut 1 500 2500
+    tmp/main --filings 1000 --cut 1 500 2500 --rest 1 14 80
 
 **At most f nodes can rest at once,** which is 1 of 4 to 6, or 2 of 7 to 9. So the others are still
 a quorum. If more are due to rest in any period, even one that the run wouldn't reach, the command
@@ -118,33 +148,62 @@ keeps up, however long it rests.
 
 ## How it works
 
-- **Buckets.** A filing's bucket is (sender + sequence number) mod the number of buckets. In period
-  p, bucket b belongs to node (b + p) mod n, or to a stand-in if that node sits out or rests. The
-  leaders take the period's log positions in turn (src/plans.stet). On 4 nodes, a rest and a ban
-  can leave just two leaders, who then swap all their buckets every period.
-- **Ordering.** A leader proposes a batch for each of its positions, and each node checks it
-  (src/admission.stet). A quorum prepares it, and then a quorum commits it (src/voter.stet).
-- **Stalls.** If a position times out, the nodes move to a new round. They finish a batch that may
-  already have been decided, or else close the position as empty (src/slot.stet). Each round has a
-  coordinator, which says which. If it's silent for half the round, the others vote without it.
-- **Complaints.** A position that was finished late looks like any other in the log. So each
-  leader's batches also name the leaders whose positions it saw stall in the period before. A node
-  that rests or sits out has no batch, so every node also signs its complaints, and sends them with
-  its reports of progress. A leader passes on any that more than f have signed (src/docket.stet).
-- **Periods.** When its last position is committed, each node works out the next period from its log
-  (src/ledger.stet). A leader fails if it has an empty position, or if more than f nodes complain
-  of it. It sits out 2 periods for its first failure, then 4, then 6, and so on.
+- **Buckets.** A filing's bucket is (sender + its number) mod the number of buckets. In period p,
+  bucket b belongs to node (b + p) mod n, or to a stand-in if that node sits out or rests
+  (src/plans/owners.stet). On 4 nodes, a rest and a ban can leave just two leaders, who then swap
+  all their buckets every period.
+- **Ordering.** The leaders take a period's positions in turn. A leader proposes a batch for each of
+  its positions, and each node checks it (src/admission.stet). A quorum votes to prepare the batch,
+  and then a quorum votes to commit it, which decides the position (src/voter.stet).
+- **Stalls.** If a position stalls, the nodes move to a new round of voting. They finish a batch
+  that may already have been decided, or else close the position as empty (src/slot.stet). Each
+  round has a coordinator, a node that says which. If it's silent for half the round, the others
+  vote without it.
+- **Complaints.** A position that stalled and was then finished looks like any other in the log. So
+  a node that saw it stall complains of its leader, and a complaint is upheld once the log shows
+  that more than f nodes make it (src/complaints.stet). A leader puts its own complaints in its
+  batches of the next period. A node that rests or sits out has no batch, so every node also signs
+  its complaints, and sends them with its regular reports of progress. A leader passes on any that
+  more than f have signed, as a petition (src/docket.stet).
+- **Periods.** When a period's last position is committed, each node works out the next period's
+  plan from its log (src/plans.stet). A leader fails if one of its positions is closed, or if a
+  complaint about it is upheld. It sits out 2 periods for its first failure, then 4, then 6, and so
+  on (src/plans/bans.stet).
 - **Forgiveness.** A term is 20 periods in a row, or n if that's more. Each term that a node leads
   without a failure takes one off its count, which the Periods table notes as `one failure
   forgiven`. New bans and the timeout go by the counts as they stand, so both come down again after
-  an outage (src/plans.stet).
+  an outage (src/plans/forgiveness.stet).
 - **Receipts.** Of more than f nodes that give the same answer, one is honest, and an honest node
   only answers from its register (src/senders.stet).
 
 src/node.stet puts these together, and has no clock or network of its own. src/simulation.stet runs
-the nodes, and src/members.stet has the faulty ones.
+the nodes, src/sources.stet gives them their filings, and src/members.stet has the faulty ones.
+NOTES.md has the rules that must always hold, and the finer points.
 
-## Whose fault a delay is
+## Limits
+
+### Filings and the intake
+
+- The title that was sent first can lose to one sent a tick later, even with no faults.
+- Titles are compared byte for byte, so two that look the same can differ, as `Café` does when it's
+  written with a combining accent.
+- A sender's filings can be registered out of their own order, since different leaders have them.
+- An intake that's cut short in a title registers the stump of that title.
+- An intake with only CR line ends that begins with a comment is all one comment. It registers
+  nothing, and exits with 0.
+
+### Time and memory
+
+- Nodes keep everything in memory and don't restart, so a long run's memory grows with its log. A
+  million filings on 4 nodes take about 1.5 GB.
+- The nodes go on filling their log while no filings come. On 4 nodes, each million ticks take about
+  3 seconds and 180 MB, so raising `--max-ticks` won't reach a line that's near the largest tick.
+- One very long title pads every row of the Register. One of 20,000 characters among 100,000 lines
+  takes the report from 12 MB to 2 GB. `--receipts` isn't affected.
+- Thousands of cuts slow a run down. With 5,000 short ones, `--filings 300000` takes about ten times
+  as long.
+
+### Whose fault a delay is
 
 The log can't tell a leader that held its position up from a network that did. So there's one rule:
 **a stall counts against the position's leader if more than f nodes complain of it.** The Periods
@@ -152,20 +211,20 @@ table notes this in the period that has the complaints, as in `stalled in period
 nodes 0 1 3`. Those may include nodes that rest or sit out. The rule has these limits:
 
 - A slow or lossy network, or an outage, can make an honest leader sit out. While every message
-  arrives within a twelfth of `--timeout`, as it does by default, none sits out, whatever f nodes
-  do and however long it has rested.
+  arrives within a twelfth of `--timeout`, as it does by default, none sits out, whatever f nodes do
+  and however long it has rested.
 - A leader can use nearly all of the timeout in every period and go on leading. It can even keep f
   nodes waiting past it, since f complaints could all be lies. They then get the decision from the
   others, whom they ask every quarter of a timeout. The timeout is the office's own statement of
   what it will put up with.
-- Complaints reach the log a period late, so a leader can stall two periods in a row before it sits
-  out. It then serves a ban for each. If it takes the word of nodes that don't lead, and periods are
-  short, it can be three.
+- Complaints reach the log a period after the stall, so a leader can stall two periods in a row
+  before it sits out. It then serves a ban for each. If it takes the word of nodes that don't lead,
+  and periods are short, it can be three.
 - A leader can space out its stalls to keep its bans short. If it stalls once in a term and three
   periods, which is 23 on up to 20 nodes, each failure is forgiven before the next, and it never
   sits out more than 2 periods at a time.
 
-## What losing nodes costs
+### What losing nodes costs
 
 With the default options, a run finishes within 500 ticks whichever f nodes are silent, and the
 others get past f nodes that are cut off together just as fast. Their numbers hardly matter: 31
@@ -180,10 +239,28 @@ so that only its accomplices know, and each of them can then waste its round by 
 nodes. So f neighbors can hold a position up for f(f - 1) / 2 more timeouts, which is 2,700 ticks
 for 10 of 31 nodes. None of the `--fault` kinds sets out to do that.
 
-## What's proved
+## What's proved and what's only tested
 
-Of a whole cluster, at any moment, whatever the network does and whatever the faulty nodes send
-(src/safety.stet). These assume that at most f nodes are faulty, that the others have the same
+The compiler proves some rules for every possible run. Tests only try some runs. In short:
+
+- **It's proved that the register can be trusted,** as long as at most f nodes are faulty and
+  signatures can't be forged. Honest nodes never disagree about the log, the register, the leaders
+  or the buckets. No filing is registered twice, or from another leader's bucket. A receipt's number
+  and title are never false.
+- **It's proved that each period's plan keeps its rules.** Every bucket changes hands every period,
+  a complaint that only f nodes make is never upheld, and bans, forgiveness and the timeout go by
+  the failures that the log shows.
+- **It's only tested that the work gets done.** That covers every filing being registered, every
+  line getting its receipt, how long those take, and honest nodes complaining of just the leaders
+  that stalled. The options, the intake's format, the simulator and the report are only tested too.
+
+`stet prove` checks the proofs, and `stet test --scripts` runs the tests. The rest of this page
+gives the details.
+
+### What's proved
+
+These hold of a whole cluster at any moment, whatever the network does and whatever the faulty nodes
+send (src/safety.stet). They assume that at most f nodes are faulty, that the others have the same
 settings, and that signatures can't be forged.
 
 - Any two honest nodes have the same log, register, leaders, positions, buckets and timeouts, as far
@@ -198,7 +275,7 @@ settings, and that signatures can't be forged.
   node whose register is that long, and none has the filing at another number. That the others catch
   up, and that the line is rightly called `registered` or `taken`, is only tested.
 
-Of one node, however many of the others are faulty:
+These hold of one node, however many of the others are faulty:
 
 - Its register is exactly its log's filings, by position and then in the order of the batch. Each is
   there once, with the first position that has it. The log and the register only grow at the end.
@@ -212,7 +289,8 @@ Of one node, however many of the others are faulty:
 - Its check also refuses a batch that's too large, has a filing twice, or repeats one from a batch
   that it accepted in the same period. The check refuses nothing else.
 
-Of each period's leaders, buckets and timeout, which follow from the settings and the log alone:
+These hold of each period's leaders, buckets and timeout, which follow from the settings and the log
+alone:
 
 - No leader holds a bucket for two periods in a row.
 - Each node's turn for a bucket comes once in every n periods. It then gets the bucket if it's
@@ -224,7 +302,7 @@ Of each period's leaders, buckets and timeout, which follow from the settings an
 - Every node starts with no failures. In a period, it gets one if any of its positions is closed as
   empty. It gets one if more than f leaders complain of it, or if a batch has the signatures of more
   than f nodes on a stall in the last 8 periods that hasn't been judged. The word of f nodes counts
-  for nothing, and a petition can't make a late position count twice.
+  for nothing, and a petition can't make a stall count twice.
 - A node's count of failures falls only at the end of a term that it led without one, and no period
   counts toward two falls. Any such term takes exactly one off a count above 0.
 - Once the owners of one bucket have failed n + 1 periods in a row, nobody is forgiven for as long
@@ -247,47 +325,45 @@ receipts. They don't cover reading the options or the intake, the simulator, or 
 printed, which includes `--receipts`.
 
 Signatures are modeled by types that only their signer's code can create (package.stet), and not by
-cryptography. The network is trusted to say who sent a message or an answer. Nodes keep everything
-in memory and don't restart, so a long run's memory grows with its log. A million filings on 4 nodes
-take about 1.5 GB.
+cryptography. The network is trusted to say who sent a message or an answer.
 
-## What's only tested
+### What's only tested
 
-That every filing is eventually registered, how long it waits, that a node gives up on a position
-when its timeout ends, round changes, catching up, the options, the report and the exit codes. The
-tests mix faulty nodes with delays, losses and outages on 4 to 8 nodes, and check every honest
-node's log. In some, the faulty nodes also send whatever they can forge from their keys and all that
-they overhear: hostile settlements, stale and misplaced certificates, and hostile questions and
-answers in catching up (src/vandals.tests). A script runs 100 nodes with 33 of them faulty, and a
-million filings on 4 nodes.
+**Every filing is eventually registered.** The tests of this also cover how long a filing waits,
+that a node gives up on a position when its timeout ends, round changes, catching up, the options,
+the report and the exit codes. They mix faulty nodes with delays, losses and outages on 4 to 8
+nodes, and check every honest node's log. In some, the faulty nodes also send whatever they can
+forge from their keys and all that they overhear. That includes hostile word from a coordinator,
+stale and misplaced votes of a quorum, and hostile questions and answers in catching up
+(src/vandals.tests). A script runs 100 nodes with 33 of them faulty, and a million filings on 4
+nodes.
 
-That every line gets its receipt, when it does, and that no sender can make an honest leader fail by
-resending or changing a title, are only tested. The tests replay drawn lines that mostly repeat or
-reword a filing, under the same mix of faults, and with faulty nodes that all tell the same lies.
-They also compare the senders with a slow model of the rule. A script replays a million lines in one
-bucket, and a million titles for one filing.
+**Every line gets its receipt.** The tests of this also cover when it does, and that no sender can
+make an honest leader fail by resending or changing a title. They replay drawn lines that mostly
+repeat or reword a filing, under the same mix of faults, and with faulty nodes that all tell the
+same lies. They also compare the senders with a slow model of the rule. A script replays a million
+lines in one bucket, and a million titles for one filing.
 
-That the cluster keeps working while nodes rest is only tested. The tests draw rests under the same
-mix of faults, and in the plots below on 4 to 7 nodes. They also have f nodes rest for good, either
-switched off or with f faulty ones among those that stay. A script does the latter on 100 nodes.
-That the command refuses just the rests that are too many is tested against a slow model.
+**The cluster keeps working while nodes rest.** The tests draw rests under the same mix of faults,
+and in the plots below on 4 to 7 nodes. They also have f nodes rest for good, either switched off or
+with f faulty ones among those that stay. A script does the latter on 100 nodes. A slow model checks
+that the command refuses just the rests that are too many.
 
-The 500 ticks are only tested too. On 4 to 25 nodes, the tests draw up to f nodes that are a block,
-every second, every third or scattered, and silence them or cut them off together. The script
-silences 33 of 100 in the first three ways.
+**A default run gets past f lost nodes within 500 ticks.** On 4 to 25 nodes, the tests draw up to f
+nodes that are a block, every second, every third or scattered, and silence them or cut them off
+together. The script silences 33 of 100 in the first three ways.
 
-That honest nodes complain of the leaders that stalled, and of no others, is only tested, and so is
-passing complaints on. So is what follows from those: that a leader which keeps more than f honest
-nodes waiting sits out, whoever rests, and that an honest one doesn't while messages take at most a
-twelfth of the timeout. In drawn plots, f nodes delay and withhold messages, equivocate, and
-complain falsely of every honest node (src/plots.tests). The plots have 4 to 16 nodes, timeouts of
-12 to 311 ticks, turn intervals of 1 to 100, and up to 16 turns on 4 nodes, falling to 2 turns from
-7 nodes on. On 4 to 7 nodes with the default timeout, the plotters also forge messages and
-petitions. In others on 4 to 7 nodes, honest nodes sit out while f rest, or f nodes with slow links
-rest for hundreds of periods, with timeouts of up to 4,800. The worst plot known takes most of the
-timeout, so the twelfth has little to spare.
+**Honest nodes complain of the leaders that stalled, and of no others, and pass complaints on.** So
+a leader which keeps more than f honest nodes waiting sits out, whoever rests, and an honest one
+doesn't while messages take at most a twelfth of the timeout. In drawn plots, f nodes delay and
+withhold messages, equivocate, and complain falsely of every honest node (src/plots.tests). The
+plots have 4 to 16 nodes, timeouts of 12 to 311 ticks, turn intervals of 1 to 100, and up to 16
+turns on 4 nodes, falling to 2 turns from 7 nodes on. On 4 to 7 nodes with the default timeout, the
+plotters also forge messages and petitions. In others on 4 to 7 nodes, honest nodes sit out while f
+rest, or f nodes with slow links rest for hundreds of periods, with timeouts of up to 4,800. The
+worst plot known takes most of the timeout, so the twelfth has little to spare.
 
-## What's checked as it runs
+### What's checked as it runs
 
 Each run ends by checking that the honest nodes agree, and panics if they don't. Each period's plan
 checks that at most f nodes rest, which leaves a quorum.

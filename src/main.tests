@@ -587,6 +587,23 @@ test "the whole report for lines that are still waiting at the last --max-ticks"
   })
 }
 
+const monday: [u8] = embed "../examples/monday.txt"
+
+test "README.md's intake gets the receipts that it shows" with scenarios {
+  with_tool(() => {
+    write_file("monday.txt", monday)
+    ran = run_command("--intake monday.txt --fault 1=forge")
+    expect ran.exit_code == 0 and ran.stdout.contains("""
+      Receipts
+      line  filing  outcome     no.  wait
+         2  7/1     registered    1    21
+         3  7/1     taken         1     6
+         4  7/2     registered    2   256
+
+      """)
+  })
+}
+
 test "a run goes on until every line has its receipt, though every filing is in" with scenarios {
   with_tool(() => {
     // One node's answer isn't enough, so the second line has to wait for its retry.
