@@ -21,18 +21,16 @@ pub fn Docket.begin_period(edit self, plan: Plan, stallers: [NodeId]) {
   @items.retain((complaint, _) => is_open(plan, complaint))
   for leader in stallers {
     complaint = Complaint { leader, period: plan.period - 1 }
-    @items[complaint] = Item {
-      petition: Petition.of(petitions.sign(@key, complaint)),
-      is_own: true,
-    }
+    petition = Petition.of(petitions.sign(@key, complaint))
+    @items[complaint] = Item { petition, is_own: true }
   }
 }
 
 // It only keeps a complaint that's open, so that nobody can flood it.
 pub fn Docket.hear(edit self, plan: Plan, signed: SignedComplaint) {
   if signed.complainer >= plan.cluster.nodes or not is_open(plan, signed.complaint) { return }
-  @items.get_or_insert(signed.complaint, Item { petition: Petition.of(signed) }).petition
-    .add(signed)
+  edit item = @items.get_or_insert(signed.complaint, Item { petition: Petition.of(signed) })
+  item.petition.add(signed)
 }
 
 // For the node's reports of progress: each complaint that has its signature.
